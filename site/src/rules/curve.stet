@@ -1,0 +1,87 @@
+// A pump's curve is its test readings, joined by straight lines. It ends where they do.
+import ./units { Flow, Head, Watts }
+
+pub data Reading { flow: Flow, head: Head, power: Watts? = none }
+
+pub type CurveError = too_few | same_flow(Flow) | not_falling(from: Flow, to: Flow)
+
+// The head falls as the flow rises, so a pump has just one flow at each pressure.
+pub type Curve { pub readonly readings: List<Reading> }
+  claim @readings.size >= 2 and is_falling(@readings)
+
+spec fn is_falling(readings: [Reading]) -> Bool {
+  every j in 0..readings.size {
+    every i in 0..j {
+      readings[i].flow < readings[j].flow and readings[i].head > readings[j].head
+    }
+  }
+}
+
+// The readings may come in any order.
+pub fn Curve.new(typed: [Reading]) -> Curve fails CurveError {
+  claim if succeeds { is_permutation(result.readings, typed) }
+
+  readings = typed.sorted_by(reading => reading.flow)
+  if readings.size < 2 { fail CurveError.too_few }
+  for i in 1..readings.size {
+    invariant is_falling(readings[..i])
+
+    (left, right) = (readings[i - 1], readings[i])
+    if left.flow == right.flow { fail CurveError.same_flow(left.flow) }
+    if left.head <= right.head { fail CurveError.not_falling(left.flow, right.flow) }
+  }
+
+  Curve { readings }
+}
+
+pub fn Curve.first(self) -> Reading { @readings[0] }
+pub fn Curve.last(self) -> Reading { @readings[@readings.size - 1] }
+pub fn Curve.covers(self, flow: Int) -> Bool { @first().flow <= flow <= @last().flow }
+
+// Every caller has to prove that its flow was tested, so no code can extend a curve.
+pub fn Curve.head_at(self, flow: Flow) -> Head {
+  proved require @covers(flow)
+  claim every reading in @readings {
+    (if reading.flow <= flow { result <= reading.head })
+      and (if reading.flow >= flow { result >= reading.head })
+  }
+
+  at = @segment_of(flow)
+  (left, right) = (@readings[at], @readings[at + 1])
+  left.head - portion(left.head - right.head, flow - left.flow, right.flow - left.flow)
+}
+
+// Returns none unless the power was measured at this flow, or on both sides of it.
+pub fn Curve.power_at(self, flow: Flow) -> Int? {
+  proved require @covers(flow)
+
+  at = @segment_of(flow)
+  (left, right) = (@readings[at], @readings[at + 1])
+  if flow == left.flow { return try left.power }
+  if flow == right.flow { return try right.power }
+  (from, to) = (try left.power, try right.power)
+  from + (to - from) * (flow - left.flow) / (right.flow - left.flow)
+}
+
+// Returns the position of the reading that begins the line on which this flow lies.
+fn Curve.segment_of(self, flow: Flow) -> Size {
+  proved require @covers(flow)
+  claim result + 1 < @readings.size
+  claim @readings[result].flow <= flow <= @readings[result + 1].flow
+
+  var at = 0
+  while @readings[at + 1].flow < flow {
+    invariant at + 1 < @readings.size and @readings[at].flow <= flow
+
+    at += 1
+  }
+
+  at
+}
+
+fn portion(amount: Head, part: Flow, whole: Flow) -> Head {
+  proved require part <= whole and whole > 0
+  claim result <= amount
+
+  amount * part / whole
+}

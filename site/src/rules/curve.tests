@@ -1,0 +1,36 @@
+fn sample() -> Curve {
+  Curve([
+    Reading { flow: 400, head: 1000 },
+    Reading { flow: 100, head: 2000, power: 50 },
+    Reading { flow: 300, head: 1600, power: 90 },
+  ])
+}
+
+test "readings are sorted by flow, and joined by straight lines" {
+  curve = sample()
+  expect curve.head_at(100) == 2000
+  expect curve.head_at(150) == 1900
+  expect curve.head_at(300) == 1600
+  expect curve.head_at(375) == 1150
+  expect curve.head_at(400) == 1000
+}
+
+test "a curve covers the tested flows and no others" {
+  expect [99, 100, 400, 401].map(flow => sample().covers(flow)) == [false, true, true, false]
+}
+
+test "power is known only between readings that have it" {
+  curve = sample()
+  expect curve.power_at(150) == 60
+  expect curve.power_at(300) == 90
+  expect curve.power_at(301) is none
+}
+
+test "readings that don't make a falling curve are refused" {
+  first = Reading { flow: 100, head: 2000 }
+  expect Curve([]) fails CurveError.too_few
+  expect Curve([first]) fails CurveError.too_few
+  expect Curve([first, Reading { flow: 100, head: 1500 }]) fails CurveError.same_flow(100)
+  expect Curve([first, Reading { flow: 200, head: 2000 }]) fails CurveError.not_falling(100, 200)
+  expect Curve([first, Reading { flow: 0, head: 1900 }]) fails CurveError.not_falling(0, 100)
+}
