@@ -85,3 +85,24 @@ fn portion(amount: Head, part: Flow, whole: Flow) -> Head {
 
   amount * part / whole
 }
+
+pub proof fn head_falls(curve: Curve, less: Flow, more: Flow) {
+  require curve.covers(less), curve.covers(more), less <= more
+  claim curve.head_at(less) >= curve.head_at(more)
+
+  at = curve.segment_of(less)
+  (left, right) = (curve.readings[at], curve.readings[at + 1])
+  if at == curve.segment_of(more) {
+    portion_rises(
+      left.head - right.head,
+      less - left.flow,
+      more - left.flow,
+      right.flow - left.flow,
+    )
+  }
+}
+
+proof fn portion_rises(amount: Head, less: Flow, more: Flow, whole: Flow) {
+  require less <= more <= whole, whole > 0
+  claim portion(amount, less, whole) <= portion(amount, more, whole)
+}

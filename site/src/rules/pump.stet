@@ -1,0 +1,78 @@
+// One pump, as the outlet that all the pumps share sees it. Heads count from the wet well's
+// surface.
+import ./curve { Curve, head_falls }
+import ./pipe { Pipeline, loss_rises }
+import ./units { Flow, gravity }
+
+const sewage_density = 1000.0  // In kg/m³.
+
+// `branch` is the pump's own pipework, up to the shared outlet. `efficiency` is the fraction of its
+// electricity that reaches the water, and is only used where the power wasn't measured.
+pub data Pump { curve: Curve, branch: Pipeline, efficiency: F64 }
+
+pub type CurveEnd = first | last
+pub data Power { watts: F64, is_estimate: Bool }
+
+// The head that's left at the outlet, once the pump's own pipework has taken its part.
+pub fn Pump.outlet_head(self, flow: Flow) -> Int {
+  proved require @curve.covers(flow)
+
+  @curve.head_at(flow) - @branch.loss(flow)
+}
+
+// Whether the readings show that the pump gives this flow against this head, to a liter an hour.
+// A pump whose measured head at no flow is too low can't open its check valve, and gives nothing.
+pub spec fn Pump.gives(self, flow: Flow, head: Int) -> Bool {
+  if not @curve.covers(flow) { return false }
+  if @outlet_head(flow) < head { return flow == 0 }
+  @outlet_head(flow) == head or (flow < @curve.last().flow and @outlet_head(flow + 1) < head)
+}
+
+// The end of its readings that the pump would have to pass, to work against this head.
+pub fn Pump.end_passed(self, head: Int) -> CurveEnd? {
+  (first, last) = (@curve.first().flow, @curve.last().flow)
+  if head < @outlet_head(last) { return :last }
+  if head > @outlet_head(first) and first > 0 { return :first }
+  none
+}
+
+// The pump's flow against this head. Past an end of its readings, it's the flow at that end, which
+// is only good for steering a search.
+pub fn Pump.nearest_flow(self, head: Int) -> Flow {
+  claim @curve.covers(result)
+  claim result == @curve.first().flow or @outlet_head(result) >= head
+  claim result == @curve.last().flow or @outlet_head(result + 1) < head
+  claim if @end_passed(head) is none { @gives(result, head) }
+
+  var low: Int = @curve.first().flow, high: Int = @curve.last().flow + 1
+  while high - low > 1 {
+    invariant @curve.first().flow <= low < high <= @curve.last().flow + 1
+    invariant low == @curve.first().flow or @outlet_head(low) >= head
+    invariant high > @curve.last().flow or @outlet_head(high) < head
+
+    middle = (low + high) / 2
+    if @outlet_head(middle) >= head { low = middle } else { high = middle }
+  }
+
+  low
+}
+
+pub fn Pump.power(self, flow: Flow) -> Power {
+  proved require @curve.covers(flow)
+
+  if @curve.power_at(flow) is some(watts) { return Power { watts: F64(watts), is_estimate: false } }
+  weight_a_second = sewage_density * gravity * units.cubic_meters_a_second(flow)
+  watts = weight_a_second * units.meters(@curve.head_at(flow)) / @efficiency
+  Power { watts, is_estimate: true }
+}
+
+pub proof fn flow_falls(pump: Pump, lower: Int, higher: Int) {
+  require lower <= higher
+  claim pump.nearest_flow(lower) >= pump.nearest_flow(higher)
+
+  (easy, hard) = (pump.nearest_flow(lower), pump.nearest_flow(higher))
+  if easy < hard {
+    head_falls(pump.curve, easy + 1, hard)
+    loss_rises(pump.branch, easy + 1, hard)
+  }
+}
