@@ -1,0 +1,135 @@
+// Where pumping strength meets pipe resistance. Pumps that run together push against one outlet
+// pressure, so the search is for that pressure, and each pump's flow follows from it.
+import ./pipe { Pipeline, TotalFlow, loss_rises }
+import ./pump { CurveEnd, Pump, flow_falls }
+import ./units { Flow }
+
+// Six pumps make 63 combinations, and a longer table would be of no use to read.
+pub const max_pumps = 6
+
+// How far the discharge is above the wet well's surface, in micrometers.
+pub type Lift = Int where -1_000_000_000 <= it <= 1_000_000_000
+
+// What the pumps push against.
+pub data System { lift: Lift, main: Pipeline }
+
+pub fn System.head_needed(self, flow: TotalFlow) -> Int { @lift + @main.loss(flow) }
+
+// `flows` has each pump's part of `flow`.
+pub data Point { head: Int, flow: TotalFlow, flows: List<Flow> }
+
+// The pump at this position would have to work past an end of its readings.
+pub data Overrun { pump: Size, end: CurveEnd }
+
+pub type Balance = found(Point) | off_curve(List<Overrun>)
+
+pub fn balance(pumps: [Pump], system: System) -> Balance {
+  require pumps.size <= max_pumps
+
+  // Every pump works within its readings, against the same head, and that head drives their flow.
+  claim if result is :found(point) {
+    point.flows.size == pumps.size
+      and every i, pump in pumps { pump.gives(point.flows[i], point.head) }
+      and point.flow == point.flows.sum(flow => Int(flow))
+      and meet_at(pumps, system, point.head)
+  }
+
+  head = meeting_head(pumps, system)
+  overruns = overruns_at(pumps, head)
+  if not overruns.is_empty() { return :off_curve(overruns) }
+  flows = pumps.map(pump => pump.nearest_flow(head))
+  :found(Point { head, flow: total_flow(pumps, head), flows })
+}
+
+// The pumps' joint curve crosses the system's between this head and the next micrometer.
+pub spec fn meet_at(pumps: [Pump], system: System, head: Int) -> Bool {
+  require pumps.size <= max_pumps
+
+  head.abs() < Int.max_value()
+    and can_hold(pumps, system, head)
+    and not can_hold(pumps, system, head + 1)
+}
+
+// Whether the pumps give at least as much at this head as the pipes would carry away.
+fn can_hold(pumps: [Pump], system: System, head: Int) -> Bool {
+  require pumps.size <= max_pumps
+
+  head <= system.head_needed(total_flow(pumps, head))
+}
+
+fn total_flow(pumps: [Pump], head: Int) -> TotalFlow {
+  require pumps.size <= max_pumps
+
+  pumps.sum(pump => Int(pump.nearest_flow(head)))
+}
+
+fn meeting_head(pumps: [Pump], system: System) -> Int {
+  require pumps.size <= max_pumps
+  claim meet_at(pumps, system, result)
+
+  var low: Int = system.lift
+  var high = system.head_needed(total_flow(pumps, low)) + 1
+  proof need_falls(pumps, system, low, high)
+  while high - low > 1 {
+    invariant system.lift <= low < high
+    invariant can_hold(pumps, system, low) and not can_hold(pumps, system, high)
+
+    middle = low + (high - low) / 2
+    if can_hold(pumps, system, middle) { low = middle } else { high = middle }
+  }
+
+  low
+}
+
+fn overruns_at(pumps: [Pump], head: Int) -> List<Overrun> {
+  claim result.is_empty() == every pump in pumps { pump.end_passed(head) is none }
+
+  var overruns = List<Overrun>()
+  for i, pump in pumps {
+    invariant overruns.is_empty() == every j in 0..i { pumps[j].end_passed(head) is none }
+
+    if pump.end_passed(head) is some(end) { overruns.push(Overrun { pump: i, end }) }
+  }
+
+  overruns
+}
+
+// No pump is ever credited with more in company than it gives alone.
+pub proof fn company_never_helps(pumps: [Pump], system: System, i: Size) {
+  require i < pumps.size <= max_pumps
+  claim if balance(pumps, system) is :found(together) {
+    if balance([pumps[i]], system) is :found(alone) { together.flows[i] <= alone.flow }
+  }
+
+  (solo, shared) = (meeting_head([pumps[i]], system), meeting_head(pumps, system))
+  if shared < solo {
+    flow_falls(pumps[i], shared + 1, solo)
+    loss_rises(system.main, total_flow([pumps[i]], solo), total_flow(pumps, shared + 1))
+  }
+
+  flow_falls(pumps[i], solo, shared)
+}
+
+// If the curves cross within every pump's readings, that's the point that is found.
+pub proof fn no_point_is_missed(pumps: [Pump], system: System, head: Int) {
+  require pumps.size <= max_pumps, meet_at(pumps, system, head)
+  require every pump in pumps { pump.end_passed(head) is none }
+  claim balance(pumps, system) is :found(point) and point.head == head
+
+  found = meeting_head(pumps, system)
+  if found < head { need_falls(pumps, system, found + 1, head) }
+  if head < found { need_falls(pumps, system, head + 1, found) }
+}
+
+// Against a higher head the pumps give less, so the pipes need less.
+proof fn need_falls(pumps: [Pump], system: System, lower: Int, higher: Int) {
+  require pumps.size <= max_pumps, lower <= higher
+  claim system.head_needed(total_flow(pumps, higher))
+    <= system.head_needed(total_flow(pumps, lower))
+
+  prove every pump in pumps { pump.nearest_flow(higher) <= pump.nearest_flow(lower) } by {
+    flow_falls(pump, lower, higher)
+  }
+
+  loss_rises(system.main, total_flow(pumps, higher), total_flow(pumps, lower))
+}
