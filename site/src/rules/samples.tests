@@ -3,6 +3,7 @@ import math
 import ./curve { Curve, Reading }
 import ./pipe { Pipe, Pipeline }
 import ./pump { Pump }
+import ./station { Level, Slot, Station }
 
 // Each point is a flow in m³/h and a head in meters.
 pub fn pump_through(points: [(Int, Int)]) -> Pump {
@@ -19,4 +20,22 @@ pub fn line_losing(meters: F64) -> Pipeline {
   speed = 100.0 / 3600.0 / (math.pi * 0.01)
   length = meters * 19.62 / (speed * speed) * 0.2 / 0.02
   Pipeline([Pipe { name: "Main", length, diameter: 0.2, friction: 0.02 }])
+}
+
+// It lifts 24 m from the low level and 10 m from the high one, and its main loses 10 m at 100 m³/h.
+pub fn station_with(pumps: [Pump]) -> Station {
+  Station {
+    slots: List.filled_by(pumps.size, i => Slot {
+      name: "P{i + 1}",
+      is_available: true,
+      pump: pumps[i],
+    }),
+    main: line_losing(10.0),
+    discharge: 4_000_000,
+    levels: [
+      Level { name: "Low", height: -20_000_000 },
+      Level { name: "High", height: -6_000_000 },
+    ],
+    min_speed: 70,
+  }
 }

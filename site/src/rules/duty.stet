@@ -1,0 +1,82 @@
+// What one combination of pumps does at one water level.
+import ./balance { Overrun, Point, balance }
+import ./combination { Combination, Position }
+import ./pipe { Pipe }
+import ./pump { Power, Pump }
+import ./station { Level, Station }
+import ./units { Flow, Head }
+
+// `shut_out` lists the pumps that can't open their check valves, and would only churn. There and in
+// `off_curve`, a pump is known by its position in the station.
+pub type Cell = running(Duty) | shut_out(List<Position>) | off_curve(List<Overrun>) | needs_data
+
+// `head` is the shared one, at the outlet. `energy` is in millionths of a kWh per cubic meter.
+pub data Duty { flow: Int, head: Int, energy: Int, shares: List<Share>, speeds: List<Speed> }
+
+// One pump's part. Its `head` is that on its curve, before its own pipework has taken any.
+pub data Share { pump: Position, flow: Flow, head: Head, power: Power }
+
+pub data Speed { pipe: Text, cm_a_second: Int, is_too_slow: Bool }
+
+pub fn Duty.settles(self) -> Bool { @speeds.any(speed => speed.is_too_slow) }
+pub fn Duty.slowest(self) -> Speed? { @speeds.min_by(speed => speed.cm_a_second) }
+pub fn Duty.is_estimate(self) -> Bool { @shares.any(share => share.power.is_estimate) }
+
+pub fn cell_for(station: Station, combination: Combination, level: Level) -> Cell {
+  // A flow is only ever shown if it's the balance of all these pumps together.
+  claim if result is :running(duty) {
+    station.pumps_in(combination) is some(pumps)
+      and balance(pumps, station.system_at(level)) is :found(point)
+      and duty.flow == point.flow
+      and duty.head == point.head
+  }
+
+  positions = combination.positions()
+  pumps = station.pumps_in(combination) else return :needs_data
+  point = match balance(pumps, station.system_at(level)) {
+    :found(found) => found
+    :off_curve(overruns) =>
+      return :off_curve(overruns.map(it => Overrun { ..it, pump: positions[it.pump] }))
+  }
+
+  shares = List.filled_by(pumps.size, i => share_of(pumps[i], positions[i], point.flows[i]))
+  shut = shares.filter(share => share.flow == 0).map(share => share.pump)
+  if not shut.is_empty() { return :shut_out(shut) }
+  :running(Duty {
+    flow: point.flow,
+    head: point.head,
+    energy: energy_of(shares, point),
+    speeds: speeds_of(station, pumps, shares, point),
+    shares,
+  })
+}
+
+fn share_of(pump: Pump, position: Position, flow: Flow) -> Share {
+  proved require pump.curve.covers(flow)
+
+  Share { pump: position, flow, head: pump.curve.head_at(flow), power: pump.power(flow) }
+}
+
+fn energy_of(shares: [Share], point: Point) -> Int {
+  // Watts over liters an hour is the same as kWh per cubic meter.
+  kwh = shares.sum(share => share.power.watts) / F64(point.flow)
+  (kwh * 1e6).round().to_int_clamped(0, Int.max_value())
+}
+
+// The main carries the whole flow, and each branch only its own pump's.
+fn speeds_of(station: Station, pumps: [Pump], shares: [Share], point: Point) -> List<Speed> {
+  var speeds = station.main.pipes.map(pipe => speed_in(pipe, point.flow, station.min_speed))
+  for i, pump in pumps {
+    for pipe in pump.branch.pipes {
+      speeds.push(speed_in(pipe, shares[i].flow, station.min_speed))
+    }
+  }
+
+  speeds
+}
+
+// A speed is rounded down, so one that's just too slow never looks fast enough.
+fn speed_in(pipe: Pipe, flow: Int, min_speed: Int) -> Speed {
+  cm_a_second = (pipe.speed(flow) * 100.0).floor().to_int_clamped(0, Int.max_value())
+  Speed { pipe: pipe.name, cm_a_second, is_too_slow: cm_a_second < min_speed }
+}
