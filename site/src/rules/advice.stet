@@ -1,0 +1,83 @@
+// Which pumps to run for an inflow, and what's left if one is lost. `level` is a column of the
+// table, and `inflow` is in liters an hour.
+import ./combination { Combination, Position }
+import ./duty { Duty }
+import ./duty_table { Row }
+
+pub data Choice { pumps: Combination, duty: Duty }
+
+// If nothing is known to meet the inflow, the verdict has the strongest choice that is known. It's
+// `unknown` if some combination has no answer, since that one might be enough.
+pub type Verdict = met(Choice) | short(Choice?) | unknown(Choice?)
+
+pub fn Verdict.pick(self) -> Choice? {
+  if self is :met(choice) { choice } else { none }
+}
+
+pub fn advise(rows: [Row], level: Size, inflow: Int) -> Verdict {
+  // What's recommended is a cell of the table, and meets the inflow.
+  claim if result is :met(choice) {
+    is_in_table(choice, rows, level) and choice.duty.flow >= inflow
+  }
+
+  // If any cell meets the inflow, something is recommended, and it uses no more energy.
+  claim every row in rows {
+    if row.cells.get(level) is some(:running(duty)) and duty.flow >= inflow {
+      result is :met(choice) and choice.duty.energy <= duty.energy
+    }
+  }
+
+  choices = rows.filter_map(row => choice_at(row, level))
+  enough = choices.filter(choice => choice.duty.flow >= inflow)
+
+  // A tie goes to the earliest row, which has the fewest pumps.
+  if enough.min_by(choice => choice.duty.energy) is some(cheapest) { return :met(cheapest) }
+
+  strongest = choices.max_by(choice => choice.duty.flow)
+  if unanswered(rows, level) > 0 { :unknown(strongest) } else { :short(strongest) }
+}
+
+pub fn advise_without(lost: Position, rows: [Row], level: Size, inflow: Int) -> Verdict {
+  // The fallback never counts on the pump that was lost.
+  claim if result is :met(choice) {
+    is_in_table(choice, rows, level) and choice.duty.flow >= inflow and not choice.pumps.has(lost)
+  }
+
+  claim every row in rows {
+    if not row.pumps.has(lost)
+        and row.cells.get(level) is some(:running(duty))
+        and duty.flow >= inflow {
+      result is :met(choice) and choice.duty.energy <= duty.energy
+    }
+  }
+
+  advise(rows.filter(row => not row.pumps.has(lost)), level, inflow)
+}
+
+// The most economical choice that also keeps solids moving in every pipe.
+pub fn cheapest_clean(rows: [Row], level: Size, inflow: Int) -> Choice? {
+  claim if result is some(choice) {
+    is_in_table(choice, rows, level) and choice.duty.flow >= inflow and not choice.duty.settles()
+  }
+
+  clean = rows.filter(row => row.cells.get(level) is some(:running(duty)) and not duty.settles())
+  advise(clean, level, inflow).pick()
+}
+
+// How many combinations the readings say nothing about.
+pub fn unanswered(rows: [Row], level: Size) -> Int {
+  rows.count(row => row.cells.get(level) is some(:off_curve(_) | :needs_data))
+}
+
+fn choice_at(row: Row, level: Size) -> Choice? {
+  :running(duty) = try row.cells.get(level) else return none
+  Choice { pumps: row.pumps, duty }
+}
+
+spec fn is_in_table(choice: Choice, rows: [Row], level: Size) -> Bool {
+  any row in rows {
+    row.pumps == choice.pumps
+      and row.cells.get(level) is some(:running(duty))
+      and identical(duty, choice.duty)
+  }
+}

@@ -1,0 +1,43 @@
+import ./duty_table { duty_table }
+import ./pump { Pump }
+import ./samples { big_pump, pump_through, station_with }
+
+const high = 1
+
+// Each gives 100 m³/h alone at the high level, and they give 118.6 together. The second is
+// thriftier.
+fn two_pumps() -> List<Row> {
+  duty_table(station_with([big_pump(), Pump { ..big_pump(), efficiency: 0.7 }]))
+}
+
+fn picked(verdict: Verdict) -> List<Position> {
+  verdict.pick().map(choice => choice.pumps.positions()) else []
+}
+
+test "the thriftiest combination that's enough is picked" {
+  expect picked(advise(two_pumps(), high, 99_000)) == [1]
+  expect picked(advise(two_pumps(), high, 101_000)) == [0, 1]
+}
+
+test "if nothing is enough, the strongest is named but not recommended" {
+  expect advise(two_pumps(), high, 119_000) is :short(some(most)) and most.duty.flow / 100 == 1186
+  expect advise([], high, 1000) is :short(none)
+}
+
+test "losing a pump leaves only the others" {
+  expect picked(advise_without(1, two_pumps(), high, 99_000)) == [0]
+  expect advise_without(1, two_pumps(), high, 101_000) is :short(some(_))
+}
+
+test "a combination beyond its readings is neither counted on nor written off" {
+  rows = duty_table(station_with([pump_through([(0, 30), (90, 21)])]))
+  expect advise(rows, high, 50_000) is :unknown(none)
+}
+
+test "a dearer choice may keep the main clean" {
+  var station = station_with([big_pump(), big_pump()])
+  station.min_speed = 100
+  rows = duty_table(station)
+  expect picked(advise(rows, high, 50_000)) == [0]
+  expect cheapest_clean(rows, high, 50_000) is some(clean) and clean.pumps.positions() == [0, 1]
+}
