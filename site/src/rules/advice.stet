@@ -33,7 +33,7 @@ pub fn advise(rows: [Row], level: Size, inflow: Int) -> Verdict {
   // A tie goes to the earliest row, which has the fewest pumps.
   if enough.min_by(choice => choice.duty.energy) is some(cheapest) { return :met(cheapest) }
 
-  strongest = choices.max_by(choice => choice.duty.flow)
+  strongest = copy choices.max_by(choice => choice.duty.flow)
   if unanswered(rows, level) > 0 { :unknown(strongest) } else { :short(strongest) }
 }
 

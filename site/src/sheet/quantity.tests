@@ -1,0 +1,25 @@
+test "a number may have a point or a comma" {
+  expect Quantity.head.parse("12.5") == 12.5
+  expect Quantity.head.parse(" 12,5 ") == 12.5
+  expect Quantity.level.parse("−4,20") == -4.2
+  expect Quantity.level.parse("+3.8") == 3.8
+}
+
+test "what could be a thousands separator is refused" {
+  expect Quantity.length.parse(each("1.250", "1,250", "2.000", "1.250,5", "1 250")) is none
+  for quantity in Quantity.all { expect quantity.places < 3 or quantity.high < 1000 }
+}
+
+test "a diameter in meters, or an efficiency as a fraction, is refused" {
+  expect Quantity.diameter.parse("0.4") is none
+  expect Quantity.efficiency.parse("0.7") is none
+}
+
+test "words and half-typed numbers are refused" {
+  expect Quantity.level.parse(each("", "-", ".", "abc", "4 m", "1e999")) is none
+}
+
+test "a rule is put in words" {
+  expect Quantity.flow.rule() == "Flow must be from 0 to 50000, with at most 2 decimals."
+  expect Quantity.friction.rule() == "Friction must be from 0.005 to 0.2, with at most 5 decimals."
+}
