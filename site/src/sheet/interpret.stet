@@ -1,0 +1,125 @@
+// Turns what was typed into a station. An unfinished reading or level is left out, which only
+// leaves less known. An unfinished pipe stops the sums, since leaving it out would flatter them.
+import unicode
+import ../rules/curve { Curve, Reading }
+import ../rules/pipe { Pipe, Pipeline }
+import ../rules/pump { Pump }
+import ../rules/station { Level, Slot, Station }
+import ./quantity { Amount, Quantity }
+import ./sheet { Sheet, TypedLevel, TypedPipe, TypedPump, TypedReading }
+
+// What has to be filled in before there can be a table.
+pub type Missing = main | min_speed | discharge | levels
+
+pub type Interpreted = ready(Station) | lacking(Missing)
+
+pub fn interpret(sheet: Sheet) -> Interpreted {
+  // No pump is dropped or changes its availability, whatever is wrong with its numbers.
+  claim if result is :ready(station) {
+    station.slots.size == sheet.pumps.size
+      and every i, pump in sheet.pumps { station.slots[i].is_available == pump.is_available }
+  }
+
+  main = pipeline_of(sheet.main, "") else return :lacking(:main)
+  if main.pipes.is_empty() { return :lacking(:main) }
+  min_speed = Quantity.min_speed.parse(sheet.min_speed) else return :lacking(:min_speed)
+  levels = levels_of(sheet.levels)
+  if levels.is_empty() { return :lacking(:levels) }
+  discharge = Quantity.discharge.parse(sheet.discharge) else return :lacking(:discharge)
+
+  names = pump_names(sheet)
+  slots = List.filled_by(sheet.pumps.size, i => slot_of(sheet.pumps[i], names[i]))
+  :ready(Station {
+    slots,
+    main,
+    levels,
+    discharge: millionths(discharge),
+    min_speed: hundredths(min_speed),
+  })
+}
+
+// In liters an hour.
+pub fn inflow_of(sheet: Sheet) -> Int? { thousandths(try Quantity.inflow.parse(sheet.inflow)) }
+
+pub fn pump_names(sheet: Sheet) -> List<Text> {
+  distinct_names(sheet.pumps.map(pump => pump.name), "P")
+}
+
+pub fn curve_of(pump: TypedPump) -> Curve { Curve(pump.readings.filter_map(reading_of)) }
+
+fn slot_of(typed: TypedPump, name: Str) -> Slot {
+  Slot { name, is_available: typed.is_available, pump: pump_of(typed, name) }
+}
+
+fn pump_of(typed: TypedPump, name: Str) -> Pump? {
+  curve = curve_of(typed) catch _ { return none }
+  branch = try pipeline_of(typed.branch, "{name} ")
+  percent = try Quantity.efficiency.parse(typed.efficiency)
+  Pump { curve, branch, efficiency: F64(percent) / 100.0 }
+}
+
+fn reading_of(typed: TypedReading) -> Reading? {
+  flow = thousandths(try Quantity.flow.parse(typed.flow))
+  head = millionths(try Quantity.head.parse(typed.head))
+  if typed.power.is_blank() { return Reading { flow, head } }
+  Reading { flow, head, power: thousandths(try Quantity.power.parse(typed.power)) }
+}
+
+fn pipeline_of(rows: [TypedPipe], name_prefix: Str) -> Pipeline? {
+  names = distinct_names(rows.map(row => row.name), "Pipe ")
+  var pipes = List<Pipe>()
+  for i, row in rows {
+    if row.cells().all(cell => cell.is_blank()) { continue }
+    pipes.push(try pipe_of(row, name_prefix + names[i]))
+  }
+
+  Pipeline(pipes)
+}
+
+fn pipe_of(typed: TypedPipe, name: Str) -> Pipe? {
+  Pipe {
+    name,
+    length: F64(try Quantity.length.parse(typed.length)),
+    diameter: F64(try Quantity.diameter.parse(typed.diameter)) / 1000.0,
+    friction: F64(try Quantity.friction.parse(typed.friction)),
+    fittings: if typed.fittings.is_blank() {
+      0.0
+    } else {
+      F64(try Quantity.fittings.parse(typed.fittings))
+    },
+  }
+}
+
+// They're sorted from the lowest up.
+fn levels_of(rows: [TypedLevel]) -> List<Level> {
+  names = distinct_names(rows.map(row => row.name), "Level ")
+  var levels = List<Level>()
+  for i, row in rows {
+    height = Quantity.level.parse(row.height) else continue
+    levels.push(Level { name: names[i], height: millionths(height) })
+  }
+
+  levels.sorted_by(level => level.height)
+}
+
+// Fills in blank names and numbers repeated ones, so that no two rows or columns look the same.
+fn distinct_names(typed: [Text], default_prefix: Str) -> List<Text> {
+  var names = List<Text>()
+  for i, text in typed {
+    trimmed = unicode.trim(text)
+    base: Text = if trimmed.is_empty() { "{default_prefix}{i + 1}" } else { trimmed }
+    var name = copy base, number = 1
+    while names.has(name) {
+      number += 1
+      name = "{base} ({number})"
+    }
+
+    names.push(name)
+  }
+
+  names
+}
+
+fn millionths(amount: Amount) -> Int { amount.units }
+fn thousandths(amount: Amount) -> Int { amount.units / 1000 }
+fn hundredths(amount: Amount) -> Int { amount.units / 10_000 }

@@ -1,0 +1,65 @@
+import ../rules/duty_table { duty_table }
+import ./example { example }
+
+fn station_of(sheet: Sheet) -> Station {
+  :ready(station) = interpret(sheet) else panic("the sheet should be complete")
+  station
+}
+
+test "typed numbers are turned into the rules' units" {
+  station = station_of(example())
+  expect (station.discharge, station.min_speed) == (3_800_000, 70)
+  expect station.main.pipes[1]
+    == Pipe { name: "Polder main", length: 2400.0, diameter: 0.4, friction: 0.02, fittings: 6.0 }
+  expect curve_of(example().pumps[0]).last()
+    == Reading { flow: 550_000, head: 11_500_000, power: 27_200 }
+  expect inflow_of(example()) == 400_000
+}
+
+test "a blank pipe is skipped, but an unfinished one stops the sums" {
+  var sheet = example()
+  sheet.main.push(TypedPipe {})
+  expect station_of(sheet).main.pipes.size == 3
+  sheet.pumps[0].branch[0].diameter = ""
+  expect station_of(sheet).slots.map(slot => slot.pump is none) == [true, false, false]
+  sheet.main[3].length = "50"
+  expect interpret(sheet) is :lacking(:main)
+  expect interpret(Sheet.blank()) is :lacking(:main)
+}
+
+test "an unfinished reading is left out" {
+  var sheet = example()
+  sheet.pumps[0].readings[4].head = ""
+  expect curve_of(sheet.pumps[0]).last().flow == 450_000
+}
+
+test "levels are sorted, and an unfinished one is left out" {
+  var sheet = example()
+  sheet.levels[1].height = "-"
+  sheet.levels.push(TypedLevel { height: "-5" })
+  expect station_of(sheet).levels.map(level => level.name)
+    == ["Level 5", "Stop", "High", "Overflow"]
+}
+
+test "blank and repeated names are told apart" {
+  expect distinct_names(["P2", " ", "P2 ", "A"], "P") == ["P2", "P2 (2)", "P2 (3)", "A"]
+}
+
+test "the most extreme numbers that can be typed still make a table" {
+  var sheet = example()
+  pipe = TypedPipe {
+    length: each("0.1", "100000"),
+    diameter: each("25", "5000"),
+    friction: each("0.005", "0.2"),
+  }
+
+  readings: List<TypedReading> = [
+    TypedReading { flow: "0", head: "500", power: "10000" },
+    TypedReading { flow: each("0.01", "50000"), head: "0", power: "0.01" },
+  ]
+  sheet.pumps = List.filled(2, TypedPump { name: "", readings, branch: [pipe] })
+  sheet.main = [pipe]
+  sheet.levels = [TypedLevel { height: "-500" }, TypedLevel { height: "500" }]
+  sheet.discharge = each("-500", "500")
+  expect duty_table(station_of(sheet)).size == 3
+}

@@ -1,0 +1,43 @@
+// The worksheet, just as it was typed. Keeping the text means that a half-finished sheet can be
+// saved, and that nothing is ever changed behind the engineer's back.
+import json { Json }
+import ../rules/balance { max_pumps }
+
+// Each level is a column, which is worked out again at every keystroke.
+pub const max_levels = 12
+
+pub data TypedReading is Json { flow: Text = "", head: Text = "", power: Text = "" }
+
+pub data TypedPipe is Json {
+  name: Text = "",
+  length: Text = "",
+  diameter: Text = "",
+  friction: Text = "",
+  fittings: Text = "",
+}
+
+pub data TypedLevel is Json { name: Text = "", height: Text = "" }
+
+pub data TypedPump is Json {
+  name: Text,
+  is_available: Bool = true,
+  readings: List<TypedReading> = [TypedReading {}, TypedReading {}, TypedReading {}],
+  efficiency: Text = "65",
+  branch: List<TypedPipe> = [],
+}
+
+pub data Sheet is Json {
+  name: Text = "",
+  pumps: List<TypedPump>,
+  main: List<TypedPipe>,
+  levels: List<TypedLevel>,
+  discharge: Text = "",
+  min_speed: Text = "0.70",
+  inflow: Text = "",
+} where pumps.size <= max_pumps and levels.size <= max_levels
+
+pub fn Sheet.blank() -> Sheet {
+  Sheet { pumps: [TypedPump { name: "P1" }], main: [TypedPipe {}], levels: [TypedLevel {}] }
+}
+
+pub fn TypedPipe.cells(self) -> List<Text> { [@name, @length, @diameter, @friction, @fittings] }
