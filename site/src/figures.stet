@@ -1,0 +1,17 @@
+// How each kind of number is written.
+import ./rules/units
+
+// A flow is rounded down, so one that falls just short of the inflow never looks enough.
+pub fn flow(liters_an_hour: Int) -> Text { (F64(liters_an_hour / 100) / 10.0).to_fixed(1) }
+
+pub fn energy(millionths: Int) -> Text { (F64(millionths) / 1e6).to_fixed(4) }
+pub fn speed(cm_a_second: Int) -> Text { (F64(cm_a_second) / 100.0).to_fixed(2) }
+pub fn meters(micrometers: Int) -> Text { units.meters(micrometers).to_fixed(2) }
+
+pub fn height(micrometers: Int) -> Text {
+  sign = if micrometers < 0 { "−" } else { "+" }
+  sign + meters(micrometers.abs())
+}
+
+expect flow(399_999) == "399.9"
+expect height(-4_200_000) == "−4.20"

@@ -1,0 +1,32 @@
+.duties :global(th) { height: auto; padding: 0.45rem 0.55rem; white-space: pre-line; }
+.duties :global(th *) { white-space: inherit; }
+
+/* A cell needs some height of its own before what's in it can fill it. */
+.duties :global(td) { height: 1px; padding: 2px; }
+.duties :global(td:first-child) { width: 6.5rem; min-width: 6.5rem; padding: 0.3rem 0.5rem; }
+
+.duty {
+  display: flex;
+  flex-direction: column;
+  align-items: stretch;
+  gap: 1px;
+  width: 100%;
+  min-width: 6.6rem;
+  height: 100%;
+  padding: 0.3rem 0.4rem;
+  color: var(--muted-foreground);
+  border-radius: 6px;
+  font-size: 0.72rem;
+  line-height: 1.3;
+}
+
+.rate { color: var(--foreground); font-size: 1rem; font-weight: 650; }
+.energy { color: var(--foreground); }
+.slow { color: var(--silt); font-weight: 600; }
+.duty:has(.slow) { background: var(--silt-tint); }
+
+.blank {
+  justify-content: center;
+  white-space: normal;
+  background: repeating-linear-gradient(135deg, var(--muted) 0 4px, transparent 4px 8px);
+}

@@ -1,0 +1,75 @@
+// The duty table: pump combinations down the side, and water levels along the top.
+import fields
+import extra/data_table
+import ../figures
+import ../rules/duty { Duty }
+import ../rules/duty_table { Row }
+import ../rules/station { Station }
+import ../wording
+import ./tags { PumpTags }
+
+data Line { at: Size, pumps: Text }
+pub Line is fields.Fields
+
+// A table that isn't paged draws only the rows in view, so this has one page with room for all.
+const one_page = data_table.Query { page_size: 100 }
+
+// A level's column has its position as its field.
+fn columns_for(station: Station) -> List<data_table.Column> {
+  var columns: List<data_table.Column> = [data_table.column("pumps", "Pumps", sortable: false)]
+  for i, level in station.levels {
+    label = "{level.name}\n{figures.height(level.height)} m"
+    columns.push(data_table.column("{i}", label, has_data: false))
+  }
+
+  columns
+}
+
+pub view DutyGrid(station: Station, rows: List<Row>) {
+  live lines = List.filled_by(rows.size, at => Line { at, pumps: station.name_of(rows[at].pumps) })
+  live columns = columns_for(station)
+  live table = data_table.table(@lines, line => "{line.at}", @columns, one_page)
+
+  <section class="panel" aria-labelledby="duty-title">
+    <hgroup>
+      <h2 id="duty-title">"Duty table"</h2>
+      <p class="note">"Each combination at each wet-well level, in meters NAP."</p>
+    </hgroup>
+    <data_table.Table
+      table={@table}
+      label="Duty table"
+      empty="No pump is available."
+      cards={false}
+      class="duties pin-first"
+    >
+      view cell(line, field) {
+        row = rows.get(line.at) else return
+        if field.to_int() is some(level) {
+          <DutyCell station={station} row={row} level={level}/>
+        } else {
+          <PumpTags station={station} pumps={row.pumps}/>
+        }
+      }
+    </data_table.Table>
+  </section>
+}
+
+view DutyCell(station: Station, row: Row, level: Size) {
+  cell = row.cells.get(level) else return
+
+  <div class="duty" class.blank={cell is not :running(_)}>
+    if cell is :running(duty) {
+      <Figures duty={duty}/>
+    } else {
+      <span>{wording.remark(station, row.pumps, cell)}</span>
+    }
+  </div>
+}
+
+view Figures(duty: Duty) {
+  <span><b class="rate">{figures.flow(duty.flow)}</b>" m³/h"</span>
+  <span><span class="energy">{wording.energy(duty)}</span>" kWh/m³"</span>
+  if duty.slowest() is some(speed) and speed.is_too_slow {
+    <span class="slow">"Settles, {figures.speed(speed.cm_a_second)} m/s"</span>
+  }
+}
