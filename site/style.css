@@ -14,7 +14,7 @@
   --bad: light-dark(#b3261e, #ff9a90);
 }
 
-body { background: var(--paper); font-variant-numeric: tabular-nums; }
+html, body { background: var(--paper); font-variant-numeric: tabular-nums; }
 h2 { font-size: 1.05rem; }
 h3 { font-size: 0.9rem; }
 
@@ -38,3 +38,4 @@ h3 { font-size: 0.9rem; }
 }
 
 .note { color: var(--muted-foreground); font-size: 0.78rem; line-height: 1.45; }
+.problem { color: var(--bad); font-size: 0.78rem; }

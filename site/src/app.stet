@@ -1,11 +1,18 @@
 import ./views/duty_grid { DutyGrid }
+import ./views/inputs { Inputs, Unfinished }
 import ./worksheet
 
 view Page() {
-  <main>
+  <div>
     <h1>"Pump Station Duty Table"</h1>
-    if worksheet.interpreted is :ready(station) {
-      <DutyGrid station={station} rows={worksheet.rows}/>
-    }
-  </main>
+    <main>
+      <Inputs/>
+      <div class="results">
+        match worksheet.interpreted {
+          :ready(station) => <DutyGrid station={station} rows={worksheet.rows}/>
+          :lacking(missing) => <Unfinished missing={missing}/>
+        }
+      </div>
+    </main>
+  </div>
 }

@@ -41,3 +41,4 @@ pub fn Sheet.blank() -> Sheet {
 }
 
 pub fn TypedPipe.cells(self) -> List<Text> { [@name, @length, @diameter, @friction, @fittings] }
+pub fn TypedLevel.cells(self) -> List<Text> { [@name, @height] }

@@ -1,0 +1,9 @@
+// Helpers for the page tests. The figures that those expect were worked out apart from this
+// program, in floating point, with the quadratic formula on each stretch of each curve.
+import test_tabs { BrowserTab, css }
+
+pub fn flows_in(tab: BrowserTab, row: Int) -> List<Text> {
+  tab.texts(css(".duties tr:nth-child({row}) :is(.rate, .blank)"))
+}
+
+pub fn problems_on(tab: BrowserTab) -> List<Text> { tab.texts(css(".problem")) }

@@ -1,0 +1,57 @@
+// Readings, pipes and levels are all typed into small tables, whose rows are lists of texts.
+import ./quantity { Quantity }
+import ./sheet { TypedLevel, TypedPipe }
+
+pub type Cells = List<Text>
+
+// What a column holds.
+pub type Entry = name | needed(Quantity) | optional(Quantity)
+
+pub fn Entry.quantity(self) -> Quantity? {
+  match self {
+    :name => none
+    :needed(quantity) | :optional(quantity) => quantity
+  }
+}
+
+pub fn Entry.label(self) -> Text { @quantity()?.label else "Name" }
+
+// A row that's wholly blank is only waiting to be used, so nothing in it is wrong.
+pub fn is_wrong(entries: [Entry], row: Cells, column: Size) -> Bool {
+  quantity = entries[column].quantity() else return false
+  if not row[column].is_blank() { return quantity.parse(row[column]) is none }
+  entries[column] is :needed(_) and row.any(cell => not cell.is_blank())
+}
+
+// Describes the first mistake in each row.
+pub fn problems(entries: [Entry], rows: [Cells]) -> List<Text> {
+  var found = List<Text>()
+  for i, row in rows {
+    for column, entry in entries {
+      if not is_wrong(entries, row, column) { continue }
+      quantity = entry.quantity() else continue
+      problem = if row[column].is_blank() {
+        "{quantity.label} is missing."
+      } else {
+        quantity.rule()
+      }
+
+      found.push("Row {i + 1}: {problem}")
+      break
+    }
+  }
+
+  found
+}
+
+pub const pipe_entries: List<Entry> = [
+  :name, :needed(:length), :needed(:diameter), :needed(:friction), :optional(:fittings),
+]
+
+pub fn pipe_from(row: Cells) -> TypedPipe {
+  TypedPipe { name: row[0], length: row[1], diameter: row[2], friction: row[3], fittings: row[4] }
+}
+
+pub const level_entries: List<Entry> = [:name, :needed(:level)]
+
+pub fn level_from(row: Cells) -> TypedLevel { TypedLevel { name: row[0], height: row[1] } }

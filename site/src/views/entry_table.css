@@ -1,0 +1,12 @@
+.entry-table { display: flex; flex-direction: column; gap: 0.25rem; outline: none; }
+
+.entries :global(table) { width: 100%; min-width: 0; table-layout: auto; }
+.entries :global(:is(th, td)) { height: auto; padding: 2px; border: 0; box-shadow: none; }
+.entries :global(th) { padding-inline: 0.3rem; font-size: 0.72rem; white-space: pre-line; vertical-align: top; }
+.entries :global(th *) { white-space: inherit; }
+.entries :global(:is(th, td):last-child) { width: 1.9rem !important; min-width: 0 !important; }
+
+input { width: 100%; min-width: 2.9rem; height: 1.85rem; min-height: 0; padding: 0 0.3rem; }
+input.name { min-width: min(6.6rem, 18vw); }
+
+.add { align-self: start; color: var(--primary-text); }
