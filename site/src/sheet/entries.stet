@@ -1,6 +1,6 @@
 // Readings, pipes and levels are all typed into small tables, whose rows are lists of texts.
 import ./quantity { Quantity }
-import ./sheet { TypedLevel, TypedPipe }
+import ./sheet { TypedLevel, TypedPipe, TypedReading }
 
 pub type Cells = List<Text>
 
@@ -55,3 +55,9 @@ pub fn pipe_from(row: Cells) -> TypedPipe {
 pub const level_entries: List<Entry> = [:name, :needed(:level)]
 
 pub fn level_from(row: Cells) -> TypedLevel { TypedLevel { name: row[0], height: row[1] } }
+
+pub const reading_entries: List<Entry> = [:needed(:flow), :needed(:head), :optional(:power)]
+
+pub fn reading_from(row: Cells) -> TypedReading {
+  TypedReading { flow: row[0], head: row[1], power: row[2] }
+}

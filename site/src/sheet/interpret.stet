@@ -51,7 +51,7 @@ fn slot_of(typed: TypedPump, name: Str) -> Slot {
   Slot { name, is_available: typed.is_available, pump: pump_of(typed, name) }
 }
 
-fn pump_of(typed: TypedPump, name: Str) -> Pump? {
+pub fn pump_of(typed: TypedPump, name: Str) -> Pump? {
   curve = curve_of(typed) catch _ { return none }
   branch = try pipeline_of(typed.branch, "{name} ")
   percent = try Quantity.efficiency.parse(typed.efficiency)

@@ -40,5 +40,15 @@ pub fn Sheet.blank() -> Sheet {
   Sheet { pumps: [TypedPump { name: "P1" }], main: [TypedPipe {}], levels: [TypedLevel {}] }
 }
 
+// The pump gets the first free name of P1, P2 and so on.
+pub fn Sheet.add_pump(edit self, pump: TypedPump) {
+  require @pumps.size < max_pumps
+
+  var number = 1
+  while @pumps.any(other => other.name == "P{number}") { number += 1 }
+  @pumps.push(TypedPump { ..pump, name: "P{number}" })
+}
+
+pub fn TypedReading.cells(self) -> List<Text> { [@flow, @head, @power] }
 pub fn TypedPipe.cells(self) -> List<Text> { [@name, @length, @diameter, @friction, @fittings] }
 pub fn TypedLevel.cells(self) -> List<Text> { [@name, @height] }

@@ -3,13 +3,15 @@ import widgets/tabs
 import ../sheet/interpret { Missing }
 import ./levels_form { LevelsForm }
 import ./pipes_form { PipesForm }
+import ./pumps_form { PumpsForm }
 
 table Form | title: Str {
+  pumps    | "Pumps"
   pipes    | "Pipes"
   levels   | "Levels"
 }
 
-var shown = Form.pipes
+var shown = Form.pumps
 
 pub view Inputs() {
   <aside class="panel inputs" aria-label="The station">
@@ -24,6 +26,7 @@ pub view Inputs() {
     </tabs.Tabs>
     <tabs.Panel id="forms" class="form">
       match @shown {
+        :pumps => <PumpsForm/>
         :pipes => <PipesForm/>
         :levels => <LevelsForm/>
       }

@@ -1,0 +1,51 @@
+import test_tabs { css, open_tab }
+import ../reading_back { flows_in, problems_on }
+
+with test_tabs
+
+test "a pump that's switched off leaves the table" {
+  tab = open_tab("/")
+  tab.click("P2 available")
+  expect tab.texts(css(".duties .tags")) == ["P1", "P3", "P1 + P3"]
+  expect flows_in(tab, 3)[0] == "476.8"
+}
+
+test "without its last reading, a pump has no flow beyond the one before" {
+  tab = open_tab("/")
+  tab.click("Remove reading 5")
+  expect flows_in(tab, 1) == ["427.4", "440.2", "Beyond readings", "Beyond readings"]
+}
+
+test "a mistyped reading is explained, and the other pumps keep their figures" {
+  tab = open_tab("/")
+  tab.type("Head of reading 3", "190")
+  expect problems_on(tab)[0].starts_with("The head doesn't fall from 150.0 to 300.0 m³/h.")
+  expect flows_in(tab, 1)[0] == "Needs data" and flows_in(tab, 2)[0] == "406.7"
+  tab.type("Flow of reading 3", "150")
+  expect problems_on(tab) == ["Two readings are at 150.0 m³/h. Keep one of them."]
+}
+
+// 15.600 m × 9.81 / 3600 is 0.04251 kWh/m³.
+test "energy is marked as an estimate where the power is missing" {
+  tab = open_tab("/")
+  tab.type("Power of reading 3", "")
+  tab.type("Overall efficiency", "50")
+  expect tab.texts(css(".duties .energy"))[..4] == ["≈0.0850", "≈0.0832", "0.0573", "0.0557"]
+}
+
+test "a new pump takes the first free name, and needs readings" {
+  tab = open_tab("/")
+  tab.click("Remove P1")
+  tab.click("Add pump")
+  expect tab.texts(css(".duties .tags"))[..3] == ["P2", "P3", "P1"]
+  expect problems_on(tab) == ["A curve needs at least two readings."]
+}
+
+test "six pumps show 63 different combinations, even if two have one name" {
+  tab = open_tab("/")
+  for name in ["P1", "P4", "P5"] { tab.click("Copy {name}") }
+  tab.type("Pump name", "P1")
+  shown = tab.texts(css(".duties .tags"))
+  expect shown.size == 63 and Set.of(shown).size == 63
+  expect tab.is_disabled("Add pump") and tab.is_disabled("Copy P1 (2)")
+}
