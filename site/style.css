@@ -39,3 +39,11 @@ h3 { font-size: 0.9rem; }
 
 .note { color: var(--muted-foreground); font-size: 0.78rem; line-height: 1.45; }
 .problem { color: var(--bad); font-size: 0.78rem; }
+
+.caution {
+  padding: 0.35rem 0.6rem;
+  color: var(--silt);
+  background: var(--silt-tint);
+  border-radius: 6px;
+  font-size: 0.82rem;
+}

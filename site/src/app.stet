@@ -1,3 +1,4 @@
+import ./views/advice_panel { AdvicePanel }
 import ./views/duty_grid { DutyGrid }
 import ./views/inputs { Inputs, Unfinished }
 import ./worksheet
@@ -9,7 +10,10 @@ view Page() {
       <Inputs/>
       <div class="results">
         match worksheet.interpreted {
-          :ready(station) => <DutyGrid station={station} rows={worksheet.rows}/>
+          :ready(station) => {
+            <AdvicePanel station={station} rows={worksheet.rows}/>
+            <DutyGrid station={station} rows={worksheet.rows} inflow={worksheet.inflow}/>
+          }
           :lacking(missing) => <Unfinished missing={missing}/>
         }
       </div>

@@ -4,9 +4,10 @@ import ./rules/combination { Combination }
 import ./rules/duty { Cell, Duty }
 import ./rules/station { Station }
 
-pub fn energy(duty: Duty) -> Text {
-  mark = if duty.is_estimate() { "≈" } else { "" }
-  mark + figures.energy(duty.energy)
+pub fn energy(duty: Duty) -> Text { marked(figures.energy(duty.energy), duty.is_estimate()) }
+
+pub fn marked(figure: Str, is_estimate: Bool) -> Text {
+  if is_estimate { "≈{figure}" } else { figure }
 }
 
 // A few words on what's wrong, or none if nothing is.

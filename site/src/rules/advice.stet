@@ -54,6 +54,10 @@ pub fn advise_without(lost: Position, rows: [Row], level: Size, inflow: Int) -> 
   advise(rows.filter(row => not row.pumps.has(lost)), level, inflow)
 }
 
+pub fn pick_for(rows: [Row], level: Size, inflow: Int?) -> Combination? {
+  advise(rows, level, try inflow).pick()?.pumps
+}
+
 // The most economical choice that also keeps solids moving in every pipe.
 pub fn cheapest_clean(rows: [Row], level: Size, inflow: Int) -> Choice? {
   claim if result is some(choice) {

@@ -22,6 +22,13 @@ pub fn Duty.settles(self) -> Bool { @speeds.any(speed => speed.is_too_slow) }
 pub fn Duty.slowest(self) -> Speed? { @speeds.min_by(speed => speed.cm_a_second) }
 pub fn Duty.is_estimate(self) -> Bool { @shares.any(share => share.power.is_estimate) }
 
+// The pumps switch on and off, and run just long enough to clear the inflow.
+pub fn Duty.hours_a_day(self, inflow: Int) -> F64 { 24.0 * F64(inflow) / F64(@flow) }
+
+pub fn Duty.kwh_a_day(self, inflow: Int) -> F64 {
+  24.0 * units.cubic_meters(inflow) * F64(@energy) / 1e6
+}
+
 pub fn cell_for(station: Station, combination: Combination, level: Level) -> Cell {
   // A flow is only ever shown if it's the balance of all these pumps together.
   claim if result is :running(duty) {

@@ -23,6 +23,8 @@
 .rate { color: var(--foreground); font-size: 1rem; font-weight: 650; }
 .energy { color: var(--foreground); }
 .slow { color: var(--silt); font-weight: 600; }
+.pick { color: var(--good); font-weight: 600; }
+.best { background: var(--good-tint); }
 .duty:has(.slow) { background: var(--silt-tint); }
 
 .blank {

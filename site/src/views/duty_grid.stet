@@ -2,6 +2,7 @@
 import fields
 import extra/data_table
 import ../figures
+import ../rules/advice { pick_for }
 import ../rules/duty { Duty }
 import ../rules/duty_table { Row }
 import ../rules/station { Station }
@@ -25,7 +26,8 @@ fn columns_for(station: Station) -> List<data_table.Column> {
   columns
 }
 
-pub view DutyGrid(station: Station, rows: List<Row>) {
+pub view DutyGrid(station: Station, rows: List<Row>, inflow: Int?) {
+  live picks = List.filled_by(station.levels.size, level => pick_for(rows, level, inflow))
   live lines = List.filled_by(rows.size, at => Line { at, pumps: station.name_of(rows[at].pumps) })
   live columns = columns_for(station)
   live table = data_table.table(@lines, line => "{line.at}", @columns, one_page)
@@ -45,7 +47,12 @@ pub view DutyGrid(station: Station, rows: List<Row>) {
       view cell(line, field) {
         row = rows.get(line.at) else return
         if field.to_int() is some(level) {
-          <DutyCell station={station} row={row} level={level}/>
+          <DutyCell
+            station={station}
+            row={row}
+            level={level}
+            is_best={@picks.get(level) == some(some(row.pumps))}
+          />
         } else {
           <PumpTags station={station} pumps={row.pumps}/>
         }
@@ -54,12 +61,13 @@ pub view DutyGrid(station: Station, rows: List<Row>) {
   </section>
 }
 
-view DutyCell(station: Station, row: Row, level: Size) {
+view DutyCell(station: Station, row: Row, level: Size, is_best: Bool) {
   cell = row.cells.get(level) else return
 
-  <div class="duty" class.blank={cell is not :running(_)}>
+  <div class="duty" class.best={is_best} class.blank={cell is not :running(_)}>
     if cell is :running(duty) {
       <Figures duty={duty}/>
+      if is_best { <span class="pick">"Most economical"</span> }
     } else {
       <span>{wording.remark(station, row.pumps, cell)}</span>
     }

@@ -1,0 +1,153 @@
+// The expected inflow, what to run for it, and what happens if a pump is lost.
+import icons { Icon }
+import ../figures
+import ../rules/advice { Choice, Verdict, advise, advise_without, cheapest_clean, unanswered }
+import ../rules/duty_table { Row }
+import ../rules/station { Station }
+import ../selection
+import ../wording
+import ../worksheet
+import ./number_field { NumberField }
+import ./tags { PumpTag, PumpTags }
+
+pub view AdvicePanel(station: Station, rows: List<Row>) {
+  <section class="panel advice" aria-label="Advice">
+    <div class="question">
+      <NumberField
+        kind={:inflow}
+        text={worksheet.typed.inflow}
+        is_optional={true}
+        on.change={worksheet.change(it => it.inflow = copy value)}
+      />
+      <label>
+        "At water level"
+        <select
+          aria-label="At water level"
+          value={station.levels[selection.level].name}
+          on.change={selection.choose_level(value)}
+        >
+          for level in station.levels key level.name {
+            <option value={level.name}>"{level.name}, {figures.height(level.height)} m"</option>
+          }
+        </select>
+      </label>
+    </div>
+    if worksheet.inflow is some(inflow) {
+      <Recommendation station={station} rows={rows} level={selection.level} inflow={inflow}/>
+      <LossTest station={station} rows={rows} level={selection.level} inflow={inflow}/>
+    } else {
+      <p class="invitation muted">
+        "Type an inflow to find the most economical pumps, and to test losing one."
+      </p>
+    }
+  </section>
+}
+
+view Recommendation(station: Station, rows: List<Row>, level: Size, inflow: Int) {
+  left_out = unanswered(rows, level)
+
+  <div class="recommendation">
+    <h2>"Most economical"</h2>
+    match advise(rows, level, inflow) {
+      :met(choice) => {
+        <p class="headline">"Run " <PumpTags station={station} pumps={choice.pumps}/></p>
+        <Costs choice={choice} inflow={inflow}/>
+        if choice.duty.settles() {
+          <p class="caution">
+            "Sewage may settle. {cleaner_way(station, cheapest_clean(rows, level, inflow))}"
+          </p>
+        }
+      }
+      :short(most) => <NoPick headline="Nothing is enough" station={station} most={most}/>
+      :unknown(most) => <NoPick
+        headline="Nothing is known to be enough"
+        station={station}
+        most={most}
+      />
+    }
+    if left_out > 0 {
+      <p class="note">
+        "Left out for lack of data: {left_out.with_noun("combination", "combinations")}."
+      </p>
+    }
+  </div>
+}
+
+view Costs(choice: Choice, inflow: Int) {
+  duty = choice.duty
+
+  <ul class="costs">
+    <li><b>{figures.flow(duty.flow)}</b>" m³/h"</li>
+    <li><b>{wording.energy(duty)}</b>" kWh/m³"</li>
+    <li><b>{duty.hours_a_day(inflow).to_fixed(1)}</b>" hours a day"</li>
+    <li>
+      <b>{wording.marked(duty.kwh_a_day(inflow).to_fixed(0), duty.is_estimate())}</b>" kWh a day"
+    </li>
+  </ul>
+}
+
+view NoPick(headline: Str, station: Station, most: Choice?) {
+  <p class="headline fails">{headline}</p>
+  if most is some(choice) {
+    <p>
+      "The most in the table is {figures.flow(choice.duty.flow)} m³/h, from {station.name_of(choice.pumps)}."
+    </p>
+  }
+}
+
+fn cleaner_way(station: Station, clean: Choice?) -> Text {
+  choice = clean else return "Nothing in the table meets the inflow without that risk."
+  "{station.name_of(choice.pumps)} keeps it moving, at {wording.energy(choice.duty)} kWh/m³."
+}
+
+// They're in order from the best to the worst.
+table Outcome | headline: Str             | tone: Literal {
+  covered     | "Still covered"           | "holds"
+  uncertain   | "Not known to be covered" | "doubt"
+  uncovered   | "Not covered"             | "fails"
+}
+
+table outcome_of(verdict: Verdict) -> Outcome {
+  :met(_)     => :covered
+  :unknown(_) => :uncertain
+  :short(_)   => :uncovered
+}
+
+view LossTest(station: Station, rows: List<Row>, level: Size, inflow: Int) {
+  pumps = station.available().positions()
+  verdicts = pumps.map(lost => advise_without(lost, rows, level, inflow))
+  worst = verdicts.map(outcome_of).max_by(outcome => Int(outcome)) else return
+
+  <div class="loss-test">
+    <h2>"If one pump is lost"</h2>
+    <p class="headline {worst.tone}">
+      <Icon name={if worst is :covered { icons.shield_check } else { icons.shield_alert }}/>
+      {worst.headline}
+    </p>
+    <ul class="losses">
+      for i, lost in pumps key lost {
+        <li>
+          <span class="muted">
+            "Without " <PumpTag position={lost} name={station.slots[lost].name}/>" "
+          </span>
+          <span class.fails={verdicts[i] is :short(_)}>
+            {fallback(station, verdicts[i], inflow)}
+          </span>
+        </li>
+      }
+    </ul>
+  </div>
+}
+
+fn fallback(station: Station, verdict: Verdict, inflow: Int) -> Text {
+  match verdict {
+    :met(choice) => {
+      warning = if choice.duty.settles() { ", but may settle" } else { "" }
+      "{station.name_of(choice.pumps)} gives {figures.flow(choice.duty.flow)} m³/h{warning}"
+    }
+    :short(some(most)) =>
+      "{station.name_of(most.pumps)} is {figures.shortfall(inflow - most.duty.flow)} m³/h short"
+    :short(none) => "nothing is pumped"
+    :unknown(_) => "the readings can't tell"
+  }
+}
