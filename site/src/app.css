@@ -9,6 +9,12 @@ main {
 }
 
 .results { container-type: inline-size; display: flex; flex-direction: column; gap: 0.75rem; }
+.workings { display: grid; grid-template-columns: minmax(0, 1fr); gap: 0.75rem; align-items: start; }
+
+@container (min-width: 57rem) {
+  .workings { grid-template-columns: minmax(36.5rem, 3fr) minmax(0, 2fr); }
+  .workings :global(.detail) { position: sticky; top: 0.75rem; }
+}
 
 @media screen and (min-width: 64rem) {
   main { grid-template-columns: 25rem minmax(0, 1fr); }

@@ -1,4 +1,7 @@
+import ./rules/station { Station }
+import ./selection
 import ./views/advice_panel { AdvicePanel }
+import ./views/detail_panel { DetailPanel }
 import ./views/duty_grid { DutyGrid }
 import ./views/inputs { Inputs, Unfinished }
 import ./worksheet
@@ -10,13 +13,20 @@ view Page() {
       <Inputs/>
       <div class="results">
         match worksheet.interpreted {
-          :ready(station) => {
-            <AdvicePanel station={station} rows={worksheet.rows}/>
-            <DutyGrid station={station} rows={worksheet.rows} inflow={worksheet.inflow}/>
-          }
+          :ready(station) => <Results station={station}/>
           :lacking(missing) => <Unfinished missing={missing}/>
         }
       </div>
     </main>
+  </div>
+}
+
+view Results(station: Station) {
+  <AdvicePanel station={station} rows={worksheet.rows}/>
+  <div class="workings">
+    <DutyGrid station={station} rows={worksheet.rows} inflow={worksheet.inflow}/>
+    if selection.row is some(row) {
+      <DetailPanel station={station} rows={worksheet.rows} row={row} level={selection.level}/>
+    }
   </div>
 }

@@ -7,3 +7,8 @@ pub fn flows_in(tab: BrowserTab, row: Int) -> List<Text> {
 }
 
 pub fn problems_on(tab: BrowserTab) -> List<Text> { tab.texts(css(".problem")) }
+
+// Rows and levels count from 1.
+pub fn cell_at(row: Int, level: Int) -> Text {
+  css(".duties tr:nth-child({row}) td:nth-child({level + 1}) button")
+}

@@ -1,8 +1,10 @@
 // What the page says about a cell.
 import ./figures
+import ./rules/balance { Overrun }
 import ./rules/combination { Combination }
-import ./rules/duty { Cell, Duty }
-import ./rules/station { Station }
+import ./rules/curve { Curve }
+import ./rules/duty { Cell, Duty, Speed }
+import ./rules/station { Slot, Station }
 
 pub fn energy(duty: Duty) -> Text { marked(figures.energy(duty.energy), duty.is_estimate()) }
 
@@ -10,7 +12,7 @@ pub fn marked(figure: Str, is_estimate: Bool) -> Text {
   if is_estimate { "≈{figure}" } else { figure }
 }
 
-// A few words on what's wrong, or none if nothing is.
+// Says in a few words what's wrong, and is empty if nothing is.
 pub fn remark(station: Station, pumps: Combination, cell: Cell) -> Text {
   match cell {
     :running(duty) => if duty.settles() { "Settles" } else { "" }
@@ -23,4 +25,42 @@ pub fn remark(station: Station, pumps: Combination, cell: Cell) -> Text {
 
 fn names(station: Station, positions: [Int]) -> Text {
   positions.map(position => copy station.slots[position].name).join(" and ")
+}
+
+pub fn head_story(duty: Duty, lift: Int) -> Text {
+  parts = "{figures.meters(lift)} m of lift and {figures.meters(duty.head - lift)} m lost"
+  "The outlet pressure is {figures.meters(duty.head)} m: {parts} in the main."
+}
+
+pub fn warnings(station: Station, cell: Cell) -> List<Text> {
+  match cell {
+    :running(duty) => duty.speeds.filter(speed => speed.is_too_slow).map(settling_warning)
+    :shut_out(shut) => shut.map(pump => shut_warning(station.slots[pump]))
+    :off_curve(overruns) => overruns.map(it => overrun_warning(station.slots[it.pump], it))
+    :needs_data => ["A pump's readings, own pipes or efficiency are missing or wrong. See Pumps."]
+  }
+}
+
+fn settling_warning(speed: Speed) -> Text {
+  "Sewage may settle in {speed.pipe}, where it moves at {figures.speed(speed.cm_a_second)} m/s."
+}
+
+fn shut_warning(slot: Slot) -> Text {
+  "{slot.name} lifts {figures.meters(curve_in(slot).first().head)} m at most, "
+    + "too little to open its check valve here. It would run and move nothing."
+}
+
+fn overrun_warning(slot: Slot, overrun: Overrun) -> Text {
+  curve = curve_in(slot)
+  (problem, reading, direction) = match overrun.end {
+    :first => ("be pushed back before its first", curve.first(), "lower")
+    :last => ("run past its last", curve.last(), "higher")
+  }
+
+  "{slot.name} would {problem} reading, at {figures.flow(reading.flow)} m³/h. "
+    + "Test it at a {direction} flow to fill this cell."
+}
+
+fn curve_in(slot: Slot) -> Curve {
+  slot.pump?.curve else panic("a pump that was balanced has a curve")
 }

@@ -21,3 +21,15 @@ fn row_for(station: Station, pumps: Combination) -> Row {
 
   Row { pumps, cells: station.levels.map(level => cell_for(station, pumps, level)) }
 }
+
+// What these pumps' solo flows add up to. It's shown only to say how far off that sum is.
+pub fn solo_sum(rows: [Row], pumps: Combination, level: Size) -> Int? {
+  var sum = 0
+  for row in rows {
+    if row.pumps.positions().size > 1 or not row.pumps.is_part_of(pumps) { continue }
+    :running(duty) = row.cells[level] else return none
+    sum += duty.flow
+  }
+
+  sum
+}

@@ -10,6 +10,11 @@ import ../worksheet
 import ./number_field { NumberField }
 import ./tags { PumpTag, PumpTags }
 
+fn set_inflow(text: Str) {
+  worksheet.change(it => it.inflow = text)
+  selection.follow_pick()
+}
+
 pub view AdvicePanel(station: Station, rows: List<Row>) {
   <section class="panel advice" aria-label="Advice">
     <div class="question">
@@ -17,7 +22,7 @@ pub view AdvicePanel(station: Station, rows: List<Row>) {
         kind={:inflow}
         text={worksheet.typed.inflow}
         is_optional={true}
-        on.change={worksheet.change(it => it.inflow = copy value)}
+        on.change={set_inflow(value)}
       />
       <label>
         "At water level"
@@ -128,7 +133,7 @@ view LossTest(station: Station, rows: List<Row>, level: Size, inflow: Int) {
       for i, lost in pumps key lost {
         <li>
           <span class="muted">
-            "Without " <PumpTag position={lost} name={station.slots[lost].name}/>" "
+            "Without " <PumpTag position={lost} name={station.slots[lost].name}/>": "
           </span>
           <span class.fails={verdicts[i] is :short(_)}>
             {fallback(station, verdicts[i], inflow)}

@@ -12,9 +12,9 @@ test "an inflow gets a pick, its costs and a test of each loss" {
   expect headlines(tab) == ["Run P1", "Still covered"]
   expect tab.texts(css(".costs b")) == ["427.4", "0.0600", "22.5", "576"]
   expect losses(tab) == [
-    "Without P1 P2 gives 406.7 m³/h",
-    "Without P2 P1 gives 427.4 m³/h",
-    "Without P3 P1 gives 427.4 m³/h",
+    "Without P1: P2 gives 406.7 m³/h",
+    "Without P2: P1 gives 427.4 m³/h",
+    "Without P3: P1 gives 427.4 m³/h",
   ]
 }
 
@@ -24,9 +24,9 @@ test "each level has its own pick" {
   expect best_flows(tab) == ["534.9", "492.7", "512.0", "534.4"]
   expect headlines(tab) == ["Run P1 + P2", "Not covered"]
   expect losses(tab) == [
-    "Without P1 P2 + P3 is 15.0 m³/h short",
-    "Without P2 P1 + P3 is 3.2 m³/h short",
-    "Without P3 P1 + P2 gives 534.9 m³/h",
+    "Without P1: P2 + P3 is 15.0 m³/h short",
+    "Without P2: P1 + P3 is 3.2 m³/h short",
+    "Without P3: P1 + P2 gives 534.9 m³/h",
   ]
   tab.type("At water level", "Start, −3.40 m")
   expect headlines(tab) == ["Run P1 + P3", "Still covered"]
@@ -45,7 +45,7 @@ test "a pick that settles says so, and names one that doesn't" {
   tab.type("Expected inflow", "200")
   expect headlines(tab)[0] == "Run P3"
   expect tab.is_visible("Sewage may settle. P1 keeps it moving, at 0.0600 kWh/m³.")
-  expect losses(tab)[0] == "Without P1 P3 gives 278.6 m³/h, but may settle"
+  expect losses(tab)[0] == "Without P1: P3 gives 278.6 m³/h, but may settle"
 }
 
 test "nothing is recommended for an inflow that's too great" {
@@ -60,10 +60,10 @@ test "a standby pump that's beyond its readings isn't counted on" {
   tab.click("P3 available")
   tab.type("At water level", "Overflow, −1.20 m")
   expect headlines(tab) == ["Run P1", "Not known to be covered"]
-  expect losses(tab) == ["Without P1 the readings can't tell", "Without P2 P1 gives 471.5 m³/h"]
+  expect losses(tab) == ["Without P1: the readings can't tell", "Without P2: P1 gives 471.5 m³/h"]
   expect tab.is_visible("Left out for lack of data: 1 combination.")
   tab.click("P2 available")
-  expect losses(tab) == ["Without P1 nothing is pumped"]
+  expect losses(tab) == ["Without P1: nothing is pumped"]
 }
 
 test "there's no advice without a valid inflow" {

@@ -9,6 +9,7 @@
   display: flex;
   flex-direction: column;
   align-items: stretch;
+  justify-content: start;
   gap: 1px;
   width: 100%;
   min-width: 6.6rem;
@@ -17,8 +18,13 @@
   color: var(--muted-foreground);
   border-radius: 6px;
   font-size: 0.72rem;
+  font-weight: 400;
   line-height: 1.3;
+  text-align: start;
 }
+
+.duty:hover { box-shadow: inset 0 0 0 1px var(--primary-text); }
+.duty[aria-pressed="true"] { box-shadow: inset 0 0 0 2px var(--primary-text); }
 
 .rate { color: var(--foreground); font-size: 1rem; font-weight: 650; }
 .energy { color: var(--foreground); }

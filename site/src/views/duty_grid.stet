@@ -6,6 +6,7 @@ import ../rules/advice { pick_for }
 import ../rules/duty { Duty }
 import ../rules/duty_table { Row }
 import ../rules/station { Station }
+import ../selection
 import ../wording
 import ./tags { PumpTags }
 
@@ -35,7 +36,9 @@ pub view DutyGrid(station: Station, rows: List<Row>, inflow: Int?) {
   <section class="panel" aria-labelledby="duty-title">
     <hgroup>
       <h2 id="duty-title">"Duty table"</h2>
-      <p class="note">"Each combination at each wet-well level, in meters NAP."</p>
+      <p class="note">
+        "Each combination at each wet-well level, in meters NAP. Choose a cell to look inside it."
+      </p>
     </hgroup>
     <data_table.Table
       table={@table}
@@ -62,16 +65,27 @@ pub view DutyGrid(station: Station, rows: List<Row>, inflow: Int?) {
 }
 
 view DutyCell(station: Station, row: Row, level: Size, is_best: Bool) {
+  fn choose() {
+    selection.choose_level(station.levels[level].name)
+    selection.choose_pumps(station.name_of(row.pumps))
+  }
+
   cell = row.cells.get(level) else return
 
-  <div class="duty" class.best={is_best} class.blank={cell is not :running(_)}>
+  <button
+    class="plain duty"
+    aria-pressed={selection.level == level and selection.row?.pumps == row.pumps}
+    on.click={choose()}
+    class.best={is_best}
+    class.blank={cell is not :running(_)}
+  >
     if cell is :running(duty) {
       <Figures duty={duty}/>
       if is_best { <span class="pick">"Most economical"</span> }
     } else {
       <span>{wording.remark(station, row.pumps, cell)}</span>
     }
-  </div>
+  </button>
 }
 
 view Figures(duty: Duty) {

@@ -1,0 +1,63 @@
+// What lies behind one cell of the table.
+import ../figures
+import ../rules/duty { Duty }
+import ../rules/duty_table { Row, solo_sum }
+import ../rules/station { Station }
+import ../wording
+import ./tags { PumpTag, PumpTags }
+
+pub view DetailPanel(station: Station, rows: List<Row>, row: Row, level: Size) {
+  cell = row.cells[level]
+
+  <section class="panel detail" aria-label="The chosen cell">
+    <h2><PumpTags station={station} pumps={row.pumps}/>" at {station.levels[level].name}"</h2>
+    for sentence in wording.warnings(station, cell) { <p class="caution">{sentence}</p> }
+    if cell is :running(duty) {
+      <p class="story">
+        {wording.head_story(duty, station.system_at(station.levels[level]).lift)}
+        if duty.shares.size > 1 and solo_sum(rows, row.pumps, level) is some(sum) {
+          " Their solo flows add up to {figures.flow(sum)} m³/h, and together they give "
+          "{figures.flow(duty.flow)}."
+        }
+      </p>
+      <Shares station={station} duty={duty}/>
+      <Speeds duty={duty} min_speed={station.min_speed}/>
+    }
+  </section>
+}
+
+view Shares(station: Station, duty: Duty) {
+  <ul class="shares" aria-label="Each pump's part">
+    for share in duty.shares key share.pump {
+      kilowatts = wording.marked((share.power.watts / 1000.0).to_fixed(1), share.power.is_estimate)
+      <li>
+        <PumpTag position={share.pump} name={station.slots[share.pump].name}/>
+        " {figures.flow(share.flow)} m³/h at {figures.meters(share.head)} m, drawing {kilowatts} kW"
+      </li>
+    }
+  </ul>
+}
+
+view Speeds(duty: Duty, min_speed: Int) {
+  fastest = duty.speeds.map(speed => speed.cm_a_second).max() else 0
+  full_scale = max(fastest, min_speed) + 1
+
+  <div>
+    <h3>
+      "Speed in each pipe "
+      <span class="note">"(settles below {figures.speed(min_speed)} m/s)"</span>
+    </h3>
+    <ul class="speeds">
+      for i, speed in duty.speeds key i {
+        <li class.too-slow={speed.is_too_slow}>
+          <span>"{speed.pipe} "</span>
+          <span class="gauge">
+            <span class="bar" style.width="{100 * speed.cm_a_second / full_scale}%"></span>
+            <span class="limit" style.left="{100 * min_speed / full_scale}%"></span>
+          </span>
+          <span>"{figures.speed(speed.cm_a_second)} m/s"</span>
+        </li>
+      }
+    </ul>
+  </div>
+}

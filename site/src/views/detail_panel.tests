@@ -1,0 +1,59 @@
+import test_tabs { BrowserTab, css, open_tab }
+import ../reading_back { cell_at }
+
+with test_tabs
+
+fn title(tab: BrowserTab) -> Text { tab.texts(css(".detail h2")).join("") }
+fn cautions(tab: BrowserTab) -> List<Text> { tab.texts(css(".detail .caution")) }
+
+test "a cell shows each pump's part, and the speed in each pipe" {
+  tab = open_tab("/")
+  tab.click(cell_at(5, 2))
+  expect title(tab) == "P1 + P3 at Start"
+  expect tab.texts(css(".story")) == [
+    "The outlet pressure is 16.33 m: 7.20 m of lift and 9.13 m lost in the main. "
+      + "Their solo flows add up to 731.9 m³/h, and together they give 492.7.",
+  ]
+  expect tab.texts(css(".shares li"))
+    == ["P1 378.7 m³/h at 16.90 m, drawing 24.9 kW", "P3 113.9 m³/h at 16.46 m, drawing 10.3 kW"]
+  expect tab.texts(css(".speeds li")) == [
+    "Station header 1.42 m/s",
+    "Polder main 1.08 m/s",
+    "Dike crossing 1.38 m/s",
+    "P1 Riser 2.14 m/s",
+    "P3 Riser 1.00 m/s",
+  ]
+}
+
+test "each kind of warning is explained" {
+  tab = open_tab("/")
+  tab.click(cell_at(3, 1))
+  expect cautions(tab) == ["Sewage may settle in Polder main, where it moves at 0.61 m/s."]
+  tab.click(cell_at(2, 4))
+  expect cautions(tab) == [
+    "P2 would run past its last reading, at 450.0 m³/h. Test it at a higher flow to fill this cell.",
+  ]
+  tab.click(cell_at(7, 1))
+  expect cautions(tab) == [
+    "P3 lifts 18.40 m at most, too little to open its check valve here. It would run and move nothing.",
+  ]
+  tab.click("Edit P3")
+  tab.click("Remove reading 1")
+  expect cautions(tab) == [
+    "P3 would be pushed back before its first reading, at 100.0 m³/h. Test it at a lower flow to fill this cell.",
+  ]
+}
+
+test "the chosen cell stays put, until it's gone or a new inflow is typed" {
+  tab = open_tab("/")
+  tab.click(cell_at(6, 3))
+  tab.click("Remove P1")
+  expect title(tab) == "P2 + P3 at High"
+  tab.type("Expected inflow", "100")
+  expect title(tab) == "P3 at High"
+  tab.click(cell_at(2, 3))
+  tab.click("P3 available")
+  expect title(tab) == "P2 at High"
+  tab.click("P2 available")
+  expect title(tab) == "" and tab.is_visible("No pump is available.")
+}
