@@ -7,6 +7,7 @@
   --radius: 8px;
   --paper: light-dark(#eef2f4, #0c1319);
   --water: light-dark(#2f86b8, #4aa3d6);
+  --main: light-dark(#cf7a12, #f0a94a);
   --good: light-dark(#14683f, #6fd6a0);
   --good-tint: light-dark(#e2f4e9, #12301f);
   --silt: light-dark(#8a4f00, #f0b75e);

@@ -26,7 +26,13 @@ view Results(station: Station) {
   <div class="workings">
     <DutyGrid station={station} rows={worksheet.rows} inflow={worksheet.inflow}/>
     if selection.row is some(row) {
-      <DetailPanel station={station} rows={worksheet.rows} row={row} level={selection.level}/>
+      <DetailPanel
+        station={station}
+        rows={worksheet.rows}
+        row={row}
+        level={selection.level}
+        inflow={worksheet.inflow}
+      />
     }
   </div>
 }

@@ -16,5 +16,9 @@ pub fn height(micrometers: Int) -> Text {
   sign + meters(micrometers.abs())
 }
 
+pub fn tick(value: F64) -> Text {
+  if value == value.round() { value.to_fixed(0) } else { "{value}" }
+}
+
 expect flow(399_999) == "399.9"
 expect height(-4_200_000) == "−4.20"

@@ -12,3 +12,7 @@ pub fn problems_on(tab: BrowserTab) -> List<Text> { tab.texts(css(".problem")) }
 pub fn cell_at(row: Int, level: Int) -> Text {
   css(".duties tr:nth-child({row}) td:nth-child({level + 1}) button")
 }
+
+pub fn number_in(tab: BrowserTab, selector: Str, attribute: Str) -> F64 {
+  tab.attribute(css(selector), attribute)?.to_float() else panic("that attribute isn't a number")
+}

@@ -4,13 +4,15 @@ import ../rules/duty { Duty }
 import ../rules/duty_table { Row, solo_sum }
 import ../rules/station { Station }
 import ../wording
+import ./chart { Chart }
 import ./tags { PumpTag, PumpTags }
 
-pub view DetailPanel(station: Station, rows: List<Row>, row: Row, level: Size) {
+pub view DetailPanel(station: Station, rows: List<Row>, row: Row, level: Size, inflow: Int?) {
   cell = row.cells[level]
 
   <section class="panel detail" aria-label="The chosen cell">
     <h2><PumpTags station={station} pumps={row.pumps}/>" at {station.levels[level].name}"</h2>
+    <Chart station={station} row={row} level={level} inflow={inflow}/>
     for sentence in wording.warnings(station, cell) { <p class="caution">{sentence}</p> }
     if cell is :running(duty) {
       <p class="story">

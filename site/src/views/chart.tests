@@ -1,0 +1,50 @@
+import test_tabs { BrowserTab, css, open_tab }
+import ../reading_back { cell_at, number_in }
+
+with test_tabs
+
+// Turns a place in the drawing back into m³/h and meters, for a head axis from 0 to 25 m.
+fn read_off(x: F64, y: F64, last_flow: F64) -> Text {
+  flow = (x - left) / (right - left) * last_flow
+  head = (bottom - y) / (bottom - top) * 25.0
+  "{flow.to_fixed(0)} at {head.to_fixed(1)}"
+}
+
+fn ends_of(tab: BrowserTab, line: Str, last_flow: F64) -> List<Text> {
+  points = tab.attribute(css(line), "points") else ""
+  numbers = points.replace(",", " ").split(' ').list().filter_map(word => word.to_float())
+  [0, numbers.size - 2].map(at => read_off(numbers[at], numbers[at + 1], last_flow))
+}
+
+fn center_of(tab: BrowserTab, dot: Str, last_flow: F64) -> Text {
+  read_off(number_in(tab, dot, "cx"), number_in(tab, dot, "cy"), last_flow)
+}
+
+// P1's riser loses 1.20 m at 550 m³/h, and the main loses 13.54 m at 600.
+test "a curve is drawn from its first reading to its last, and meets the main's" {
+  tab = open_tab("/")
+  expect tab.texts(css(".flow-tick")) == ["0", "100", "200", "300", "400", "500", "600"]
+  expect tab.texts(css(".head-tick")) == ["0", "5", "10", "15", "20", "25"]
+  expect ends_of(tab, ".curve", 600.0) == ["0 at 24.0", "550 at 10.3"]
+  expect center_of(tab, ".reading:last-of-type", 600.0) == "550 at 10.3"
+  expect ends_of(tab, ".system", 600.0) == ["0 at 8.0", "600 at 21.5"]
+  expect center_of(tab, ".meeting", 600.0) == "427 at 14.9"
+  expect read_off(number_in(tab, ".inflow", "x1"), bottom, 600.0) == "400 at 0.0"
+}
+
+// P2's readings end at an outlet head of 12.89 m, where it gives 450 m³/h and P1 gives 483.5.
+test "two pumps are drawn at one head, and their joint curve stops where the shorter one does" {
+  tab = open_tab("/")
+  tab.click(cell_at(4, 4))
+  expect center_of(tab, ".share.pump-0", 1000.0) == "319 at 18.1"
+  expect center_of(tab, ".share.pump-1", 1000.0) == "271 at 18.1"
+  expect center_of(tab, ".meeting", 1000.0) == "590 at 18.1"
+  expect ends_of(tab, ".joint", 1000.0) == ["934 at 12.9", "0 at 24.0"]
+  expect ends_of(tab, ".system", 1000.0)[0] == "0 at 5.0"
+}
+
+test "a cell that's beyond the readings has curves, but no point" {
+  tab = open_tab("/")
+  tab.click(cell_at(2, 4))
+  expect tab.count(css(".reading")) == 4 and tab.count(css(".meeting")) == 0
+}
