@@ -1,14 +1,39 @@
+import widgets/shortcuts
+import widgets/tooltips
 import ./rules/station { Station }
 import ./selection
 import ./views/advice_panel { AdvicePanel }
 import ./views/detail_panel { DetailPanel }
 import ./views/duty_grid { DutyGrid }
 import ./views/inputs { Inputs, Unfinished }
+import ./views/top_bar { TopBar }
 import ./worksheet
 
+type Shortcut = undo | redo
+
+const commands: List<shortcuts.Command<Shortcut>> = [
+  shortcuts.Command { id: Shortcut.undo, label: "Undo", keys: "mod+z" },
+  shortcuts.Command { id: Shortcut.redo, label: "Redo", keys: "mod+shift+z" },
+]
+
 view Page() {
-  <div>
-    <h1>"Pump Station Duty Table"</h1>
+  var listener = shortcuts.Listener()
+
+  fn press(key: KeyEvent) {
+    shortcut = @listener.press(key, commands) else return
+    match shortcut {
+      :undo => worksheet.step_back()
+      :redo => worksheet.step_forward()
+    }
+  }
+
+  <div on.keydown={press(event)} on.click={worksheet.end_step()} on.focusout={worksheet.end_step()}>
+    <TopBar/>
+    if worksheet.is_unreadable {
+      <p class="alert warning" role="alert">
+        "The worksheet saved in this browser couldn't be read, so this is the example."
+      </p>
+    }
     <main>
       <Inputs/>
       <div class="results">
@@ -18,6 +43,7 @@ view Page() {
         }
       </div>
     </main>
+    <tooltips.Tooltips/>
   </div>
 }
 

@@ -1,0 +1,35 @@
+import icons { Icon }
+import ../worksheet
+
+pub view TopBar() {
+  <header class="top-bar">
+    <h1><Icon name={icons.waves}/>"Pump Station Duty Table"</h1>
+    <input
+      aria-label="Station name"
+      placeholder="Station name"
+      autocomplete="off"
+      value={worksheet.typed.name}
+      on.input={worksheet.change(it => it.name = copy value)}
+    />
+    <div class="tools">
+      <button
+        class="ghost icon"
+        aria-label="Undo"
+        data-tip="Undo"
+        disabled={not worksheet.can_undo}
+        on.click={worksheet.step_back()}
+      >
+        <Icon name={icons.undo_2}/>
+      </button>
+      <button
+        class="ghost icon"
+        aria-label="Redo"
+        data-tip="Redo"
+        disabled={not worksheet.can_redo}
+        on.click={worksheet.step_forward()}
+      >
+        <Icon name={icons.redo_2}/>
+      </button>
+    </div>
+  </header>
+}

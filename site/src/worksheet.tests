@@ -1,0 +1,40 @@
+import test_tabs { css, open_tab }
+
+with test_tabs
+
+test "typing in one field is one step to undo, and each click is another" {
+  tab = open_tab("/")
+  for text in ["4", "45", "450"] { tab.type("Expected inflow", text) }
+  tab.type("Station name", "Gemaal Noord")
+  tab.click("Remove reading 1")
+  tab.click("Remove reading 1")
+  tab.click("Undo")
+  expect tab.value("Flow of reading 1") == "150"
+  tab.press("ctrl+z")
+  expect tab.value("Flow of reading 1") == "0" and tab.value("Station name") == "Gemaal Noord"
+  tab.click("Undo")
+  expect tab.value("Expected inflow") == "450"
+  tab.click("Undo")
+  expect tab.value("Expected inflow") == "400" and tab.is_disabled("Undo")
+  tab.click("Redo")
+  expect tab.value("Expected inflow") == "450"
+  tab.click("P1 available")
+  expect tab.is_disabled("Redo")
+}
+
+test "two tabs share the worksheet, and neither can undo the other's work" {
+  (first, second) = (open_tab("/"), open_tab("/"))
+  first.click("P2 available")
+  second.click("P3 available")
+  expect first.texts(css(".duties .tags")) == ["P1"]
+  expect first.is_disabled("Undo")
+}
+
+test "a saved worksheet that can't be read is reported" {
+  tab = open_tab("/")
+  tab.store(:unsent, "worksheet", "[1, 2")
+  tab.reload()
+  expect tab.is_visible(
+    "The worksheet saved in this browser couldn't be read, so this is the example."
+  )
+}
