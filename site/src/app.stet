@@ -1,4 +1,6 @@
+import widgets/dialog
 import widgets/shortcuts
+import widgets/toasts
 import widgets/tooltips
 import ./rules/station { Station }
 import ./selection
@@ -27,7 +29,12 @@ view Page() {
     }
   }
 
-  <div on.keydown={press(event)} on.click={worksheet.end_step()} on.focusout={worksheet.end_step()}>
+  <div
+    role="presentation"
+    on.keydown={press(event)}
+    on.click={worksheet.end_step()}
+    on.focusout={worksheet.end_step()}
+  >
     <TopBar/>
     if worksheet.is_unreadable {
       <p class="alert warning" role="alert">
@@ -43,6 +50,8 @@ view Page() {
         }
       </div>
     </main>
+    <dialog.ConfirmDialog/>
+    <toasts.ToastList/>
     <tooltips.Tooltips/>
   </div>
 }

@@ -31,6 +31,12 @@ pub fn change(make_change: fn(edit Sheet)) {
   @store.set(changed)
 }
 
+pub fn replace_with(replacement: Sheet) {
+  end_step()
+  if replacement != @typed { @history.record(@typed) }
+  @store.set(replacement)
+}
+
 pub fn end_step() { @is_step_open = false }
 
 pub fn step_back() {

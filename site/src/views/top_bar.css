@@ -25,6 +25,11 @@ input {
 
 input::placeholder { color: #fffb; }
 .tools { display: flex; gap: 0.15rem; margin-inline-start: auto; }
-.tools .ghost { color: white; }
-.tools .ghost:is(:hover, [aria-expanded="true"]) { background: #fff2; }
-:is(input, .ghost):focus-visible { outline-color: white; }
+.tools :global(.ghost) { color: white; }
+.tools :global(.ghost:is(:hover, [aria-expanded="true"])) { background: #fff2; }
+input:focus-visible, .tools :global(.ghost:focus-visible) { outline-color: white; }
+
+@media print {
+  .top-bar { color: black; background: none; }
+  .tools { display: none; }
+}

@@ -1,0 +1,78 @@
+import test_tabs { BrowserTab, css, open_tab }
+import ../reading_back { flows_in }
+
+with test_tabs
+
+fn pick(tab: BrowserTab, item: Str) {
+  tab.click("More")
+  tab.click(item)
+}
+
+fn exported_lines(marks: Str) -> List<Text> {
+  tab = open_tab("/")
+  pick(tab, "Export CSV with decimal {marks}")
+  text = tab.downloads()[0].text().replace("\"", "")
+  text.lines().map(line => Text(line))
+}
+
+// The pipe loses 10 m at 100 m³/h, so 30 - Q/10 = 15 + Q²/1000, and Q is 82.29.
+test "a station is typed in from nothing" {
+  tab = open_tab("/")
+  pick(tab, "New station")
+  tab.type("Flow of reading 1", "250")
+  tab.type("Head of reading 1", "5")
+  tab.type("Flow of reading 2", "0")
+  tab.type("Head of reading 2", "30")
+  tab.click("Go to Pipes")
+  tab.type("Length of pipe 1", "2509,6")
+  tab.type("Diameter of pipe 1", "200")
+  tab.type("Friction of pipe 1", "0,02")
+  tab.click("Go to Levels")
+  tab.type("Level of level 1", "-6")
+  tab.type("Discharge level", "9")
+  expect flows_in(tab, 1) == ["82.2"]
+}
+
+test "work is only replaced after asking, and that can be undone" {
+  tab = open_tab("/")
+  tab.type("Station name", "Noord")
+  pick(tab, "New station")
+  tab.press("escape")
+  expect tab.value("Station name") == "Noord"
+  pick(tab, "Load the example")
+  tab.click("Replace")
+  expect tab.value("Station name") == example().name
+  tab.click("Undo")
+  expect tab.value("Station name") == "Noord"
+}
+
+test "a saved file opens in another browser" {
+  tab = open_tab("/")
+  tab.type("Station name", "Noord")
+  tab.click("P1 available")
+  tab.click("Save to file")
+  saved = tab.downloads()[0]
+  other = open_tab("/", browser: "other")
+  other.add_file(saved.name, "application/json", saved.body)
+  other.type(css("input[type=file]"), "Noord.json")
+  expect other.value("Station name") == "Noord" and flows_in(other, 1)[0] == "406.7"
+}
+
+test "a file that isn't a worksheet changes nothing" {
+  tab = open_tab("/")
+  tab.add_file("other.json", "application/json", `{"name": "Something else"}`.bytes)
+  tab.type(css("input[type=file]"), "other.json")
+  expect tab.is_visible("other.json isn't a worksheet that this page saved.")
+  expect tab.value("Station name") == example().name
+}
+
+test "the table is exported with a line for each cell" {
+  lines = exported_lines("points")
+  expect lines.size == 29
+  expect lines[8] == "P2,Overflow,-1.20,,,,,Beyond readings"
+  expect lines[9] == "P3,Stop,-4.20,278.6,0.0457,0.61,measured,Settles"
+}
+
+test "decimal commas come with semicolons" {
+  expect exported_lines("commas")[13] == "P1 + P2;Stop;-4,20;534,9;0,0868;1,18;measured;"
+}
