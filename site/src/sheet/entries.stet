@@ -44,6 +44,22 @@ pub fn problems(entries: [Entry], rows: [Cells]) -> List<Text> {
   found
 }
 
+// Lays a block of cells over the rows from one cell on, and adds rows as needed. Returns none if it
+// doesn't fit, since pasting only some of it would lose the rest unseen.
+pub fn pasted(rows: [Cells], block: [Cells], top: Size, left: Size, max_rows: Int) -> List<Cells>? {
+  width = rows[top].size
+  if top + block.size > max_rows or block.any(line => left + line.size > width) { return none }
+  var changed: List<Cells> = rows
+  for down, line in block {
+    if top + down == changed.size { changed.push(blank_row(width)) }
+    for across, text in line { changed[top + down][left + across] = text }
+  }
+
+  changed
+}
+
+pub fn blank_row(width: Size) -> Cells { List.filled(width, Text("")) }
+
 pub const pipe_entries: List<Entry> = [
   :name, :needed(:length), :needed(:diameter), :needed(:friction), :optional(:fittings),
 ]

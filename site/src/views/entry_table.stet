@@ -2,7 +2,9 @@
 import fields
 import icons { Icon }
 import extra/data_table
-import ../sheet/entries { Cells, Entry, is_wrong, problems }
+import extra/data_table/clipboard_text
+import widgets/toasts
+import ../sheet/entries { Cells, Entry, blank_row, is_wrong, pasted, problems }
 import ./number_field { keyboard_for }
 
 data Line { at: Size }
@@ -39,6 +41,25 @@ pub view EntryTable(
     on.change(changed)
   }
 
+  fn id_of(row: Size, column: Size) -> HtmlName { "entry-{@table.id}-{row}-{column}" }
+
+  fn add_row() {
+    first_field = id_of(rows.size, 0)
+    on.change(rows + [blank_row(kinds.size)])
+    Window.focus(first_field)
+  }
+
+  // A single value is left for the browser to paste at the caret.
+  fn paste(row: Size, column: Size, event: TextEvent) {
+    if not event.text.has('\t') and not event.text.has('\n') { return }
+    event.prevent_default()
+    if pasted(rows, clipboard_text.read(event.text), row, column, max_rows) is some(changed) {
+      on.change(changed)
+    } else {
+      toasts.show("Those cells don't fit from here, so nothing was pasted.", kind: :error)
+    }
+  }
+
   <div class="entry-table" tabindex="-1">
     if not rows.is_empty() {
       <data_table.Table table={@table} label="{noun}s" cards={false} class="entries">
@@ -46,6 +67,7 @@ pub view EntryTable(
           row = rows.get(line.at) else return
           if field.to_int() is some(column) {
             <input
+              id={id_of(line.at, column)}
               aria-label="{kinds[column].label()} of {noun} {line.at + 1}"
               aria-invalid={is_wrong(kinds, row, column)}
               class.name={kinds[column] is :name}
@@ -53,6 +75,7 @@ pub view EntryTable(
               autocomplete="off"
               value={row[column]}
               on.input={set_cell(line.at, column, value)}
+              on.paste={paste(line.at, column, event)}
             />
           } else {
             <button
@@ -67,11 +90,7 @@ pub view EntryTable(
       </data_table.Table>
     }
     for problem in problems(kinds, rows) { <p class="problem">{problem}</p> }
-    <button
-      class="ghost small add"
-      disabled={rows.size >= max_rows}
-      on.click={on.change(rows + [List.filled(kinds.size, Text(""))])}
-    >
+    <button class="ghost small add" disabled={rows.size >= max_rows} on.click={add_row()}>
       <Icon name={icons.plus}/>"Add {noun}"
     </button>
   </div>

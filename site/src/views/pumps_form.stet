@@ -72,7 +72,8 @@ view PumpFields(position: Size, pump: TypedPump, name: Str) {
   <hgroup>
     <h3>"Test readings"</h3>
     <p class="note">
-      "Head is the total lifting height across the pump. Electrical power is optional."
+      "Head is the total lifting height across the pump. Electrical power is optional. "
+      "You can paste rows from a spreadsheet."
     </p>
   </hgroup>
   <EntryTable

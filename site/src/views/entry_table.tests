@@ -1,0 +1,31 @@
+import test_tabs { open_tab }
+import ../reading_back { flows_in }
+
+with test_tabs
+
+// The new reading continues the line through the two before it.
+test "pasting a further reading fills a cell that was beyond them" {
+  tab = open_tab("/")
+  tab.click("Edit P2")
+  tab.paste("Flow of reading 4", "450\t13,7\t26,8\r\n600\t9,6\t28\r\n")
+  expect tab.value("Head of reading 5") == "9,6" and not tab.is_visible("Head of reading 6")
+  expect flows_in(tab, 2)[3] == "454.2"
+}
+
+test "a block that doesn't fit isn't pasted at all" {
+  tab = open_tab("/")
+  tab.paste("Head of reading 1", "0\t30\t18")
+  expect tab.is_visible("Those cells don't fit from here, so nothing was pasted.")
+  expect tab.value("Head of reading 1") == "24.0"
+  tab.click("Levels")
+  tab.paste("Level of level 1", "-1\n".repeat(13))
+  expect flows_in(tab, 1).size == 4
+  tab.paste("Level of level 1", "-1\n".repeat(12))
+  expect flows_in(tab, 1).size == 12 and tab.is_disabled("Add level")
+}
+
+test "a new row is ready to type in" {
+  tab = open_tab("/")
+  tab.click("Add reading")
+  expect tab.is_focused("Flow of reading 6")
+}
