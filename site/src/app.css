@@ -9,6 +9,7 @@ main {
 }
 
 .results { container-type: inline-size; display: flex; flex-direction: column; gap: 0.75rem; }
+.overview { display: flex; flex-direction: column; gap: 0.75rem; }
 .workings { display: grid; grid-template-columns: minmax(0, 1fr); gap: 0.75rem; align-items: start; }
 
 @container (min-width: 57rem) {

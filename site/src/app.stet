@@ -8,6 +8,7 @@ import ./views/advice_panel { AdvicePanel }
 import ./views/detail_panel { DetailPanel }
 import ./views/duty_grid { DutyGrid }
 import ./views/inputs { Inputs, Unfinished }
+import ./views/sketch { Sketch }
 import ./views/top_bar { TopBar }
 import ./worksheet
 
@@ -59,7 +60,12 @@ view Page() {
 view Results(station: Station) {
   <AdvicePanel station={station} rows={worksheet.rows}/>
   <div class="workings">
-    <DutyGrid station={station} rows={worksheet.rows} inflow={worksheet.inflow}/>
+    <div class="overview">
+      <DutyGrid station={station} rows={worksheet.rows} inflow={worksheet.inflow}/>
+      if selection.row is some(row) {
+        <Sketch station={station} row={row} level={selection.level}/>
+      }
+    </div>
     if selection.row is some(row) {
       <DetailPanel
         station={station}

@@ -11,6 +11,7 @@ import ./units { Flow, Head }
 pub type Cell = running(Duty) | shut_out(List<Position>) | off_curve(List<Overrun>) | needs_data
 
 // `head` is the shared one, at the outlet. `energy` is in millionths of a kWh per cubic meter.
+// `speeds` has the main's pipes in order, and then each pump's own.
 pub data Duty { flow: Int, head: Int, energy: Int, shares: List<Share>, speeds: List<Speed> }
 
 // One pump's part. Its `head` is that on its curve, before its own pipework has taken any.
