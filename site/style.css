@@ -3,9 +3,9 @@
 @palette { color: #0f5c8c }
 
 :root {
-  --font-size: 14px;
+  --font-size: 0.875rem;
   --radius: 8px;
-  --paper: light-dark(#eef2f4, #0c1319);
+  --paper: light-dark(#eef2f4, #0b0f13);
   --water: light-dark(#2f86b8, #4aa3d6);
   --main: light-dark(#cf7a12, #f0a94a);
   --good: light-dark(#14683f, #6fd6a0);
@@ -16,6 +16,7 @@
 }
 
 html, body { background: var(--paper); font-variant-numeric: tabular-nums; }
+h1, h2, h3, p { margin: 0; }
 h2 { font-size: 1.05rem; }
 h3 { font-size: 0.9rem; }
 
@@ -33,7 +34,7 @@ h3 { font-size: 0.9rem; }
   gap: 0.75rem;
   min-width: 0;
   padding: 1rem;
-  background: var(--card);
+  background: var(--background);
   border: 1px solid var(--border);
   border-radius: 12px;
 }
@@ -47,4 +48,10 @@ h3 { font-size: 0.9rem; }
   background: var(--silt-tint);
   border-radius: 6px;
   font-size: 0.82rem;
+}
+
+@media print {
+  html { font-size: 75%; }
+  html, body { background: none; }
+  main { print-color-adjust: exact; }
 }

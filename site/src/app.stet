@@ -59,7 +59,7 @@ view Page() {
 
 view Results(station: Station) {
   <AdvicePanel station={station} rows={worksheet.rows}/>
-  <div class="workings">
+  <div class="workings" class.many-levels={station.levels.size > 4}>
     <div class="overview">
       <DutyGrid station={station} rows={worksheet.rows} inflow={worksheet.inflow}/>
       if selection.row is some(row) {

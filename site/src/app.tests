@@ -1,6 +1,6 @@
 // The example's figures were worked out apart from this program, in floating point, with the
 // quadratic formula on each stretch of each curve.
-import test_tabs { BrowserTab, css, open_tab }
+import test_tabs { BrowserTab, css, open_blank_tab, open_tab }
 
 with test_tabs
 
@@ -29,4 +29,15 @@ test "cells warn where sewage is slow enough to settle" {
   tab = open_tab("/")
   expect tab.texts(css(".duties .slow"))
     == ["0.61", "0.64", "0.67", "0.01", "0.10"].map(speed => "Settles, {speed} m/s")
+}
+
+test "the page fits a phone, with the advice on its first screen" {
+  tab = open_blank_tab()
+  tab.resize(375, 800)
+  tab.visit("/")
+  expect tab.bounding_box(css(".recommendation")).y < 700.0
+  for part in ["Edit P1", "Pipes", "Levels"] {
+    tab.click(part)
+    expect not tab.overflows_horizontally(css("html"))
+  }
 }

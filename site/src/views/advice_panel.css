@@ -17,12 +17,12 @@ h2 {
 .invitation { align-self: center; }
 
 ul { margin: 0; padding: 0; list-style: none; }
-.costs { display: flex; flex-wrap: wrap; gap: 0.4rem 1.25rem; margin-top: 0.4rem; color: var(--muted-foreground); font-size: 0.78rem; }
+.costs { display: flex; flex-wrap: wrap; gap: 0.4rem 1rem; margin-top: 0.2rem; color: var(--muted-foreground); font-size: 0.78rem; }
 .costs b { display: block; color: var(--foreground); font-size: 1.2rem; }
 .losses { display: grid; gap: 0.15rem; }
 
 @container (min-width: 42rem) {
-  .advice { grid-template-columns: 11rem 1fr 1fr; gap: 1.25rem; }
-  .advice > div + div { padding-left: 1.25rem; border-left: 1px solid var(--border); }
+  .advice { grid-template-columns: 9.5rem 1fr 1fr; }
+  .advice > div + div { padding-left: 1rem; border-left: 1px solid var(--border); }
   .invitation { grid-column: span 2; }
 }

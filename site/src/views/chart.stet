@@ -39,7 +39,7 @@ pub view Chart(station: Station, row: Row, level: Size, inflow: Int?) {
 
   <figure class="chart">
     <svg
-      viewBox="0 0 400 280"
+      viewBox="0 0 400 284"
       role="img"
       aria-label="Head against flow, for the pumps and the main"
     >
@@ -75,12 +75,12 @@ view Axes(frame: Frame) {
   }
   for flow in frame.flows.ticks() key flow {
     <line class="grid" x1={frame.x(flow)} x2={frame.x(flow)} y1={top} y2={bottom}/>
-    <text class="flow-tick" x={frame.x(flow)} y={bottom + 15.0} text-anchor="middle">
+    <text class="flow-tick" x={frame.x(flow)} y={bottom + 17.0} text-anchor="middle">
       {figures.tick(units.cubic_meters(flow))}
     </text>
   }
   <text x="0" y="11">"Head at the shared outlet, m"</text>
-  <text x="400" y="277" text-anchor="end">"Flow, m³/h"</text>
+  <text x="400" y="280" text-anchor="end">"Flow, m³/h"</text>
 }
 
 view PumpCurve(frame: Frame, pump: Pump, position: Int) {

@@ -3,7 +3,7 @@
 
 /* A cell needs some height of its own before what's in it can fill it. */
 .duties :global(td) { height: 1px; padding: 2px; }
-.duties :global(td:first-child) { width: 6.5rem; min-width: 6.5rem; padding: 0.3rem 0.5rem; }
+.duties :global(td:first-child) { width: 18%; min-width: 4rem; padding: 0.3rem 0 0.3rem 0.5rem; }
 
 .duty {
   display: flex;
@@ -12,7 +12,7 @@
   justify-content: start;
   gap: 1px;
   width: 100%;
-  min-width: 6.6rem;
+  min-width: 6.3rem;
   height: 100%;
   padding: 0.3rem 0.4rem;
   color: var(--muted-foreground);
@@ -21,6 +21,7 @@
   font-weight: 400;
   line-height: 1.3;
   text-align: start;
+  white-space: nowrap;
 }
 
 .duty:hover { box-shadow: inset 0 0 0 1px var(--primary-text); }
@@ -37,4 +38,9 @@
   justify-content: center;
   white-space: normal;
   background: repeating-linear-gradient(135deg, var(--muted) 0 4px, transparent 4px 8px);
+}
+
+/* A long table scrolls under its heading. */
+@media screen {
+  .duties { max-height: max(85vh, 38rem); }
 }

@@ -6,7 +6,7 @@
 .entries :global(th *) { white-space: inherit; }
 .entries :global(:is(th, td):last-child) { width: 1.9rem !important; min-width: 0 !important; }
 
-input { width: 100%; min-width: 2.9rem; height: 1.85rem; min-height: 0; padding: 0 0.3rem; }
-input.name { min-width: min(6.6rem, 18vw); }
+input { width: 100%; min-width: 2.9rem; font-size: 0.82rem; height: 1.85rem; min-height: 0; padding: 0 0.3rem; }
+input.name { min-width: min(6.1rem, 18vw); }
 
 .add { align-self: start; color: var(--primary-text); }

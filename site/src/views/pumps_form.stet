@@ -12,7 +12,8 @@ import ./number_field { NumberField }
 import ./pipes_form { PipeTable }
 import ./tags { PumpTag }
 
-var opened: Int? = 0
+// On a narrow screen the results come below the form, so that starts out folded.
+var opened: Int? = if Window.matches_media("(min-width: 64rem)") { 0 } else { none }
 
 live is_full = worksheet.typed.pumps.size == max_pumps
 

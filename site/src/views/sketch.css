@@ -12,16 +12,16 @@ text { fill: var(--foreground); font-size: 12px; }
 .outcome { font-size: 15px; font-weight: 650; }
 .too-slow { fill: var(--silt); font-weight: 650; }
 
-.well { fill: var(--card); stroke: var(--concrete); stroke-width: 4; }
+.well { fill: var(--background); stroke: var(--concrete); stroke-width: 4; }
 .water { fill: var(--water); opacity: 0.45; }
 .plumbing { fill: none; stroke: var(--concrete); stroke-width: 6; stroke-linejoin: round; }
-.bore { fill: color-mix(in srgb, var(--water) 25%, var(--card)); stroke: var(--concrete); stroke-width: 2; }
+.bore { fill: color-mix(in srgb, var(--water) 25%, var(--background)); stroke: var(--concrete); stroke-width: 2; }
 .silt { fill: var(--silt); }
 .stream { stroke: var(--water); stroke-width: 3; stroke-dasharray: 8 8; animation-duration: 0.5s; }
 .outfall { stroke-dasharray: 6 2; }
 
 .impeller circle { fill: var(--concrete); }
-.impeller path { fill: none; stroke: var(--card); stroke-width: 2; stroke-linecap: round; }
+.impeller path { fill: none; stroke: var(--background); stroke-width: 2; stroke-linecap: round; }
 .impeller.running circle { fill: var(--pump); }
 
 @media (prefers-reduced-motion: no-preference) {

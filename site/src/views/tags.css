@@ -2,7 +2,7 @@
 
 .tag {
   padding: 0.05em 0.35em;
-  color: var(--card);
+  color: var(--background);
   background: var(--pump);
   border-radius: 0.3em;
   font-size: 0.88em;
