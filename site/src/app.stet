@@ -4,6 +4,7 @@ import widgets/toasts
 import widgets/tooltips
 import ./rules/station { Station }
 import ./selection
+import ./sheet/entries { left_out }
 import ./views/advice_panel { AdvicePanel }
 import ./views/detail_panel { DetailPanel }
 import ./views/duty_grid { DutyGrid }
@@ -58,7 +59,12 @@ view Page() {
 }
 
 view Results(station: Station) {
+  live unfinished = left_out(worksheet.typed)
+
   <AdvicePanel station={station} rows={worksheet.rows}/>
+  if not @unfinished.is_empty() {
+    <p class="caution">"Unfinished, and left out of these results: {@unfinished.join(", ")}."</p>
+  }
   <div class="workings" class.many-levels={station.levels.size > 4}>
     <div class="overview">
       <DutyGrid station={station} rows={worksheet.rows} inflow={worksheet.inflow}/>

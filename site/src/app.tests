@@ -41,3 +41,18 @@ test "the page fits a phone, with the advice on its first screen" {
     expect not tab.overflows_horizontally(css("html"))
   }
 }
+
+test "the results say which unfinished rows they leave out" {
+  tab = open_tab("/")
+  expect tab.count(css(".caution")) == 0
+  tab.type("Head of reading 2", "22 m")
+  tab.click("Levels")
+  tab.type("Level of level 4", "")
+  expect tab.texts(css(".caution"))
+    == ["Unfinished, and left out of these results: 1 reading of P1, 1 level."]
+}
+
+test "random use never breaks the page" {
+  set_time_limit(5m)
+  simulate(only: [], () => open_tab("/").run_random_steps(40))
+}

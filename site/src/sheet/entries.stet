@@ -1,6 +1,7 @@
 // Readings, pipes and levels are all typed into small tables, whose rows are lists of texts.
+import ./interpret { pump_names }
 import ./quantity { Quantity }
-import ./sheet { TypedLevel, TypedPipe, TypedReading }
+import ./sheet { Sheet, TypedLevel, TypedPipe, TypedReading }
 
 pub type Cells = List<Text>
 
@@ -76,4 +77,20 @@ pub const reading_entries: List<Entry> = [:needed(:flow), :needed(:head), :optio
 
 pub fn reading_from(row: Cells) -> TypedReading {
   TypedReading { flow: row[0], head: row[1], power: row[2] }
+}
+
+// Counts the unfinished readings and levels, which the results do without.
+pub fn left_out(typed: Sheet) -> List<Text> {
+  names = pump_names(typed)
+  var found = List<Text>()
+  for i, pump in typed.pumps {
+    count = problems(reading_entries, pump.readings.map(reading => reading.cells())).size
+    if count > 0 {
+      found.push("{count.with_noun("reading", "readings")} of {names[i]}")
+    }
+  }
+
+  levels = problems(level_entries, typed.levels.map(level => level.cells())).size
+  if levels > 0 { found.push(levels.with_noun("level", "levels")) }
+  found
 }
