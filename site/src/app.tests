@@ -54,5 +54,19 @@ test "the results say which unfinished rows they leave out" {
 
 test "random use never breaks the page" {
   set_time_limit(5m)
-  simulate(only: [], () => open_tab("/").run_random_steps(40))
+  tab = open_tab("/")
+  tab.click(each("Copy P1", "Remove P1", "Pipes", "Levels"))
+  tab.run_random_steps(40)
+}
+
+test "the largest worksheet fills all its cells as it's typed in" {
+  set_time_limit(2m)
+  tab = open_tab("/")
+  for name in ["P1", "P4", "P5"] { tab.click("Copy {name}") }
+  tab.click("Levels")
+  tab.click("Add level")
+  tab.paste("Level of level 5", "-1\n-0.9\n-0.8\n-0.7\n-0.6\n-0.5\n-0.4\n-0.3")
+  for text in ["1", "2", "2.5", "3"] { tab.type("Discharge level", text) }
+  expect tab.count(css(".duty")) == 63 * 12
+  expect figures_in(tab, 1).starts_with("440.2 0.0587")
 }
