@@ -1,8 +1,10 @@
 // Which pumps to run for an inflow, and what's left if one is lost. `level` is a column of the
 // table, and `inflow` is in liters an hour.
+import ./balance { balance }
 import ./combination { Combination, Position }
 import ./duty { Duty }
-import ./duty_table { Row }
+import ./duty_table { Row, duty_table }
+import ./station { Station }
 
 pub data Choice { pumps: Combination, duty: Duty }
 
@@ -83,5 +85,17 @@ spec fn is_in_table(choice: Choice, rows: [Row], level: Size) -> Bool {
     row.pumps == choice.pumps
       and row.cells.get(level) is some(:running(duty))
       and identical(duty, choice.duty)
+  }
+}
+
+// From the station to the advice: an engineer who follows it runs only available pumps, and what
+// they give together at that level keeps the wet well from rising.
+pub proof fn advice_never_floods(station: Station, level: Size, inflow: Int) {
+  require level < station.levels.size
+  claim if advise(duty_table(station), level, inflow) is :met(choice) {
+    choice.pumps.is_part_of(station.available())
+      and station.pumps_in(choice.pumps) is some(pumps)
+      and balance(pumps, station.system_at(station.levels[level])) is :found(point)
+      and point.flow >= inflow
   }
 }

@@ -31,6 +31,7 @@ pub fn balance(pumps: [Pump], system: System) -> Balance {
     point.flows.size == pumps.size
       and every i, pump in pumps { pump.gives(point.flows[i], point.head) }
       and point.flow == point.flows.sum(flow => Int(flow))
+      and point.head <= system.head_needed(point.flow)
       and meet_at(pumps, system, point.head)
   }
 

@@ -37,6 +37,11 @@ pub fn Combination.positions(self) -> List<Position> {
 
   var found = List<Position>()
   for next in 0..max_pumps {
+    invariant found.size <= next
+    invariant every pump: Position {
+      found.count(it => it == pump) == if pump < next and @has(pump) { 1 } else { 0 }
+    }
+
     if @has(next) { found.push(next) }
   }
 
@@ -72,4 +77,10 @@ pub fn Combination.parts(self) -> List<Combination> {
 
   found.sort_by(it => it.bits.count_ones())
   found
+}
+
+// The same pumps can't be listed twice in two different forms.
+pub proof fn is_known_by_its_pumps(a: Combination, b: Combination) {
+  require every pump in 0..max_pumps { a.has(pump) == b.has(pump) }
+  claim a == b
 }

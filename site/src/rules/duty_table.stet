@@ -13,11 +13,20 @@ pub fn duty_table(station: Station) -> List<Row> {
       == if wanted.is_part_of(station.available()) { 1 } else { 0 }
   }
 
+  // Each cell is worked out for its own row's pumps and its own column's level.
+  claim every row in result { is_row_of(station, row) }
+
   station.available().parts().map(pumps => row_for(station, pumps))
 }
 
+spec fn is_row_of(station: Station, row: Row) -> Bool {
+  row.cells.size == station.levels.size and every i, level in station.levels {
+    identical(row.cells[i], cell_for(station, row.pumps, level))
+  }
+}
+
 fn row_for(station: Station, pumps: Combination) -> Row {
-  claim result.pumps == pumps and result.cells.size == station.levels.size
+  claim result.pumps == pumps and is_row_of(station, result)
 
   Row { pumps, cells: station.levels.map(level => cell_for(station, pumps, level)) }
 }
