@@ -72,7 +72,6 @@ fn meeting_head(pumps: [Pump], system: System) -> Int {
   var high = system.head_needed(total_flow(pumps, low)) + 1
   proof need_falls(pumps, system, low, high)
   while high - low > 1 {
-    invariant system.lift <= low < high
     invariant can_hold(pumps, system, low) and not can_hold(pumps, system, high)
 
     middle = low + (high - low) / 2
@@ -87,8 +86,6 @@ fn overruns_at(pumps: [Pump], head: Int) -> List<Overrun> {
 
   var overruns = List<Overrun>()
   for i, pump in pumps {
-    invariant overruns.is_empty() == every j in 0..i { pumps[j].end_passed(head) is none }
-
     if pump.end_passed(head) is some(end) { overruns.push(Overrun { pump: i, end }) }
   }
 

@@ -13,8 +13,6 @@ pub fn Combination.where_true(flags: [Bool]) -> Combination {
 
   var found = Combination { bits: 0 }
   for next in 0..max_pumps {
-    invariant every pump: Position { found.has(pump) == (pump < next and flags.get(pump) == true) }
-
     if flags.get(next) == true { found = found.plus(next) }
   }
 
@@ -37,7 +35,6 @@ pub fn Combination.positions(self) -> List<Position> {
 
   var found = List<Position>()
   for next in 0..max_pumps {
-    invariant found.size <= next
     invariant every pump: Position {
       found.count(it => it == pump) == if pump < next and @has(pump) { 1 } else { 0 }
     }

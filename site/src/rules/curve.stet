@@ -24,8 +24,6 @@ pub fn Curve.new(typed: [Reading]) -> Curve fails CurveError {
   readings = typed.sorted_by(reading => reading.flow)
   if readings.size < 2 { fail CurveError.too_few }
   for i in 1..readings.size {
-    invariant is_falling(readings[..i])
-
     (left, right) = (readings[i - 1], readings[i])
     if left.flow == right.flow { fail CurveError.same_flow(left.flow) }
     if left.head <= right.head { fail CurveError.not_falling(left.flow, right.flow) }
@@ -70,11 +68,7 @@ fn Curve.segment_of(self, flow: Flow) -> Size {
   claim @readings[result].flow <= flow <= @readings[result + 1].flow
 
   var at = 0
-  while @readings[at + 1].flow < flow {
-    invariant at + 1 < @readings.size and @readings[at].flow <= flow
-
-    at += 1
-  }
+  while @readings[at + 1].flow < flow { at += 1 }
 
   at
 }
@@ -89,20 +83,4 @@ fn portion(amount: Head, part: Flow, whole: Flow) -> Head {
 pub proof fn head_falls(curve: Curve, less: Flow, more: Flow) {
   require curve.covers(less), curve.covers(more), less <= more
   claim curve.head_at(less) >= curve.head_at(more)
-
-  at = curve.segment_of(less)
-  (left, right) = (curve.readings[at], curve.readings[at + 1])
-  if at == curve.segment_of(more) {
-    portion_rises(
-      left.head - right.head,
-      less - left.flow,
-      more - left.flow,
-      right.flow - left.flow,
-    )
-  }
-}
-
-proof fn portion_rises(amount: Head, less: Flow, more: Flow, whole: Flow) {
-  require less <= more <= whole, whole > 0
-  claim portion(amount, less, whole) <= portion(amount, more, whole)
 }

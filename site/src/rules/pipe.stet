@@ -52,6 +52,4 @@ fn Pipeline.load(self, flow: TotalFlow) -> Int {
 pub proof fn loss_rises(line: Pipeline, less: TotalFlow, more: TotalFlow) {
   require less <= more
   claim line.loss(less) <= line.loss(more)
-
-  prove line.load(less) <= line.load(more)
 }

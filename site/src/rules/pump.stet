@@ -47,6 +47,8 @@ pub fn Pump.nearest_flow(self, head: Int) -> Flow {
   var low: Int = @curve.first().flow, high: Int = @curve.last().flow + 1
   while high - low > 1 {
     invariant @curve.first().flow <= low < high <= @curve.last().flow + 1
+
+    // The pump can hold the head at `low`, and can't at `high`, unless those are its ends.
     invariant low == @curve.first().flow or @outlet_head(low) >= head
     invariant high > @curve.last().flow or @outlet_head(high) < head
 
