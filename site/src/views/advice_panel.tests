@@ -46,6 +46,13 @@ test "a pick that settles says so, and names one that doesn't" {
   expect headlines(tab)[0] == "Run P3"
   expect tab.is_visible("Sewage may settle. P1 keeps it moving, at 0.0600 kWh/m³.")
   expect losses(tab)[0] == "Without P1: P3 gives 278.6 m³/h, but may settle"
+  tab.type("At water level", "High, −2.40 m")
+  expect tab.is_visible("Sewage may settle. P1 keeps it moving, at 0.0573 kWh/m³.")
+  tab.click("Pipes")
+  tab.type("Settles below", "2")
+  expect tab.is_visible(
+    "Sewage may settle. Nothing in the table meets the inflow without that risk."
+  )
 }
 
 test "nothing is recommended for an inflow that's too great" {

@@ -39,6 +39,7 @@ test "two pumps are drawn at one head, and their joint curve stops where the sho
   expect center_of(tab, ".share.pump-0", 1000.0) == "319 at 18.1"
   expect center_of(tab, ".share.pump-1", 1000.0) == "271 at 18.1"
   expect center_of(tab, ".meeting", 1000.0) == "590 at 18.1"
+  expect ends_of(tab, ".pump-1 .curve", 1000.0) == ["0 at 23.0", "450 at 12.9"]
   expect ends_of(tab, ".joint", 1000.0) == ["934 at 12.9", "0 at 24.0"]
   expect ends_of(tab, ".system", 1000.0)[0] == "0 at 5.0"
 }

@@ -18,7 +18,7 @@ pub view DetailPanel(station: Station, rows: List<Row>, row: Row, level: Size, i
       <p class="story">
         {wording.head_story(duty, station.system_at(station.levels[level]).lift)}
         if duty.shares.size > 1 and solo_sum(rows, row.pumps, level) is some(sum) {
-          " Their solo flows add up to {figures.flow(sum)} m³/h, and together they give "
+          " The pumps' solo flows add up to {figures.flow(sum)} m³/h, and together they give "
           "{figures.flow(duty.flow)}."
         }
       </p>

@@ -12,7 +12,7 @@ test "a cell shows each pump's part, and the speed in each pipe" {
   expect title(tab) == "P1 + P3 at Start"
   expect tab.texts(css(".story")) == [
     "The outlet pressure is 16.33 m: 7.20 m of lift and 9.13 m lost in the main. "
-      + "Their solo flows add up to 731.9 m³/h, and together they give 492.7.",
+      + "The pumps' solo flows add up to 731.9 m³/h, and together they give 492.7.",
   ]
   expect tab.texts(css(".shares li"))
     == ["P1 378.7 m³/h at 16.90 m, drawing 24.9 kW", "P3 113.9 m³/h at 16.46 m, drawing 10.3 kW"]
@@ -56,4 +56,19 @@ test "the chosen cell stays put, until it's gone or a new inflow is typed" {
   expect title(tab) == "P2 at High"
   tab.click("P2 available")
   expect title(tab) == "" and tab.is_visible("No pump is available.")
+}
+
+test "solo flows aren't compared if one of them isn't known" {
+  tab = open_tab("/")
+  tab.click(cell_at(4, 4))
+  expect tab.texts(css(".story"))
+    == ["The outlet pressure is 18.09 m: 5.00 m of lift and 13.09 m lost in the main."]
+}
+
+// The gauges end at 2.47 m/s, just past the fastest pipe.
+test "a slow pipe's bar stops short of the mark" {
+  tab = open_tab("/")
+  tab.click(cell_at(3, 1))
+  expect (tab.attribute(css(".too-slow .bar"), "style") else "").contains("24%")
+  expect (tab.attribute(css(".too-slow .limit"), "style") else "").contains("28%")
 }

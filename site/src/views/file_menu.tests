@@ -31,6 +31,10 @@ test "a station is typed in from nothing" {
   tab.type("Level of level 1", "-6")
   tab.type("Discharge level", "9")
   expect flows_in(tab, 1) == ["82.2"]
+
+  // It lifts 21.77 m at the usual 65%.
+  pick(tab, "Export CSV with decimal points")
+  expect tab.downloads()[0].text().replace("\"", "").contains("82.2,0.0913,0.72,estimated")
 }
 
 test "work is only replaced after asking, and that can be undone" {
