@@ -79,18 +79,29 @@ pub fn reading_from(row: Cells) -> TypedReading {
   TypedReading { flow: row[0], head: row[1], power: row[2] }
 }
 
-// Counts the unfinished readings and levels, which the results do without.
+// Counts the unfinished readings, powers and levels, which the results do without.
 pub fn left_out(typed: Sheet) -> List<Text> {
   names = pump_names(typed)
   var found = List<Text>()
   for i, pump in typed.pumps {
-    count = problems(reading_entries, pump.readings.map(reading => reading.cells())).size
+    rows = pump.readings.map(reading => reading.cells())
+    count =
+      rows.count(row => is_wrong(reading_entries, row, 0) or is_wrong(reading_entries, row, 1))
     if count > 0 {
       found.push("{count.with_noun("reading", "readings")} of {names[i]}")
+    }
+
+    powers = pump.readings.count(has_wrong_power)
+    if powers > 0 {
+      found.push("the power in {powers.with_noun("reading", "readings")} of {names[i]}")
     }
   }
 
   levels = problems(level_entries, typed.levels.map(level => level.cells())).size
   if levels > 0 { found.push(levels.with_noun("level", "levels")) }
   found
+}
+
+fn has_wrong_power(reading: TypedReading) -> Bool {
+  not reading.power.is_blank() and Quantity.power.parse(reading.power) is none
 }

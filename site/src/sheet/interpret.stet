@@ -5,6 +5,7 @@ import ../rules/curve { Curve, Reading }
 import ../rules/pipe { Pipe, Pipeline }
 import ../rules/pump { Pump }
 import ../rules/station { Level, Slot, Station }
+import ../rules/units { Watts }
 import ./quantity { Amount, Quantity }
 import ./sheet { Sheet, TypedLevel, TypedPipe, TypedPump, TypedReading }
 
@@ -58,12 +59,16 @@ pub fn pump_of(typed: TypedPump, name: Str) -> Pump? {
   Pump { curve, branch, efficiency: F64(percent) / 100.0 }
 }
 
+// The power is optional, so one that can't be read counts as not measured.
 fn reading_of(typed: TypedReading) -> Reading? {
-  flow = thousandths(try Quantity.flow.parse(typed.flow))
-  head = millionths(try Quantity.head.parse(typed.head))
-  if typed.power.is_blank() { return Reading { flow, head } }
-  Reading { flow, head, power: thousandths(try Quantity.power.parse(typed.power)) }
+  Reading {
+    flow: thousandths(try Quantity.flow.parse(typed.flow)),
+    head: millionths(try Quantity.head.parse(typed.head)),
+    power: power_of(typed),
+  }
 }
+
+fn power_of(typed: TypedReading) -> Watts? { thousandths(try Quantity.power.parse(typed.power)) }
 
 fn pipeline_of(rows: [TypedPipe], name_prefix: Str) -> Pipeline? {
   names = distinct_names(rows.map(row => row.name), "Pipe ")

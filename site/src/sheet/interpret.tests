@@ -1,3 +1,4 @@
+import ../rules/advice { advise }
 import ../rules/duty_table { duty_table }
 import ./example { example }
 
@@ -31,6 +32,29 @@ test "an unfinished reading is left out" {
   var sheet = example()
   sheet.pumps[0].readings[4].head = ""
   expect curve_of(sheet.pumps[0]).last().flow == 450_000
+}
+
+// Its curve sags, so a straight line past the middle reading would promise 82.2 m³/h. With that
+// reading, 30 - 0.175Q = 15 + Q²/1000, and Q is 63.0.
+fn sagging(middle: TypedReading) -> Sheet {
+  readings: List<TypedReading> = [
+    TypedReading { flow: "0", head: "30", power: "5" },
+    middle,
+    TypedReading { flow: "250", head: "5", power: "9" },
+  ]
+  Sheet {
+    pumps: [TypedPump { name: "P1", readings }],
+    main: [TypedPipe { length: "2509.6", diameter: "200", friction: "0.02" }],
+    levels: [TypedLevel { height: "-6" }],
+    discharge: "9",
+  }
+}
+
+test "a mistyped power doesn't take its reading's flow and head with it" {
+  sheet = sagging(TypedReading { flow: "80", head: "16", power: each("7,125", "7 kW", "0") })
+  expect advise(duty_table(station_of(sheet)), 0, 80_000) is :short(some(most))
+    and most.duty.flow / 100 == 630
+    and most.duty.is_estimate()
 }
 
 test "levels are sorted, and an unfinished one is left out" {

@@ -33,6 +33,16 @@ test "energy is marked as an estimate where the power is missing" {
   expect tab.texts(css(".duties .energy"))[..4] == ["≈0.0850", "≈0.0832", "0.0573", "0.0557"]
 }
 
+test "a mistyped power changes no flow, and the results say that they do without it" {
+  tab = open_tab("/")
+  tab.type("Power of reading 3", "23,625")
+  tab.type("Overall efficiency", "50")
+  expect flows_in(tab, 1) == ["427.4", "440.2", "455.2", "471.5"]
+  expect tab.texts(css(".duties .energy"))[..4] == ["≈0.0850", "≈0.0832", "0.0573", "0.0557"]
+  expect problems_on(tab) == ["Row 3: Power must be from 0.01 to 10000, with at most 2 decimals."]
+  expect tab.is_visible("Unfinished, and left out of these results: the power in 1 reading of P1.")
+}
+
 test "a new pump takes the first free name, and needs readings" {
   tab = open_tab("/")
   tab.click("Remove P1")
