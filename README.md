@@ -31,7 +31,8 @@ The worksheet is saved in the browser as you type. It can be undone, saved to a 
 - **"Most economical" is the least kWh/m³** among the combinations that give at least the inflow. A tie goes to fewer pumps. A pick that settles is still the pick, but says so, and names the cheapest one that doesn't.
 - **The advice starts at the lowest level,** which is the hardest to pump from.
 - **A curve is straight between readings, and its head must fall** as the flow rises. For a curve with a hump, start at the peak.
-- **An unfinished reading or level is left out,** and the results say so. An unfinished pipe stops the figures that depend on it, since leaving it out would flatter them.
+- **An unfinished reading or pipe stops the figures that depend on it,** since leaving it out could flatter them. A wholly blank row is skipped.
+- **A mistyped power or an unfinished level is left out,** and the results say so. That reading's flow and head still count.
 - **Flows and speeds are rounded down,** so that one that falls short never looks enough. The pumps' parts may therefore add up to a little less than their total.
 - **Pipes run full, at a steady flow,** with Darcy-Weisbach losses and a fixed friction factor. Pumps have one speed. Air pockets, high points in the main, cavitation and surge aren't modeled.
 - A worksheet holds up to 6 pumps and 12 levels.

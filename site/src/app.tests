@@ -42,14 +42,14 @@ test "the page fits a phone, with the advice on its first screen" {
   }
 }
 
-test "the results say which unfinished rows they leave out" {
+test "the results say which unfinished entries they leave out" {
   tab = open_tab("/")
   expect tab.count(css(".caution")) == 0
-  tab.type("Head of reading 2", "22 m")
+  tab.type("Power of reading 2", "20 kW")
   tab.click("Levels")
   tab.type("Level of level 4", "")
   expect tab.texts(css(".caution"))
-    == ["Unfinished, and left out of these results: 1 reading of P1, 1 level."]
+    == ["Unfinished, and left out of these results: the power in 1 reading of P1, 1 level."]
 }
 
 test "random use never breaks the page" {

@@ -79,18 +79,11 @@ pub fn reading_from(row: Cells) -> TypedReading {
   TypedReading { flow: row[0], head: row[1], power: row[2] }
 }
 
-// Counts the unfinished readings, powers and levels, which the results do without.
+// Counts the unfinished powers and levels, which the results do without.
 pub fn left_out(typed: Sheet) -> List<Text> {
   names = pump_names(typed)
   var found = List<Text>()
   for i, pump in typed.pumps {
-    rows = pump.readings.map(reading => reading.cells())
-    count =
-      rows.count(row => is_wrong(reading_entries, row, 0) or is_wrong(reading_entries, row, 1))
-    if count > 0 {
-      found.push("{count.with_noun("reading", "readings")} of {names[i]}")
-    }
-
     powers = pump.readings.count(has_wrong_power)
     if powers > 0 {
       found.push("the power in {powers.with_noun("reading", "readings")} of {names[i]}")

@@ -1,5 +1,5 @@
-// Turns what was typed into a station. An unfinished reading or level is left out, which only
-// leaves less known. An unfinished pipe stops the sums, since leaving it out would flatter them.
+// Turns what was typed into a station. An unfinished reading or pipe stops the figures that depend
+// on it, since leaving it out could flatter them. An unfinished level only loses its own column.
 import unicode
 import ../rules/curve { Curve, Reading }
 import ../rules/pipe { Pipe, Pipeline }
@@ -46,17 +46,25 @@ pub fn pump_names(sheet: Sheet) -> List<Text> {
   distinct_names(sheet.pumps.map(pump => pump.name), "P")
 }
 
-pub fn curve_of(pump: TypedPump) -> Curve { Curve(pump.readings.filter_map(reading_of)) }
-
 fn slot_of(typed: TypedPump, name: Str) -> Slot {
   Slot { name, is_available: typed.is_available, pump: pump_of(typed, name) }
 }
 
 pub fn pump_of(typed: TypedPump, name: Str) -> Pump? {
-  curve = curve_of(typed) catch _ { return none }
+  curve = Curve(try readings_of(typed.readings)) catch _ { return none }
   branch = try pipeline_of(typed.branch, "{name} ")
   percent = try Quantity.efficiency.parse(typed.efficiency)
   Pump { curve, branch, efficiency: F64(percent) / 100.0 }
+}
+
+// Returns none if a reading is unfinished. The line that would be drawn past it may lie above it.
+pub fn readings_of(rows: [TypedReading]) -> List<Reading>? {
+  var readings = List<Reading>()
+  for row in rows {
+    if not row.is_blank() { readings.push(try reading_of(row)) }
+  }
+
+  readings
 }
 
 // The power is optional, so one that can't be read counts as not measured.
@@ -74,7 +82,7 @@ fn pipeline_of(rows: [TypedPipe], name_prefix: Str) -> Pipeline? {
   names = distinct_names(rows.map(row => row.name), "Pipe ")
   var pipes = List<Pipe>()
   for i, row in rows {
-    if row.cells().all(cell => cell.is_blank()) { continue }
+    if row.is_blank() { continue }
     pipes.push(try pipe_of(row, name_prefix + names[i]))
   }
 

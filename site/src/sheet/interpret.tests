@@ -12,7 +12,7 @@ test "typed numbers are turned into the rules' units" {
   expect (station.discharge, station.min_speed) == (3_800_000, 70)
   expect station.main.pipes[1]
     == Pipe { name: "Polder main", length: 2400.0, diameter: 0.4, friction: 0.02, fittings: 6.0 }
-  expect curve_of(example().pumps[0]).last()
+  expect station.slots[0].pump?.curve.last()
     == Reading { flow: 550_000, head: 11_500_000, power: 27_200 }
   expect inflow_of(example()) == 400_000
 }
@@ -28,10 +28,10 @@ test "a blank pipe is skipped, but an unfinished one stops the sums" {
   expect interpret(Sheet.blank()) is :lacking(:main)
 }
 
-test "an unfinished reading is left out" {
+test "a blank reading is skipped" {
   var sheet = example()
-  sheet.pumps[0].readings[4].head = ""
-  expect curve_of(sheet.pumps[0]).last().flow == 450_000
+  sheet.pumps[0].readings[4] = TypedReading { head: " " }
+  expect station_of(sheet).slots[0].pump?.curve.last().flow == 450_000
 }
 
 // Its curve sags, so a straight line past the middle reading would promise 82.2 m³/h. With that
@@ -55,6 +55,13 @@ test "a mistyped power doesn't take its reading's flow and head with it" {
   expect advise(duty_table(station_of(sheet)), 0, 80_000) is :short(some(most))
     and most.duty.flow / 100 == 630
     and most.duty.is_estimate()
+}
+
+test "an unfinished reading stops its pump's figures" {
+  (flow, head) = each(("80", "16 m"), ("80", ""), ("80,125", "16"), ("", "16"), ("", ""))
+  rows = duty_table(station_of(sagging(TypedReading { flow, head, power: "7" })))
+  expect rows[0].cells == [:needs_data]
+  expect advise(rows, 0, 80_000) is :unknown(none)
 }
 
 test "levels are sorted, and an unfinished one is left out" {

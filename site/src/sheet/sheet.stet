@@ -52,3 +52,16 @@ pub fn Sheet.add_pump(edit self, pump: TypedPump) {
 pub fn TypedReading.cells(self) -> List<Text> { [@flow, @head, @power] }
 pub fn TypedPipe.cells(self) -> List<Text> { [@name, @length, @diameter, @friction, @fittings] }
 pub fn TypedLevel.cells(self) -> List<Text> { [@name, @height] }
+
+// A row that's wholly blank is only waiting to be used.
+pub fn TypedReading.is_blank(self) -> Bool {
+  @flow.is_blank() and @head.is_blank() and @power.is_blank()
+}
+
+pub fn TypedPipe.is_blank(self) -> Bool {
+  @name.is_blank()
+    and @length.is_blank()
+    and @diameter.is_blank()
+    and @friction.is_blank()
+    and @fittings.is_blank()
+}

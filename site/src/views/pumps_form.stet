@@ -2,9 +2,9 @@
 import icons { Icon }
 import ../figures
 import ../rules/balance { max_pumps }
-import ../rules/curve { CurveError }
+import ../rules/curve { Curve, CurveError }
 import ../sheet/entries { reading_entries, reading_from }
-import ../sheet/interpret { curve_of, pump_names, pump_of }
+import ../sheet/interpret { pump_names, pump_of, readings_of }
 import ../sheet/sheet { TypedPump }
 import ../worksheet
 import ./entry_table { EntryTable }
@@ -126,8 +126,9 @@ fn summary_of(typed: TypedPump) -> Text {
   "{figures.flow(pump.curve.first().flow)} to {figures.flow(pump.curve.last().flow)} m³/h"
 }
 
+// The table of readings explains an unfinished one.
 fn curve_problem(pump: TypedPump) -> Text? {
-  _ = curve_of(pump) catch error { return explain(error) }
+  _ = Curve(try readings_of(pump.readings)) catch error { return explain(error) }
   none
 }
 

@@ -25,6 +25,17 @@ test "a mistyped reading is explained, and the other pumps keep their figures" {
   expect problems_on(tab) == ["Two readings are at 150.0 m³/h. Keep one of them."]
 }
 
+test "a half-typed reading holds its pump back until it's finished" {
+  tab = open_tab("/")
+  tab.type("Head of reading 2", "22 m")
+  expect problems_on(tab) == ["Row 2: Head must be from 0 to 500, with at most 3 decimals."]
+  expect flows_in(tab, 1)[0] == "Needs data" and flows_in(tab, 2)[0] == "406.7"
+  expect tab.texts(css(".headline")) == ["Run P2", "Not known to be covered"]
+  expect tab.is_visible("Left out for lack of data: 4 combinations.")
+  tab.type("Head of reading 2", "22")
+  expect flows_in(tab, 1)[0] == "427.4"
+}
+
 // 15.600 m × 9.81 / 3600 is 0.04251 kWh/m³.
 test "energy is marked as an estimate where the power is missing" {
   tab = open_tab("/")
