@@ -40,7 +40,15 @@ pub fn interpret(sheet: Sheet) -> Interpreted {
 }
 
 // In liters an hour.
-pub fn inflow_of(sheet: Sheet) -> Int? { thousandths(try Quantity.inflow.parse(sheet.inflow)) }
+pub fn inflow_of(sheet: Sheet) -> Int? {
+  // Nothing is rounded off, so a flow that meets this meets what was typed.
+  claim match Quantity.inflow.parse(sheet.inflow) {
+    some(typed) => result is some(liters) and liters * 1000 == typed.units
+    none => result is none
+  }
+
+  thousandths(try Quantity.inflow.parse(sheet.inflow))
+}
 
 pub fn pump_names(sheet: Sheet) -> List<Text> {
   distinct_names(sheet.pumps.map(pump => pump.name), "P")

@@ -20,14 +20,21 @@ pub table Quantity | label: Str           | unit: Str | places: Int | low: Amoun
   inflow           | "Expected inflow"    | "m³/h"    | 1           | 0.1         | 300_000
 }
 
+// What the last digit of a number is worth in millionths, by how many decimals it has.
+const last_place = [1_000_000, 100_000, 10_000, 1000, 100, 10]
+
 // Reads a number with a decimal point or a decimal comma.
 pub fn Quantity.parse(self, typed: Str) -> Amount? {
   claim if result is some(amount) { @low <= amount <= @high }
+  claim if result is some(amount) { amount.units % last_place[@places] == 0 }
 
   text = unicode.trim(typed).replace(",", ".").replace("−", "-")
   (_, decimals) = text.cut('.')
   if (decimals else "").size > @places { return none }
   amount = try Amount.read(text)
+
+  // An exponent can hide decimals, as in 800009e-4.
+  if amount.units % last_place[@places] != 0 { return none }
   if @low <= amount <= @high { amount } else { none }
 }
 

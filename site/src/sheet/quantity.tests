@@ -10,6 +10,28 @@ test "what could be a thousands separator is refused" {
   for quantity in Quantity.all { expect quantity.places < 3 or quantity.high < 1000 }
 }
 
+test "an exponent doesn't get around the limit on decimals" {
+  expect Quantity.inflow.parse("800009e-4") is none
+  expect Quantity.friction.parse("2E-02") == 0.02
+}
+
+test "a number reads back as it was written, if it's in range" (
+  quantity: Quantity,
+  digits: i32,
+  has_comma: Bool,
+) {
+  scale = 10.pow(quantity.places)
+  size = Int(digits).abs()
+  (sign, mark) = (if digits < 0 { "-" } else { "" }, if has_comma { "," } else { "." })
+  parsed = quantity.parse("{sign}{size / scale}{mark}{(size % scale).zero_pad(quantity.places)}")
+  amount = Amount.units(Int(digits) * 1_000_000 / scale)
+  if quantity.low <= amount <= quantity.high {
+    expect parsed == amount
+  } else {
+    expect parsed is none
+  }
+}
+
 test "a diameter in meters, or an efficiency as a fraction, is refused" {
   expect Quantity.diameter.parse("0.4") is none
   expect Quantity.efficiency.parse("0.7") is none
