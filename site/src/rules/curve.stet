@@ -11,15 +11,28 @@ pub type Curve { pub readonly readings: List<Reading> }
 
 spec fn is_falling(readings: [Reading]) -> Bool {
   every j in 0..readings.size {
+    every i in 0..j { falls_to(readings[i], readings[j]) }
+  }
+}
+
+pub spec fn all_fall(readings: [Reading]) -> Bool {
+  every j in 0..readings.size {
     every i in 0..j {
-      readings[i].flow < readings[j].flow and readings[i].head > readings[j].head
+      falls_to(readings[i], readings[j]) or falls_to(readings[j], readings[i])
     }
   }
+}
+
+spec fn falls_to(left: Reading, right: Reading) -> Bool {
+  left.flow < right.flow and left.head > right.head
 }
 
 // The readings may come in any order.
 pub fn Curve.new(typed: [Reading]) -> Curve fails CurveError {
   claim if succeeds { is_permutation(result.readings, typed) }
+
+  // Readings are refused only if there are too few, or two of them don't make a falling line.
+  claim succeeds == (typed.size >= 2 and all_fall(typed))
 
   readings = typed.sorted_by(reading => reading.flow)
   if readings.size < 2 { fail CurveError.too_few }
@@ -34,7 +47,14 @@ pub fn Curve.new(typed: [Reading]) -> Curve fails CurveError {
 
 pub fn Curve.first(self) -> Reading { @readings[0] }
 pub fn Curve.last(self) -> Reading { @readings[@readings.size - 1] }
-pub fn Curve.covers(self, flow: Int) -> Bool { @first().flow <= flow <= @last().flow }
+
+pub fn Curve.covers(self, flow: Int) -> Bool {
+  claim result
+    == (any below in @readings { below.flow <= flow }
+      and any above in @readings { flow <= above.flow })
+
+  @first().flow <= flow <= @last().flow
+}
 
 // Every caller has to prove that its flow was tested, so no code can extend a curve.
 pub fn Curve.head_at(self, flow: Flow) -> Head {
@@ -42,6 +62,13 @@ pub fn Curve.head_at(self, flow: Flow) -> Head {
   claim every reading in @readings {
     (if reading.flow <= flow { result <= reading.head })
       and (if reading.flow >= flow { result >= reading.head })
+  }
+
+  claim every i in 1..@readings.size {
+    (from, to) = (@readings[i - 1], @readings[i])
+    if from.flow < flow < to.flow {
+      is_on_line(flow, result, (from.flow, from.head), (to.flow, to.head))
+    }
   }
 
   at = @segment_of(flow)
@@ -52,6 +79,24 @@ pub fn Curve.head_at(self, flow: Flow) -> Head {
 // Returns none unless the power was measured at this flow, or on both sides of it.
 pub fn Curve.power_at(self, flow: Flow) -> Int? {
   proved require @covers(flow)
+  claim every reading in @readings {
+    if reading.flow == flow {
+      if reading.power is some(measured) { result == Int(measured) } else { result is none }
+    }
+  }
+
+  claim every i in 1..@readings.size {
+    (below, above) = (@readings[i - 1], @readings[i])
+    if below.flow < flow < above.flow {
+      if below.power is some(start) and above.power is some(end) {
+        result is some(watts)
+          and is_on_line(flow, watts, (below.flow, start), (above.flow, end))
+          and min(start, end) <= watts <= max(start, end)
+      } else {
+        result is none
+      }
+    }
+  }
 
   at = @segment_of(flow)
   (left, right) = (@readings[at], @readings[at + 1])
@@ -59,6 +104,12 @@ pub fn Curve.power_at(self, flow: Flow) -> Int? {
   if flow == right.flow { return try right.power }
   (from, to) = (try left.power, try right.power)
   from + (to - from) * (flow - left.flow) / (right.flow - left.flow)
+}
+
+// Whether this value is less than one unit from the straight line through two (flow, value) points.
+spec fn is_on_line(flow: Int, value: Int, from: (Int, Int), to: (Int, Int)) -> Bool {
+  width = to.0 - from.0
+  -width < (value - from.1) * width - (to.1 - from.1) * (flow - from.0) < width
 }
 
 // Returns the position of the reading that begins the line on which this flow lies.

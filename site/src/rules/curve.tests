@@ -26,6 +26,18 @@ test "power is known only between readings that have it" {
   expect curve.power_at(301) is none
 }
 
+test "power may fall, and a reading keeps its own between two that have none" {
+  curve = Curve([
+    Reading { flow: 0, head: 50, power: 90 },
+    Reading { flow: 100, head: 40, power: 50 },
+    Reading { flow: 200, head: 30 },
+    Reading { flow: 300, head: 20, power: 70 },
+    Reading { flow: 400, head: 10 },
+  ])
+  expect [0, 25, 100, 300].map(flow => curve.power_at(flow)) == [90, 80, 50, 70]
+  expect curve.power_at(each(101, 200, 299, 301, 400)) is none
+}
+
 test "readings that don't make a falling curve are refused" {
   first = Reading { flow: 100, head: 2000 }
   expect Curve([]) fails CurveError.too_few

@@ -30,7 +30,21 @@ pub spec fn Pump.gives(self, flow: Flow, head: Int) -> Bool {
 
 // The end of its readings that the pump would have to pass, to work against this head.
 pub fn Pump.end_passed(self, head: Int) -> CurveEnd? {
+  // A head is never said to be beyond the readings if they show a flow for it.
+  claim if result is not none {
+    every flow: Flow { not @gives(flow, head) }
+  }
+
   (first, last) = (@curve.first().flow, @curve.last().flow)
+  prove every flow: Flow {
+    if @curve.covers(flow) {
+      @outlet_head(last) <= @outlet_head(flow) <= @outlet_head(first)
+    }
+  } by {
+    outlet_head_falls(self, first, flow)
+    outlet_head_falls(self, flow, last)
+  }
+
   if head < @outlet_head(last) { return :last }
   if head > @outlet_head(first) and first > 0 { return :first }
   none
@@ -62,6 +76,10 @@ pub fn Pump.nearest_flow(self, head: Int) -> Flow {
 pub fn Pump.power(self, flow: Flow) -> Power {
   proved require @curve.covers(flow)
 
+  // A measured power is always used, and an estimate is never passed off as one.
+  claim result.is_estimate == (@curve.power_at(flow) is none)
+  claim if @curve.power_at(flow) is some(measured) { identical(result.watts, F64(measured)) }
+
   if @curve.power_at(flow) is some(watts) { return Power { watts: F64(watts), is_estimate: false } }
   weight_a_second = sewage_density * gravity * units.cubic_meters_a_second(flow)
   watts = weight_a_second * units.meters(@curve.head_at(flow)) / @efficiency
@@ -73,8 +91,13 @@ pub proof fn flow_falls(pump: Pump, lower: Int, higher: Int) {
   claim pump.nearest_flow(lower) >= pump.nearest_flow(higher)
 
   (easy, hard) = (pump.nearest_flow(lower), pump.nearest_flow(higher))
-  if easy < hard {
-    head_falls(pump.curve, easy + 1, hard)
-    loss_rises(pump.branch, easy + 1, hard)
-  }
+  if easy < hard { outlet_head_falls(pump, easy + 1, hard) }
+}
+
+proof fn outlet_head_falls(pump: Pump, less: Flow, more: Flow) {
+  require pump.curve.covers(less), pump.curve.covers(more), less <= more
+  claim pump.outlet_head(less) >= pump.outlet_head(more)
+
+  head_falls(pump.curve, less, more)
+  loss_rises(pump.branch, less, more)
 }
