@@ -35,6 +35,13 @@ pub fn balance(pumps: [Pump], system: System) -> Balance {
       and meet_at(pumps, system, point.head)
   }
 
+  // Otherwise it names just those pumps that are past an end of their readings.
+  claim if result is :off_curve(overruns) {
+    not overruns.is_empty() and any head: Int {
+      meet_at(pumps, system, head) and are_overruns(overruns, pumps, head)
+    }
+  }
+
   head = meeting_head(pumps, system)
   overruns = overruns_at(pumps, head)
   if not overruns.is_empty() { return :off_curve(overruns) }
@@ -83,6 +90,7 @@ fn meeting_head(pumps: [Pump], system: System) -> Int {
 
 fn overruns_at(pumps: [Pump], head: Int) -> List<Overrun> {
   claim result.is_empty() == every pump in pumps { pump.end_passed(head) is none }
+  claim are_overruns(result, pumps, head)
 
   var overruns = List<Overrun>()
   for i, pump in pumps {
@@ -90,6 +98,17 @@ fn overruns_at(pumps: [Pump], head: Int) -> List<Overrun> {
   }
 
   overruns
+}
+
+spec fn are_overruns(overruns: [Overrun], pumps: [Pump], head: Int) -> Bool {
+  every it in overruns {
+    it.pump < pumps.size and pumps[it.pump].end_passed(head) == it.end
+  }
+    and every i, pump in pumps {
+      if pump.end_passed(head) is not none {
+        any it in overruns { it.pump == i }
+      }
+    }
 }
 
 // No pump is ever credited with more in company than it gives alone.

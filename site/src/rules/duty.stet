@@ -37,6 +37,35 @@ pub fn cell_for(station: Station, combination: Combination, level: Level) -> Cel
       and balance(pumps, station.system_at(level)) is :found(point)
       and duty.flow == point.flow
       and duty.head == point.head
+      and are_shares(duty.shares, combination.positions(), pumps, point)
+      and duty.energy == energy_of(duty.shares, point)
+  }
+
+  // Nobody is told to run a pump that would only churn, and the parts add up to the whole.
+  claim if result is :running(duty) {
+    every share in duty.shares { share.flow > 0 }
+      and duty.shares.sum(share => Int(share.flow)) == duty.flow
+  }
+
+  // A remark takes the place of the figures only if it's true, and it names the right pumps.
+  claim (result is :needs_data) == (station.pumps_in(combination) is none)
+  claim if result is :off_curve(named) {
+    station.pumps_in(combination) is some(pumps)
+      and balance(pumps, station.system_at(level)) is :off_curve(overruns)
+      and named.size == overruns.size
+      and every i, it in overruns {
+        named[i].pump == combination.positions()[it.pump] and named[i].end == it.end
+      }
+  }
+
+  claim if result is :shut_out(shut) {
+    station.pumps_in(combination) is some(pumps)
+      and balance(pumps, station.system_at(level)) is :found(point)
+      and not shut.is_empty()
+      and every pump: Position {
+        shut.has(pump)
+          == any i, at in combination.positions() { at == pump and point.flows[i] == 0 }
+      }
   }
 
   positions = combination.positions()
@@ -48,7 +77,7 @@ pub fn cell_for(station: Station, combination: Combination, level: Level) -> Cel
   }
 
   shares = List.filled_by(pumps.size, i => share_of(pumps[i], positions[i], point.flows[i]))
-  shut = shares.filter(share => share.flow == 0).map(share => share.pump)
+  shut = shut_pumps(shares)
   if not shut.is_empty() { return :shut_out(shut) }
   :running(Duty {
     flow: point.flow,
@@ -59,10 +88,33 @@ pub fn cell_for(station: Station, combination: Combination, level: Level) -> Cel
   })
 }
 
+// Each pump has its own flow in the balance, and the head and power of its own curve at that flow.
+spec fn are_shares(shares: [Share], positions: [Position], pumps: [Pump], point: Point) -> Bool {
+  shares.size == positions.size == pumps.size == point.flows.size and every i, share in shares {
+    share.pump == positions[i]
+      and share.flow == point.flows[i]
+      and pumps[i].curve.covers(share.flow)
+      and share.head == pumps[i].curve.head_at(share.flow)
+      and identical(share.power, pumps[i].power(share.flow))
+  }
+}
+
 fn share_of(pump: Pump, position: Position, flow: Flow) -> Share {
   proved require pump.curve.covers(flow)
 
   Share { pump: position, flow, head: pump.curve.head_at(flow), power: pump.power(flow) }
+}
+
+fn shut_pumps(shares: [Share]) -> List<Position> {
+  claim every pump in result {
+    any share in shares { share.pump == pump and share.flow == 0 }
+  }
+
+  claim every share in shares {
+    if share.flow == 0 { result.has(share.pump) }
+  }
+
+  shares.filter(share => share.flow == 0).map(share => share.pump)
 }
 
 fn energy_of(shares: [Share], point: Point) -> Int {

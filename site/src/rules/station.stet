@@ -29,11 +29,15 @@ pub fn Station.available(self) -> Combination {
 }
 
 pub fn Station.system_at(self, level: Level) -> System {
+  claim level.height + result.lift == @discharge and identical(result.main, @main)
+
   System { lift: @discharge - level.height, main: @main }
 }
 
 // Returns none if any of them lacks its readings.
 pub fn Station.pumps_in(self, combination: Combination) -> List<Pump>? {
+  claim (result is none)
+    == any at in combination.positions() { at >= @slots.size or @slots[at].pump is none }
   claim if result is some(pumps) {
     pumps.size == combination.positions().size and every i, at in combination.positions() {
       at < @slots.size and identical(@slots[at].pump, some(pumps[i]))
