@@ -47,6 +47,18 @@ pub fn cell_for(station: Station, combination: Combination, level: Level) -> Cel
       and duty.shares.sum(share => Int(share.flow)) == duty.flow
   }
 
+  // Every pipe that carries a flow has its speed listed, and there's a warning just if one is slow.
+  claim if result is :running(duty) and station.pumps_in(combination) is some(pumps) {
+    duty.shares.size == pumps.size
+      and duty.speeds == all_speeds(station, pumps, duty.shares, duty.flow)
+      and duty.settles() == has_slow_pipe(station, pumps, duty.shares, duty.flow)
+  }
+
+  // The table only looks at the slowest pipe, and that's enough.
+  claim if result is :running(duty) {
+    duty.settles() == (duty.slowest() is some(speed) and speed.is_too_slow)
+  }
+
   // A remark takes the place of the figures only if it's true, and it names the right pumps.
   claim (result is :needs_data) == (station.pumps_in(combination) is none)
   claim if result is :off_curve(named) {
@@ -124,19 +136,42 @@ fn energy_of(shares: [Share], point: Point) -> Int {
 }
 
 // The main carries the whole flow, and each branch only its own pump's.
+spec fn all_speeds(station: Station, pumps: [Pump], shares: [Share], flow: Int) -> [Speed] {
+  require shares.size == pumps.size
+
+  station.main.pipes.map(pipe => speed_in(pipe, flow, station.min_speed))
+    + range_list(0, pumps.size).flat_map(
+      i => pumps[i].branch.pipes.map(pipe => speed_in(pipe, shares[i].flow, station.min_speed))
+    )
+}
+
+spec fn has_slow_pipe(station: Station, pumps: [Pump], shares: [Share], flow: Int) -> Bool {
+  require shares.size == pumps.size
+
+  any pipe in station.main.pipes { pipe.cm_a_second(flow) < station.min_speed }
+    or any i, pump in pumps {
+      any pipe in pump.branch.pipes { pipe.cm_a_second(shares[i].flow) < station.min_speed }
+    }
+}
+
 fn speeds_of(station: Station, pumps: [Pump], shares: [Share], point: Point) -> List<Speed> {
+  proved require shares.size == pumps.size
+  claim result == all_speeds(station, pumps, shares, point.flow)
+  claim result.any(speed => speed.is_too_slow) == has_slow_pipe(station, pumps, shares, point.flow)
+  claim every speed in result { speed.is_too_slow == (speed.cm_a_second < station.min_speed) }
+
   var speeds = station.main.pipes.map(pipe => speed_in(pipe, point.flow, station.min_speed))
   for i, pump in pumps {
-    for pipe in pump.branch.pipes {
-      speeds.push(speed_in(pipe, shares[i].flow, station.min_speed))
-    }
+    speeds.append(pump.branch.pipes.map(pipe => speed_in(pipe, shares[i].flow, station.min_speed)))
   }
 
   speeds
 }
 
-// A speed is rounded down, so one that's just too slow never looks fast enough.
 fn speed_in(pipe: Pipe, flow: Int, min_speed: Int) -> Speed {
-  cm_a_second = (pipe.speed(flow) * 100.0).floor().to_int_clamped(0, Int.max_value())
+  claim result.pipe == pipe.name and result.cm_a_second == pipe.cm_a_second(flow)
+  claim result.is_too_slow == (result.cm_a_second < min_speed)
+
+  cm_a_second = pipe.cm_a_second(flow)
   Speed { pipe: pipe.name, cm_a_second, is_too_slow: cm_a_second < min_speed }
 }

@@ -11,6 +11,11 @@ fn Pipe.area(self) -> F64 { math.pi * @diameter * @diameter / 4.0 }
 // The mean speed in m/s, for a flow in liters an hour.
 pub fn Pipe.speed(self, flow: Int) -> F64 { units.cubic_meters_a_second(flow) / @area() }
 
+// A speed is rounded down, so one that's just too slow never looks fast enough.
+pub fn Pipe.cm_a_second(self, flow: Int) -> Int {
+  (@speed(flow) * 100.0).floor().to_int_clamped(0, Int.max_value())
+}
+
 // The meters of head that are lost at 1 m³/s.
 fn Pipe.resistance(self) -> F64 {
   (@friction * @length / @diameter + @fittings) / (2.0 * gravity * @area() * @area())

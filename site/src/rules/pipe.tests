@@ -13,6 +13,12 @@ test "loss follows Darcy-Weisbach" {
   expect loss_text([narrow], 360_000) == "7.746"  // 15 × 3.1831² / 19.62
 }
 
+test "a speed is rounded down to a whole cm/s" (flow: TotalFlow) {
+  pipe = each(wide, narrow)
+  whole = pipe.cm_a_second(flow)
+  expect F64(whole) <= pipe.speed(flow) * 100.0 < F64(whole + 1)
+}
+
 test "the losses of pipes in a row add up" { expect loss_text([wide, narrow], 360_000) == "9.521" }
 
 test "without pipes, nothing is lost" (flow: TotalFlow) { expect Pipeline([]).loss(flow) == 0 }
