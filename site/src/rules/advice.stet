@@ -29,11 +29,15 @@ pub fn advise(rows: [Row], level: Size, inflow: Int) -> Verdict {
     }
   }
 
+  claim if result is :met(choice) {
+    every row in rows { wins_any_tie(choice, row, level, inflow) }
+  }
+
   choices = rows.filter_map(row => choice_at(row, level))
   enough = choices.filter(choice => choice.duty.flow >= inflow)
-
-  // A tie goes to the earliest row, which has the fewest pumps.
-  if enough.min_by(choice => choice.duty.energy) is some(cheapest) { return :met(cheapest) }
+  if enough.min_by(choice => (choice.duty.energy, choice.pumps.size())) is some(cheapest) {
+    return :met(cheapest)
+  }
 
   strongest = copy choices.max_by(choice => choice.duty.flow)
   if unanswered(rows, level) > 0 { :unknown(strongest) } else { :short(strongest) }
@@ -50,6 +54,12 @@ pub fn advise_without(lost: Position, rows: [Row], level: Size, inflow: Int) -> 
         and row.cells.get(level) is some(:running(duty))
         and duty.flow >= inflow {
       result is :met(choice) and choice.duty.energy <= duty.energy
+    }
+  }
+
+  claim if result is :met(choice) {
+    every row in rows {
+      row.pumps.has(lost) or wins_any_tie(choice, row, level, inflow)
     }
   }
 
@@ -86,6 +96,14 @@ spec fn is_in_table(choice: Choice, rows: [Row], level: Size) -> Bool {
       and row.cells.get(level) is some(:running(duty))
       and identical(duty, choice.duty)
   }
+}
+
+// A tie in energy goes to fewer pumps.
+spec fn wins_any_tie(choice: Choice, rival: Row, level: Size, inflow: Int) -> Bool {
+  some(:running(duty)) = rival.cells.get(level) else return true
+  duty.flow < inflow
+    or duty.energy != choice.duty.energy
+    or choice.pumps.size() <= rival.pumps.size()
 }
 
 // From the station to the advice: an engineer who follows it runs only available pumps, and what

@@ -1,4 +1,5 @@
 import ./duty_table { duty_table }
+import ./pipe { Pipeline }
 import ./pump { Pump }
 import ./samples { big_pump, pump_through, station_with }
 
@@ -17,6 +18,16 @@ fn picked(verdict: Verdict) -> List<Position> {
 test "the thriftiest combination that's enough is picked" {
   expect picked(advise(two_pumps(), high, 99_000)) == [1]
   expect picked(advise(two_pumps(), high, 101_000)) == [0, 1]
+}
+
+// With no loss in the main, like pumps don't hinder each other, and all use the same energy.
+test "a tie goes to fewer pumps, in whatever order the rows come" {
+  pumps = [big_pump(), big_pump(), big_pump()]
+  var rows = duty_table(Station { ..station_with(pumps), main: Pipeline([]) })
+  if each(false, true) { rows.reverse() }
+  expect rows.all(row => row.cells[high] is :running(duty) and duty.energy == 54_500)
+  expect [200_000, 200_001, 400_001].map(inflow => picked(advise(rows, high, inflow)).size)
+    == [1, 2, 3]
 }
 
 test "if nothing is enough, the strongest is named but not recommended" {

@@ -45,6 +45,12 @@ pub fn Combination.positions(self) -> List<Position> {
   found
 }
 
+pub fn Combination.size(self) -> Int {
+  claim result == range_list(0, max_pumps).count(pump => @has(pump))
+
+  @bits.count_ones()
+}
+
 // Whether this has at least one pump, and none but those in `whole`.
 pub fn Combination.is_part_of(self, whole: Combination) -> Bool {
   claim result
@@ -72,7 +78,7 @@ pub fn Combination.parts(self) -> List<Combination> {
     if candidate.is_part_of(self) { found.push(candidate) }
   }
 
-  found.sort_by(it => it.bits.count_ones())
+  found.sort_by(it => it.size())
   found
 }
 
