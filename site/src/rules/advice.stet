@@ -33,6 +33,15 @@ pub fn advise(rows: [Row], level: Size, inflow: Int) -> Verdict {
     every row in rows { wins_any_tie(choice, row, level, inflow) }
   }
 
+  // It says that nothing is enough just when every combination is known to fall short.
+  claim (result is :short(_)) == every row in rows { falls_short(row, level, inflow) }
+
+  // Without a pick, the choice that's named is in the table, and nothing there gives more.
+  claim if result is :short(most) | :unknown(most) {
+    (if most is some(choice) { is_in_table(choice, rows, level) })
+      and every row in rows { gives_no_more(row, level, most) }
+  }
+
   choices = rows.filter_map(row => choice_at(row, level))
   enough = choices.filter(choice => choice.duty.flow >= inflow)
   if enough.min_by(choice => (choice.duty.energy, choice.pumps.size())) is some(cheapest) {
@@ -63,10 +72,26 @@ pub fn advise_without(lost: Position, rows: [Row], level: Size, inflow: Int) -> 
     }
   }
 
+  claim (result is :short(_))
+    == every row in rows { row.pumps.has(lost) or falls_short(row, level, inflow) }
+
+  claim if result is :short(most) | :unknown(most) {
+    (if most is some(choice) {
+      is_in_table(choice, rows, level) and not choice.pumps.has(lost)
+    }) and every row in rows { row.pumps.has(lost) or gives_no_more(row, level, most) }
+  }
+
   advise(rows.filter(row => not row.pumps.has(lost)), level, inflow)
 }
 
 pub fn pick_for(rows: [Row], level: Size, inflow: Int?) -> Combination? {
+  // The table marks what the advice recommends, and nothing else.
+  claim if inflow is some(flow) and advise(rows, level, flow) is :met(choice) {
+    result == choice.pumps
+  } else {
+    result is none
+  }
+
   advise(rows, level, try inflow).pick()?.pumps
 }
 
@@ -74,6 +99,12 @@ pub fn pick_for(rows: [Row], level: Size, inflow: Int?) -> Combination? {
 pub fn cheapest_clean(rows: [Row], level: Size, inflow: Int) -> Choice? {
   claim if result is some(choice) {
     is_in_table(choice, rows, level) and choice.duty.flow >= inflow and not choice.duty.settles()
+  }
+
+  claim every row in rows {
+    if row.cells.get(level) is some(:running(duty)) and duty.flow >= inflow and not duty.settles() {
+      result is some(choice) and choice.duty.energy <= duty.energy
+    }
   }
 
   clean = rows.filter(row => row.cells.get(level) is some(:running(duty)) and not duty.settles())
@@ -96,6 +127,20 @@ spec fn is_in_table(choice: Choice, rows: [Row], level: Size) -> Bool {
       and row.cells.get(level) is some(:running(duty))
       and identical(duty, choice.duty)
   }
+}
+
+// A cell that's beyond the readings, or lacks data, isn't known to fall short.
+pub spec fn falls_short(row: Row, level: Size, inflow: Int) -> Bool {
+  match row.cells.get(level) {
+    some(:running(duty)) => duty.flow < inflow
+    some(:off_curve(_) | :needs_data) => false
+    some(:shut_out(_)) | none => true
+  }
+}
+
+spec fn gives_no_more(row: Row, level: Size, most: Choice?) -> Bool {
+  some(:running(duty)) = row.cells.get(level) else return true
+  most is some(choice) and duty.flow <= choice.duty.flow
 }
 
 // A tie in energy goes to fewer pumps.

@@ -45,6 +45,14 @@ test "a combination beyond its readings is neither counted on nor written off" {
   expect advise(rows, high, 50_000) is :unknown(none)
 }
 
+test "while a combination lacks data, the strongest that's known is named" {
+  var station = station_with([big_pump(), big_pump(), big_pump()])
+  station.slots[0].pump = none
+  rows = duty_table(station)
+  expect advise(rows, high, 119_000) is :unknown(some(most)) and most.pumps.positions() == [1, 2]
+  expect advise_without(0, rows, high, 119_000) is :short(some(_))
+}
+
 test "a dearer choice may keep the main clean" {
   var station = station_with([big_pump(), big_pump()])
   station.min_speed = 100
