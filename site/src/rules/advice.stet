@@ -4,7 +4,7 @@ import ./balance { balance }
 import ./combination { Combination, Position }
 import ./duty { Duty }
 import ./duty_table { Row, duty_table }
-import ./station { Station }
+import ./station { Level, Station }
 
 pub data Choice { pumps: Combination, duty: Duty }
 
@@ -156,9 +156,14 @@ spec fn wins_any_tie(choice: Choice, rival: Row, level: Size, inflow: Int) -> Bo
 pub proof fn advice_never_floods(station: Station, level: Size, inflow: Int) {
   require level < station.levels.size
   claim if advise(duty_table(station), level, inflow) is :met(choice) {
-    choice.pumps.is_part_of(station.available())
-      and station.pumps_in(choice.pumps) is some(pumps)
-      and balance(pumps, station.system_at(station.levels[level])) is :found(point)
-      and point.flow >= inflow
+    keeps_up(station, choice.pumps, station.levels[level], inflow)
   }
+}
+
+// These pumps are all available, and together they give at least the inflow.
+pub spec fn keeps_up(station: Station, running: Combination, level: Level, inflow: Int) -> Bool {
+  running.is_part_of(station.available())
+    and station.pumps_in(running) is some(pumps)
+    and balance(pumps, station.system_at(level)) is :found(point)
+    and point.flow >= inflow
 }

@@ -1,8 +1,9 @@
 // The expected inflow, what to run for it, and what happens if a pump is lost.
 import icons { Icon }
 import ../figures
-import ../rules/advice { Choice, Verdict, advise, advise_without, cheapest_clean, unanswered }
+import ../rules/advice { Choice, Verdict, advise, cheapest_clean, unanswered }
 import ../rules/duty_table { Row }
+import ../rules/standby { Coverage, standby_for }
 import ../rules/station { Station }
 import ../selection
 import ../wording
@@ -105,38 +106,34 @@ fn cleaner_way(station: Station, clean: Choice?) -> Text {
   "{station.name_of(choice.pumps)} keeps it moving, at {wording.energy(choice.duty)} kWh/m³."
 }
 
-// They're in order from the best to the worst.
-table Outcome | headline: Str             | tone: Literal {
-  covered     | "Still covered"           | "holds"
-  uncertain   | "Not known to be covered" | "doubt"
-  uncovered   | "Not covered"             | "fails"
-}
+data Banner { headline: Str, tone: Literal }
 
-table outcome_of(verdict: Verdict) -> Outcome {
-  :met(_)     => :covered
-  :unknown(_) => :uncertain
-  :short(_)   => :uncovered
+table banner_for(coverage: Coverage) -> Banner {
+  :covered   => Banner { headline: "Still covered", tone: "holds" }
+  :uncertain => Banner { headline: "Not known to be covered", tone: "doubt" }
+  :uncovered => Banner { headline: "Not covered", tone: "fails" }
 }
 
 view LossTest(station: Station, rows: List<Row>, level: Size, inflow: Int) {
-  pumps = station.available().positions()
-  verdicts = pumps.map(lost => advise_without(lost, rows, level, inflow))
-  worst = verdicts.map(outcome_of).max_by(outcome => Int(outcome)) else return
+  outcome = standby_for(station, rows, level, inflow) else return
+  banner = banner_for(outcome.coverage)
 
   <div class="loss-test">
     <h2>"If one pump is lost"</h2>
-    <p class="headline {worst.tone}">
-      <Icon name={if worst is :covered { icons.shield_check } else { icons.shield_alert }}/>
-      {worst.headline}
+    <p class="headline {banner.tone}">
+      <Icon
+        name={if outcome.coverage is :covered { icons.shield_check } else { icons.shield_alert }}
+      />
+      {banner.headline}
     </p>
     <ul class="losses">
-      for i, lost in pumps key lost {
+      for loss in outcome.losses key loss.pump {
         <li>
           <span class="muted">
-            "Without " <PumpTag position={lost} name={station.slots[lost].name}/>": "
+            "Without " <PumpTag position={loss.pump} name={station.slots[loss.pump].name}/>": "
           </span>
-          <span class.fails={verdicts[i] is :short(_)}>
-            {fallback(station, verdicts[i], inflow)}
+          <span class.fails={loss.verdict is :short(_)}>
+            {fallback(station, loss.verdict, inflow)}
           </span>
         </li>
       }

@@ -10,6 +10,7 @@ fn best_flows(tab: BrowserTab) -> List<Text> { tab.texts(css(".best .rate")) }
 test "an inflow gets a pick, its costs and a test of each loss" {
   tab = open_tab("/")
   expect headlines(tab) == ["Run P1", "Still covered"]
+  expect tab.texts(css(".loss-test .holds")) == ["Still covered"]
   expect tab.texts(css(".costs b")) == ["427.4", "0.0600", "22.5", "576"]
   expect losses(tab) == [
     "Without P1: P2 gives 406.7 m³/h",
@@ -23,6 +24,8 @@ test "each level has its own pick" {
   tab.type("Expected inflow", "480")
   expect best_flows(tab) == ["534.9", "492.7", "512.0", "534.4"]
   expect headlines(tab) == ["Run P1 + P2", "Not covered"]
+  expect tab.texts(css(".loss-test .fails"))
+    == ["Not covered", "P2 + P3 is 15.0 m³/h short", "P1 + P3 is 3.2 m³/h short"]
   expect losses(tab) == [
     "Without P1: P2 + P3 is 15.0 m³/h short",
     "Without P2: P1 + P3 is 3.2 m³/h short",
@@ -67,6 +70,7 @@ test "a standby pump that's beyond its readings isn't counted on" {
   tab.click("P3 available")
   tab.type("At water level", "Overflow, −1.20 m")
   expect headlines(tab) == ["Run P1", "Not known to be covered"]
+  expect tab.texts(css(".loss-test .doubt")) == ["Not known to be covered"]
   expect losses(tab) == ["Without P1: the readings can't tell", "Without P2: P1 gives 471.5 m³/h"]
   expect tab.is_visible("Left out for lack of data: 1 combination.")
   tab.click("P2 available")
