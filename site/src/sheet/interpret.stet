@@ -1,11 +1,12 @@
 // Turns what was typed into a station. An unfinished reading or pipe stops the figures that depend
 // on it, since leaving it out could flatter them. An unfinished level only loses its own column.
 import unicode
-import ../rules/curve { Curve, Reading }
+import ../rules/curve { Curve, Reading, all_fall }
 import ../rules/pipe { Pipe, Pipeline }
 import ../rules/pump { Pump }
 import ../rules/station { Level, Slot, Station }
 import ../rules/units { Watts }
+import ./meaning
 import ./quantity { Amount, Quantity }
 import ./sheet { Sheet, TypedLevel, TypedPipe, TypedPump, TypedReading }
 
@@ -19,6 +20,26 @@ pub fn interpret(sheet: Sheet) -> Interpreted {
   claim if result is :ready(station) {
     station.slots.size == sheet.pumps.size
       and every i, pump in sheet.pumps { station.slots[i].is_available == pump.is_available }
+  }
+
+  // Each pump has its own typed readings and pipes, and lacks data only if those are at fault.
+  claim if result is :ready(station) {
+    every i, typed in sheet.pumps {
+      i < station.slots.size and is_slot_for(station.slots[i], typed)
+    }
+  }
+
+  claim if result is :ready(station) {
+    meaning.are_typed_pipes(station.main.pipes, sheet.main)
+      and meaning.are_typed_levels(station.levels, sheet.levels)
+      and meaning.says(sheet.discharge, :discharge, station.discharge)
+      and meaning.says(sheet.min_speed, :min_speed, station.min_speed * 10_000)
+  }
+
+  // There's a table unless something is lacking, and what's asked for really is.
+  claim match result {
+    :ready(_) => every missing: Missing { not lacks(sheet, missing) }
+    :lacking(missing) => lacks(sheet, missing)
   }
 
   main = pipeline_of(sheet.main, "") else return :lacking(:main)
@@ -37,6 +58,27 @@ pub fn interpret(sheet: Sheet) -> Interpreted {
     discharge: millionths(discharge),
     min_speed: hundredths(min_speed),
   })
+}
+
+spec fn lacks(sheet: Sheet, missing: Missing) -> Bool {
+  match missing {
+    :main => sheet.main.all(row => row.is_blank()) or not meaning.are_pipes_finished(sheet.main)
+    :min_speed => not meaning.is_valid(sheet.min_speed, :min_speed)
+    :discharge => not meaning.is_valid(sheet.discharge, :discharge)
+    :levels => every row in sheet.levels { not meaning.is_valid(row.height, :level) }
+  }
+}
+
+spec fn is_slot_for(slot: Slot, typed: TypedPump) -> Bool {
+  if slot.pump is some(pump) { meaning.is_typed_pump(pump, typed) } else { not is_usable(typed) }
+}
+
+spec fn is_usable(typed: TypedPump) -> Bool {
+  readings_of(typed.readings) is some(readings)
+    and readings.size >= 2
+    and all_fall(readings)
+    and meaning.are_pipes_finished(typed.branch)
+    and meaning.is_valid(typed.efficiency, :efficiency)
 }
 
 // In liters an hour.
@@ -59,6 +101,9 @@ fn slot_of(typed: TypedPump, name: Str) -> Slot {
 }
 
 pub fn pump_of(typed: TypedPump, name: Str) -> Pump? {
+  claim (result is not none) == is_usable(typed)
+  claim if result is some(pump) { meaning.is_typed_pump(pump, typed) }
+
   curve = Curve(try readings_of(typed.readings)) catch _ { return none }
   branch = try pipeline_of(typed.branch, "{name} ")
   percent = try Quantity.efficiency.parse(typed.efficiency)
@@ -67,6 +112,9 @@ pub fn pump_of(typed: TypedPump, name: Str) -> Pump? {
 
 // Returns none if a reading is unfinished. The line that would be drawn past it may lie above it.
 pub fn readings_of(rows: [TypedReading]) -> List<Reading>? {
+  claim (result is not none) == meaning.are_readings_finished(rows)
+  claim if result is some(found) { meaning.are_typed_readings(found, rows) }
+
   var readings = List<Reading>()
   for row in rows {
     if not row.is_blank() { readings.push(try reading_of(row)) }
@@ -77,6 +125,8 @@ pub fn readings_of(rows: [TypedReading]) -> List<Reading>? {
 
 // The power is optional, so one that can't be read counts as not measured.
 fn reading_of(typed: TypedReading) -> Reading? {
+  claim if result is some(reading) { meaning.is_typed_reading(reading, typed) }
+
   Reading {
     flow: thousandths(try Quantity.flow.parse(typed.flow)),
     head: millionths(try Quantity.head.parse(typed.head)),
@@ -87,6 +137,9 @@ fn reading_of(typed: TypedReading) -> Reading? {
 fn power_of(typed: TypedReading) -> Watts? { thousandths(try Quantity.power.parse(typed.power)) }
 
 fn pipeline_of(rows: [TypedPipe], name_prefix: Str) -> Pipeline? {
+  claim (result is not none) == meaning.are_pipes_finished(rows)
+  claim if result is some(line) { meaning.are_typed_pipes(line.pipes, rows) }
+
   names = distinct_names(rows.map(row => row.name), "Pipe ")
   var pipes = List<Pipe>()
   for i, row in rows {
@@ -98,6 +151,9 @@ fn pipeline_of(rows: [TypedPipe], name_prefix: Str) -> Pipeline? {
 }
 
 fn pipe_of(typed: TypedPipe, name: Str) -> Pipe? {
+  claim (result is not none) == meaning.is_pipe_finished(typed)
+  claim if result is some(pipe) { meaning.is_typed_pipe(pipe, typed) }
+
   Pipe {
     name,
     length: F64(try Quantity.length.parse(typed.length)),
@@ -113,9 +169,17 @@ fn pipe_of(typed: TypedPipe, name: Str) -> Pipe? {
 
 // They're sorted from the lowest up.
 fn levels_of(rows: [TypedLevel]) -> List<Level> {
+  claim meaning.are_typed_levels(result, rows)
+
   names = distinct_names(rows.map(row => row.name), "Level ")
   var levels = List<Level>()
   for i, row in rows {
+    invariant every level in levels {
+      any typed in rows { meaning.says(typed.height, :level, level.height) }
+    }
+
+    invariant every typed in rows[..i] { meaning.has_column(typed, levels) }
+
     height = Quantity.level.parse(row.height) else continue
     levels.push(Level { name: names[i], height: millionths(height) })
   }
