@@ -1,0 +1,199 @@
+// A plain model of a station, in floats, m³/h and meters. It checks what the proofs leave out: the
+// reading of numbers, and the formulas. It must share no code with the rules.
+import math
+import random
+import ./rules/advice { advise }
+import ./rules/duty { Duty }
+import ./rules/duty_table { Row, duty_table }
+import ./sheet/interpret { interpret }
+import ./sheet/sheet { Sheet, TypedLevel, TypedPipe, TypedPump, TypedReading }
+
+data ModelReading { flow: F64, head: F64, kilowatts: F64? }
+data ModelPipe { length: F64, millimeters: F64, friction: F64, fittings: F64 }
+data ModelPump { readings: List<ModelReading>, pipes: List<ModelPipe>, percent: F64 }
+data Model { pumps: List<ModelPump>, main: List<ModelPipe>, levels: List<F64>, discharge: F64 }
+
+fn ModelPipe.speed(self, flow: F64) -> F64 {
+  radius = @millimeters / 2000.0
+  flow / 3600.0 / (math.pi * radius * radius)
+}
+
+fn loss_in(pipes: [ModelPipe], flow: F64) -> F64 {
+  pipes.sum(pipe => {
+    velocity_head = pipe.speed(flow) * pipe.speed(flow) / 19.62
+    velocity_head * (pipe.friction * pipe.length * 1000.0 / pipe.millimeters + pipe.fittings)
+  })
+}
+
+fn ModelPump.outlet_head(self, at: Size) -> F64 {
+  @readings[at].head - loss_in(@pipes, @readings[at].flow)
+}
+
+fn ModelPump.highest(self) -> F64 { @outlet_head(0) }
+fn ModelPump.lowest(self) -> F64 { @outlet_head(@readings.size - 1) }
+
+// Solves the quadratic on the stretch that has this outlet head. Past an end, it stays at that end.
+fn ModelPump.against(self, head: F64) -> ModelReading {
+  if head >= @highest() { return @readings[0] }
+  for i in 1..@readings.size {
+    if head < @outlet_head(i) { continue }
+    (left, right) = (@readings[i - 1], @readings[i])
+    drop = (left.head - right.head) / (right.flow - left.flow)
+    spare = left.head + drop * left.flow - head
+    flow = 2.0 * spare / (drop + (drop * drop + 4.0 * loss_in(@pipes, 1.0) * spare).sqrt())
+    part = (flow - left.flow) / (right.flow - left.flow)
+    return ModelReading {
+      flow,
+      head: head + loss_in(@pipes, flow),
+      kilowatts: blend(left.kilowatts, right.kilowatts, part),
+    }
+  }
+
+  @readings[@readings.size - 1]
+}
+
+fn blend(from: F64?, to: F64?, part: F64) -> F64? { (try from) * (1.0 - part) + (try to) * part }
+
+fn Model.shared_head(self, pumps: [ModelPump], level: F64) -> F64 {
+  var low = -1000.0, high = 1000.0
+  for _ in 0..60 {
+    head = (low + high) / 2.0
+    flow = pumps.sum(pump => pump.against(head).flow)
+    if head < @discharge - level + loss_in(@main, flow) { low = head } else { high = head }
+  }
+
+  low
+}
+
+// Draws a whole number from `low` to `high`.
+fn draw(edit rng: random.Rng, low: Int, high: Int) -> F64 { F64(low + rng.below(high - low + 1)) }
+
+fn draw_pipe(edit rng: random.Rng, longest: Int) -> ModelPipe {
+  ModelPipe {
+    length: draw(edit rng, 10, longest * 10) / 10.0,
+    millimeters: draw(edit rng, 150, 500),
+    friction: draw(edit rng, 10, 40) / 1000.0,
+    fittings: draw(edit rng, 0, 80) / 10.0,
+  }
+}
+
+// Its curve may sag or bulge, start above no flow, and lack some of its powers.
+fn draw_pump(edit rng: random.Rng) -> ModelPump {
+  var flow = if rng.below(3) == 0 { draw(edit rng, 10, 100) } else { 0.0 }
+  var centimeters = draw(edit rng, 2400, 3200)
+  var readings = List<ModelReading>()
+  for _ in 0..2 + rng.below(4) {
+    kilowatts: F64? = if rng.below(4) == 0 { none } else { draw(edit rng, 500, 4000) / 100.0 }
+    readings.push(ModelReading { flow, head: centimeters / 100.0, kilowatts })
+    flow += draw(edit rng, 40, 200)
+    centimeters -= draw(edit rng, 50, 600)
+  }
+
+  pipes = List.filled_by(rng.below(3), _ => draw_pipe(edit rng, 20))
+  ModelPump { readings, pipes, percent: draw(edit rng, 40, 85) }
+}
+
+fn draw_model(seed: u32) -> Model {
+  var rng = random.new(seed)
+  Model {
+    pumps: List.filled_by(1 + rng.below(4), _ => draw_pump(edit rng)),
+    main: List.filled_by(1 + rng.below(3), _ => draw_pipe(edit rng, 1000)),
+    levels: [draw(edit rng, -1500, -600) / 100.0, draw(edit rng, -599, 200) / 100.0],
+    discharge: draw(edit rng, 0, 1500) / 100.0,
+  }
+}
+
+fn ModelPipe.typed(self) -> TypedPipe {
+  TypedPipe {
+    length: "{@length}",
+    diameter: "{@millimeters}",
+    friction: "{@friction}",
+    fittings: "{@fittings}",
+  }
+}
+
+fn ModelReading.typed(self) -> TypedReading {
+  power = @kilowatts.map(it => "{it}") else ""
+  TypedReading { flow: "{@flow}", head: "{@head}".replace(".", ","), power }
+}
+
+// The readings and the levels are typed from last to first.
+fn Model.typed(self) -> Sheet {
+  Sheet {
+    pumps: @pumps.map(pump => TypedPump {
+      name: "",
+      readings: pump.readings.reversed().map(reading => reading.typed()),
+      branch: pump.pipes.map(pipe => pipe.typed()),
+      efficiency: "{pump.percent}",
+    }),
+    main: @main.map(pipe => pipe.typed()),
+    levels: @levels.reversed().map(level => TypedLevel { height: "{level}" }),
+    discharge: "{@discharge}",
+  }
+}
+
+// The rules count in whole liters an hour, which moves a flow and a head by less than this.
+const flow_slack = 0.01
+const head_slack = 0.001
+
+fn check_cell(model: Model, rows: [Row], row: Row, level: Size) {
+  positions = row.pumps.positions()
+  pumps = positions.map(at => model.pumps[at])
+  head = model.shared_head(pumps, model.levels[level])
+
+  // At the very end of a curve, either answer is right. pump.tests has those cases.
+  if pumps.any(it => min((head - it.highest()).abs(), (head - it.lowest()).abs()) < head_slack) {
+    return
+  }
+
+  if pumps.any(it => head < it.lowest() or (head > it.highest() and it.readings[0].flow > 0.0)) {
+    expect row.cells[level] is :off_curve(_)
+  } else if pumps.any(it => head > it.highest()) {
+    expect row.cells[level] == :shut_out(positions.filter(at => head > model.pumps[at].highest()))
+
+    // The advice writes this cell off, and loses nothing by that: fewer pumps give as much.
+    flow = pumps.sum(pump => pump.against(head).flow) - flow_slack
+    if flow > 0.0 {
+      expect advise(rows, level, (flow * 1000.0).to_int_clamped()) is :met(_)
+    }
+  } else {
+    :running(duty) = row.cells[level] else panic("this cell should have figures")
+    check_figures(duty, pumps, model.main, head)
+  }
+}
+
+fn check_figures(duty: Duty, pumps: [ModelPump], main: [ModelPipe], head: F64) {
+  flow = pumps.sum(pump => pump.against(head).flow)
+  expect (F64(duty.flow) / 1000.0 - flow).abs() < flow_slack
+  expect (F64(duty.head) / 1e6 - head).abs() < head_slack
+
+  var kilowatts = 0.0
+  var carried = main.map(pipe => (pipe, flow))
+  for i, pump in pumps {
+    (point, share) = (pump.against(head), duty.shares[i])
+    expect (F64(share.flow) / 1000.0 - point.flow).abs() < flow_slack
+    expect (F64(share.head) / 1e6 - point.head).abs() < head_slack
+    expect share.power.is_estimate == (point.kilowatts is none)
+    kilowatts += point.kilowatts else (9.81 * point.flow * point.head / 36.0 / pump.percent)
+    for pipe in pump.pipes { carried.push((pipe, point.flow)) }
+  }
+
+  // Energy per cubic meter times the flow is the power, here to 20 W.
+  expect (F64(duty.energy) * F64(duty.flow) / 1e9 - kilowatts).abs() < 0.02
+
+  expect duty.speeds.size == carried.size
+  for i, (pipe, through) in carried {
+    shown = F64(duty.speeds[i].cm_a_second) / 100.0
+    expect pipe.speed(through - flow_slack) - 0.01 < shown <= pipe.speed(through + flow_slack)
+  }
+}
+
+test "every cell of a typed worksheet agrees with the model" (seed: u32) {
+  model = draw_model(seed)
+  :ready(station) = interpret(model.typed()) else panic("the sheet should be complete")
+  rows = duty_table(station)
+  expect rows.size == 2.pow(model.pumps.size) - 1
+  for row in rows {
+    for level in 0..model.levels.size { check_cell(model, rows, row, level) }
+  }
+}
