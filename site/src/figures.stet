@@ -22,3 +22,9 @@ pub fn tick(value: F64) -> Text {
 
 expect flow(399_999) == "399.9"
 expect height(-4_200_000) == "−4.20"
+
+test "a flow is rounded down, and a shortfall up" (liters: u32) {
+  (down, up) = (Int(liters) / 100, (Int(liters) + 99) / 100)
+  expect flow(liters) == "{down / 10}.{down % 10}"
+  expect shortfall(liters) == "{up / 10}.{up % 10}"
+}

@@ -65,6 +65,25 @@ test "nothing is recommended for an inflow that's too great" {
   expect tab.is_visible("The most in the table is 534.9 m³/h, from P1 + P2.")
 }
 
+test "the station isn't written off while a combination is beyond its readings" {
+  tab = open_tab("/")
+  tab.type("Expected inflow", "800")
+  tab.type("At water level", "Overflow, −1.20 m")
+  expect headlines(tab) == ["Nothing is known to be enough", "Not covered"]
+  expect tab.is_visible("The most in the table is 592.5 m³/h, from P1 + P2 + P3.")
+  expect losses(tab) == [
+    "Without P1: the readings can't tell",
+    "Without P2: P1 + P3 is 265.6 m³/h short",
+    "Without P3: the readings can't tell",
+  ]
+}
+
+test "a loss is told by its own pump's name when an earlier pump is off" {
+  tab = open_tab("/")
+  tab.click("P1 available")
+  expect losses(tab) == ["Without P2: P3 is 121.4 m³/h short", "Without P3: P2 gives 406.7 m³/h"]
+}
+
 test "a standby pump that's beyond its readings isn't counted on" {
   tab = open_tab("/")
   tab.click("P3 available")
