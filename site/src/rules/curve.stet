@@ -11,20 +11,18 @@ pub type Curve { pub readonly readings: List<Reading> }
 
 spec fn is_falling(readings: [Reading]) -> Bool {
   every j in 0..readings.size {
-    every i in 0..j { falls_to(readings[i], readings[j]) }
-  }
-}
-
-pub spec fn all_fall(readings: [Reading]) -> Bool {
-  every j in 0..readings.size {
     every i in 0..j {
-      falls_to(readings[i], readings[j]) or falls_to(readings[j], readings[i])
+      readings[i].flow < readings[j].flow and readings[i].head > readings[j].head
     }
   }
 }
 
-spec fn falls_to(left: Reading, right: Reading) -> Bool {
-  left.flow < right.flow and left.head > right.head
+// In whatever order they come, no two have the same flow, and more flow always has less head.
+pub spec fn all_fall(readings: [Reading]) -> Bool {
+  every reading in readings {
+    readings.count(it => it.flow == reading.flow) == 1
+      and every other in readings { other.flow <= reading.flow or other.head < reading.head }
+  }
 }
 
 // The readings may come in any order.
@@ -35,6 +33,7 @@ pub fn Curve.new(typed: [Reading]) -> Curve fails CurveError {
   claim succeeds == (typed.size >= 2 and all_fall(typed))
 
   readings = typed.sorted_by(reading => reading.flow)
+  proof order_is_ignored(readings, typed)
   if readings.size < 2 { fail CurveError.too_few }
   for i in 1..readings.size {
     (left, right) = (readings[i - 1], readings[i])
@@ -42,6 +41,7 @@ pub fn Curve.new(typed: [Reading]) -> Curve fails CurveError {
     if left.head <= right.head { fail CurveError.not_falling(left.flow, right.flow) }
   }
 
+  proof sorted_readings_fall(readings)
   Curve { readings }
 }
 
@@ -134,4 +134,16 @@ fn portion(amount: Head, part: Flow, whole: Flow) -> Head {
 pub proof fn head_falls(curve: Curve, less: Flow, more: Flow) {
   require curve.covers(less), curve.covers(more), less <= more
   claim curve.head_at(less) >= curve.head_at(more)
+}
+
+proof fn order_is_ignored(sorted: [Reading], typed: [Reading]) {
+  require is_permutation(sorted, typed)
+  claim all_fall(sorted) == all_fall(typed)
+
+  permutation_has_same_items(sorted, typed)
+}
+
+proof fn sorted_readings_fall(readings: [Reading]) {
+  require is_falling(readings)
+  claim all_fall(readings)
 }
