@@ -139,8 +139,6 @@ pub proof fn head_falls(curve: Curve, less: Flow, more: Flow) {
 proof fn order_is_ignored(sorted: [Reading], typed: [Reading]) {
   require is_permutation(sorted, typed)
   claim all_fall(sorted) == all_fall(typed)
-
-  permutation_has_same_items(sorted, typed)
 }
 
 proof fn sorted_readings_fall(readings: [Reading]) {

@@ -41,8 +41,8 @@ pub fn Pump.end_passed(self, head: Int) -> CurveEnd? {
       @outlet_head(last) <= @outlet_head(flow) <= @outlet_head(first)
     }
   } by {
-    outlet_head_falls(self, first, flow)
-    outlet_head_falls(self, flow, last)
+    outlet_head_falls(self, first, flow)  // It's highest at the first reading,
+    outlet_head_falls(self, flow, last)   // and lowest at the last.
   }
 
   if head < @outlet_head(last) { return :last }
@@ -62,8 +62,10 @@ pub fn Pump.nearest_flow(self, head: Int) -> Flow {
   while high - low > 1 {
     invariant @curve.first().flow <= low < high <= @curve.last().flow + 1
 
-    // The pump can hold the head at `low`, and can't at `high`, unless those are its ends.
+    // The pump can hold the head at `low`, unless that's its first reading.
     invariant low == @curve.first().flow or @outlet_head(low) >= head
+
+    // It can't at `high`, unless that's past its last.
     invariant high > @curve.last().flow or @outlet_head(high) < head
 
     middle = (low + high) / 2
@@ -99,5 +101,7 @@ proof fn outlet_head_falls(pump: Pump, less: Flow, more: Flow) {
   claim pump.outlet_head(less) >= pump.outlet_head(more)
 
   head_falls(pump.curve, less, more)
+
+  // Its own pipes only make the fall steeper.
   loss_rises(pump.branch, less, more)
 }

@@ -78,7 +78,6 @@ pub proof fn covered_never_floods(station: Station, level: Size, inflow: Int, br
     }
   }
 
-  prove station.available().positions().count(it => it == broken) == 1
   prove station.available().positions().has(broken)
 
   fallback_keeps_up(station, level, inflow, broken)

@@ -174,10 +174,6 @@ fn levels_of(rows: [TypedLevel]) -> List<Level> {
   names = distinct_names(rows.map(row => row.name), "Level ")
   var levels = List<Level>()
   for i, row in rows {
-    invariant every level in levels {
-      any typed in rows { meaning.says(typed.height, :level, level.height) }
-    }
-
     invariant every typed in rows[..i] { meaning.has_column(typed, levels) }
 
     height = Quantity.level.parse(row.height) else continue
