@@ -28,7 +28,7 @@ The worksheet is saved in the browser as you type. It can be undone, saved to a 
 ## What the brief left open
 
 - **Energy needs more than flow and head.** It uses measured power where the readings on both sides have it. Elsewhere it uses the pump's overall efficiency (65% until you change it), and is marked ≈.
-- **"Most economical" is the least kWh/m³** among the combinations that give at least the inflow. A tie goes to fewer pumps. A pick that settles is still the pick, but says so, and names the cheapest one that doesn't.
+- **"Most economical" is the least kWh/m³** among the combinations that give at least the inflow. A tie, to a millionth of a kWh/m³, goes to fewer pumps. A pick that settles is still the pick, but says so, and names the cheapest one that doesn't.
 - **The advice starts at the lowest level,** which is the hardest to pump from.
 - **A curve is straight between readings, and its head must fall** as the flow rises. For a curve with a hump, start at the peak.
 - **An unfinished reading or pipe stops the figures that depend on it,** since leaving it out could flatter them. A wholly blank row is skipped.
@@ -43,15 +43,26 @@ The proofs count in whole liters an hour and micrometers of head. They say what 
 
 | Rule | What's proved |
 |-|-|
-| Curves are never extended | A curve is only ever asked for its head or power at a flow from its first reading to its last. It passes through each reading, and between two it stays between their heads. In every balance, each pump's flow is within its readings. If the curves do cross within the readings, the search finds that crossing. |
-| Pumps share one outlet pressure | A cell's flow is the sum of what its pumps give against one head, which is where their joint curve crosses the main's. No pump gives more in company than it does alone. |
+| The station is the one that was typed | A pump's curve has all of its own typed readings and no others, and a mistyped power costs only that power. Every pipe that isn't blank is counted, and every valid level has a column, from the lowest up. Flows, heads, powers, levels and the inflow lose nothing to rounding. A pump or the table is held back only if something that it needs is missing or wrong. |
+| Curves are never extended | In every cell with figures, each pump works within its own typed flows, and never has more head than it was typed to have at that flow or a lower one. A curve is only ever asked for its head or power from its first reading to its last. It passes through each reading, and is straight between them. A power is an estimate just where the readings don't give one. |
+| Pumps share one outlet pressure | A cell's flow is the sum of what its pumps give against one head, which is where their joint curve crosses the main's. Each pump's part is its flow there, with the head and power of its own curve. No pump gives more in company than it does alone. |
 | Every combination appears exactly once | The table has one row for each nonempty set of available pumps, and no other rows. Each cell is worked out for its own pumps and level. |
-| A recommendation meets the inflow | It has only available pumps, and together they give at least the inflow at that level. If any cell is enough, one is recommended, and none that's enough uses less energy per cubic meter. The same choice is made among the remaining rows when a pump is lost, and it never uses that pump. |
+| A cell has figures or a true remark | It has figures just when its pumps have their data, the curves cross within their readings, and every pump moves some sewage. Otherwise it says which of those fails, and just which pumps are beyond their readings or shut out. |
+| Slow sewage gets a warning | A cell with figures has a speed for each pipe of the main at the whole flow, and for each running pump's own pipes at that pump's flow. It warns just when one is below the limit. A cell without figures has no speeds and no such warning. |
+| A recommendation meets the inflow | It has only available pumps, and together they give at least the inflow at that level. If any cell with figures is enough, one is recommended. None that's enough uses less energy per cubic meter, or the same with fewer pumps. The alternative that doesn't settle is the cheapest such cell that's enough. |
+| Without one, it says what's known | It's "Nothing is enough" just when every cell falls short or has a pump shut out, and otherwise "Nothing is known to be enough". Either way, it names the cell with the greatest flow. |
+| Losing a pump | Each available pump is lost in turn, and the same choice is made among the rows without it. It's "Still covered" just when each loss leaves other available pumps that meet the inflow. It's "Not covered" just when, after some loss, every remaining cell falls short or has a pump shut out. Otherwise it's "Not known to be covered". |
 
-These are only tested: reading what's typed and converting its units; that a curve is straight between readings; the formulas for lift, pipe loss, speed, power and energy; the settling warning; which cells get a remark in place of figures; telling "not covered" from "not known"; and everything that's drawn, saved or exported. The page tests read back the table, the advice, the chart and the sketch, and compare them with figures that were worked out apart from this program. Printing and dark mode have only been looked at.
+**The proofs start at the numbers in the fields.** Reading a number from text, telling that a row is blank, and the names of pumps, pipes and levels are only tested.
+
+**They take the formulas as given.** Pipe loss and its place in the heads, speed, estimated power and energy are only tested. So is the reason for writing off a cell that has a pump shut out, which is that fewer pumps give as much. For these, model.tests compares every cell of generated worksheets with a separate calculation in floating point. The figures for a day and the sum of solo flows are tested on examples.
+
+**They stop before the screen.** Passing the chosen level and inflow to the rules, the wording and rounding, the notices of what's left out, and everything that's drawn, saved or exported are only tested. The page tests read back the table, the advice, the chart and the sketch, and compare them with figures that were worked out apart from this program. Printing and dark mode have only been looked at.
+
+The limits of 6 pumps and 12 levels, and any range or index that the compiler can't prove safe, are checked at run time.
 
 ## The code
 
-In site/src, rules/ has the hydraulics and their claims, sheet/ has what's typed and how it's read, and views/ draws the page. The state is in worksheet.stet and selection.stet.
+In site/src, rules/ has the hydraulics and their claims, sheet/ has what's typed and how it's read, and views/ draws the page. sheet/meaning.stet and sheet/never_flattered.stet are only for proofs. The state is in worksheet.stet and selection.stet.
 
 The page uses Stet's look, data table, tabs, menus, dialog, toasts, tooltips, shortcuts, undo, file button and icons. It leaves out the data table's spreadsheet grid, which keeps an edit only once it's finished and can't add rows for a paste. Plain fields in the table's cells update the results at each key, and can hold a half-typed number. It also leaves out resizable panes, since the page scrolls as one sheet and stacks on a phone. Stet has no part for charts, so the chart and the sketch are SVG.
