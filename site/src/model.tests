@@ -180,6 +180,7 @@ fn check_figures(duty: Duty, pumps: [ModelPump], main: [ModelPipe], head: F64) {
 
   // Energy per cubic meter times the flow is the power, here to 20 W.
   expect (F64(duty.energy) * F64(duty.flow) / 1e9 - kilowatts).abs() < 0.02
+  expect duty.is_estimate() == pumps.any(pump => pump.against(head).kilowatts is none)
 
   expect duty.speeds.size == carried.size
   for i, (pipe, through) in carried {
