@@ -54,6 +54,17 @@ test "a mistyped power changes no flow, and the results say that they do without
   expect tab.is_visible("Unfinished, and left out of these results: the power in 1 reading of P1.")
 }
 
+// Lifting 450 m³/h by 13.7 m takes 16.8 kW, before any loss.
+test "a power that's too low to be true doesn't win the pick" {
+  tab = open_tab("/")
+  tab.click("Edit P2")
+  tab.type("Power of reading 4", "2.68")
+  expect tab.texts(css(".headline"))[0] == "Run P1"
+  expect flows_in(tab, 2)[0] == "406.7" and tab.texts(css(".duties .energy"))[4] == "≈0.0624"
+  expect problems_on(tab) == ["Row 4: Power is too low to lift this flow to this head."]
+  expect tab.is_visible("Unfinished, and left out of these results: the power in 1 reading of P2.")
+}
+
 test "a new pump takes the first free name, and needs readings" {
   tab = open_tab("/")
   tab.click("Remove P1")
