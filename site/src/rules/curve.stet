@@ -79,6 +79,10 @@ pub fn Curve.head_at(self, flow: Flow) -> Head {
 // Returns none unless the power was measured at this flow, or on both sides of it.
 pub fn Curve.power_at(self, flow: Flow) -> Int? {
   proved require @covers(flow)
+
+  // No pump is said to draw less power than it gives to the sewage.
+  claim if result is some(watts) { is_possible(watts, flow, @head_at(flow)) }
+
   claim every reading in @readings {
     if reading.flow == flow {
       if reading.power is some(measured) { result == Int(measured) } else { result is none }
@@ -104,6 +108,11 @@ pub fn Curve.power_at(self, flow: Flow) -> Int? {
   if flow == right.flow { return try right.power }
   (from, to) = (try left.power, try right.power)
   from + (to - from) * (flow - left.flow) / (right.flow - left.flow)
+}
+
+// Lifting a liter by a meter takes 9.81 joules, and a watt is 3,600 joules an hour.
+spec fn is_possible(watts: Int, flow: Int, head: Int) -> Bool {
+  watts * 3600 * 100 * 1_000_000 >= 981 * flow * head
 }
 
 // Whether this value is less than one unit from the straight line through two (flow, value) points.
