@@ -13,6 +13,12 @@ data ModelPipe { length: F64, millimeters: F64, friction: F64, fittings: F64 }
 data ModelPump { readings: List<ModelReading>, pipes: List<ModelPipe>, percent: F64 }
 data Model { pumps: List<ModelPump>, main: List<ModelPipe>, levels: List<F64>, discharge: F64 }
 
+fn ModelReading.useful_kilowatts(self) -> F64 { 9.81 * @flow * @head / 3600.0 }
+
+fn ModelReading.believed(self) -> F64? {
+  if (try @kilowatts) >= @useful_kilowatts() { @kilowatts } else { none }
+}
+
 fn ModelPipe.speed(self, flow: F64) -> F64 {
   radius = @millimeters / 2000.0
   flow / 3600.0 / (math.pi * radius * radius)
@@ -45,7 +51,7 @@ fn ModelPump.against(self, head: F64) -> ModelReading {
     return ModelReading {
       flow,
       head: head + loss_in(@pipes, flow),
-      kilowatts: blend(left.kilowatts, right.kilowatts, part),
+      kilowatts: blend(left.believed(), right.believed(), part),
     }
   }
 
@@ -173,14 +179,14 @@ fn check_figures(duty: Duty, pumps: [ModelPump], main: [ModelPipe], head: F64) {
     (point, share) = (pump.against(head), duty.shares[i])
     expect (F64(share.flow) / 1000.0 - point.flow).abs() < flow_slack
     expect (F64(share.head) / 1e6 - point.head).abs() < head_slack
-    expect share.power.is_estimate == (point.kilowatts is none)
-    kilowatts += point.kilowatts else (9.81 * point.flow * point.head / 36.0 / pump.percent)
+    expect share.power.is_estimate == (point.believed() is none)
+    kilowatts += point.believed() else (point.useful_kilowatts() * 100.0 / pump.percent)
     for pipe in pump.pipes { carried.push((pipe, point.flow)) }
   }
 
   // Energy per cubic meter times the flow is the power, here to 20 W.
   expect (F64(duty.energy) * F64(duty.flow) / 1e9 - kilowatts).abs() < 0.02
-  expect duty.is_estimate() == pumps.any(pump => pump.against(head).kilowatts is none)
+  expect duty.is_estimate() == pumps.any(pump => pump.against(head).believed() is none)
 
   expect duty.speeds.size == carried.size
   for i, (pipe, through) in carried {

@@ -3,6 +3,19 @@ import ./units { Flow, Head, Watts }
 
 pub data Reading { flow: Flow, head: Head, power: Watts? = none }
 
+// A power that's too low to lift this flow to this head, even with no loss, must be a slip.
+pub fn Reading.usable_power(self) -> Watts? {
+  claim if @power is some(typed) and is_possible(typed, @flow, @head) {
+    result == typed
+  } else {
+    result is none
+  }
+
+  // In these units, the weight of sewage makes 109 watts for each 4e10 of flow times head.
+  useful = (109 * Int(@flow) * @head).ceil_div(40_000_000_000)
+  if (try @power) >= useful { @power } else { none }
+}
+
 pub type CurveError = too_few | same_flow(Flow) | not_falling(from: Flow, to: Flow)
 
 // The head falls as the flow rises, so a pump has just one flow at each pressure.
@@ -76,23 +89,38 @@ pub fn Curve.head_at(self, flow: Flow) -> Head {
   left.head - portion(left.head - right.head, flow - left.flow, right.flow - left.flow)
 }
 
-// Returns none unless the power was measured at this flow, or on both sides of it.
+// Any power is enough at no flow, so a slip in that reading only shows further along the line.
 pub fn Curve.power_at(self, flow: Flow) -> Int? {
   proved require @covers(flow)
 
   // No pump is said to draw less power than it gives to the sewage.
   claim if result is some(watts) { is_possible(watts, flow, @head_at(flow)) }
+  claim if @power_on_line(flow) is some(watts) and is_possible(watts, flow, @head_at(flow)) {
+    result == watts
+  } else {
+    result is none
+  }
 
+  try Reading { flow, head: @head_at(flow), power: try @power_on_line(flow) }.usable_power()
+}
+
+// Returns none unless a usable power was measured at this flow, or on both sides of it.
+fn Curve.power_on_line(self, flow: Flow) -> Int? {
+  proved require @covers(flow)
   claim every reading in @readings {
     if reading.flow == flow {
-      if reading.power is some(measured) { result == Int(measured) } else { result is none }
+      if reading.usable_power() is some(measured) {
+        result == Int(measured)
+      } else {
+        result is none
+      }
     }
   }
 
   claim every i in 1..@readings.size {
     (below, above) = (@readings[i - 1], @readings[i])
     if below.flow < flow < above.flow {
-      if below.power is some(start) and above.power is some(end) {
+      if below.usable_power() is some(start) and above.usable_power() is some(end) {
         result is some(watts)
           and is_on_line(flow, watts, (below.flow, start), (above.flow, end))
           and min(start, end) <= watts <= max(start, end)
@@ -104,9 +132,9 @@ pub fn Curve.power_at(self, flow: Flow) -> Int? {
 
   at = @segment_of(flow)
   (left, right) = (@readings[at], @readings[at + 1])
-  if flow == left.flow { return try left.power }
-  if flow == right.flow { return try right.power }
-  (from, to) = (try left.power, try right.power)
+  if flow == left.flow { return try left.usable_power() }
+  if flow == right.flow { return try right.usable_power() }
+  (from, to) = (try left.usable_power(), try right.usable_power())
   from + (to - from) * (flow - left.flow) / (right.flow - left.flow)
 }
 

@@ -38,6 +38,22 @@ test "power may fall, and a reading keeps its own between two that have none" {
   expect curve.power_at(each(101, 200, 299, 301, 400)) is none
 }
 
+// 100 m³/h takes 5,450 W to lift by 20 m.
+test "a power is used only if it's enough to lift the flow" {
+  reading = Reading { flow: 100_000, head: 20_000_000, power: 5450 }
+  expect reading.usable_power() == 5450
+  expect Reading { ..reading, power: 5449 }.usable_power() is none
+}
+
+test "the line between two possible powers isn't used where it's impossible" {
+  curve = Curve([
+    Reading { flow: 0, head: 30_000_000, power: 500 },
+    Reading { flow: 250_000, head: 5_000_000, power: 9000 },
+  ])
+  expect curve.power_at(100_000) is none
+  expect curve.power_at(200_000) == 7300
+}
+
 test "readings that don't make a falling curve are refused" {
   first = Reading { flow: 100, head: 2000 }
   expect Curve([]) fails CurveError.too_few

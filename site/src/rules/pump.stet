@@ -7,7 +7,7 @@ import ./units { Flow, gravity }
 const sewage_density = 1000.0  // In kg/m³.
 
 // `branch` is the pump's own pipework, up to the shared outlet. `efficiency` is the fraction of its
-// electricity that reaches the water, and is only used where the power wasn't measured.
+// electricity that reaches the water, and is only used where the readings give no power.
 pub data Pump { curve: Curve, branch: Pipeline, efficiency: F64 }
 
 pub type CurveEnd = first | last
@@ -78,7 +78,7 @@ pub fn Pump.nearest_flow(self, head: Int) -> Flow {
 pub fn Pump.power(self, flow: Flow) -> Power {
   proved require @curve.covers(flow)
 
-  // A measured power is always used, and an estimate is never passed off as one.
+  // The curve's power is always used, and an estimate is never passed off as one.
   claim result.is_estimate == (@curve.power_at(flow) is none)
   claim if @curve.power_at(flow) is some(measured) { identical(result.watts, F64(measured)) }
 

@@ -1,5 +1,5 @@
 // Readings, pipes and levels are all typed into small tables, whose rows are lists of texts.
-import ./interpret { pump_names }
+import ./interpret { pump_names, reading_of }
 import ./quantity { Quantity }
 import ./sheet { Sheet, TypedLevel, TypedPipe, TypedReading }
 
@@ -18,25 +18,27 @@ pub fn Entry.quantity(self) -> Quantity? {
 pub fn Entry.label(self) -> Text { @quantity()?.label else "Name" }
 
 // A row that's wholly blank is only waiting to be used, so nothing in it is wrong.
-pub fn is_wrong(entries: [Entry], row: Cells, column: Size) -> Bool {
-  quantity = entries[column].quantity() else return false
-  if not row[column].is_blank() { return quantity.parse(row[column]) is none }
-  entries[column] is :needed(_) and row.any(cell => not cell.is_blank())
+pub fn problem_at(entries: [Entry], row: Cells, column: Size) -> Text? {
+  quantity = try entries[column].quantity()
+  if row[column].is_blank() {
+    is_missing = entries[column] is :needed(_) and row.any(cell => not cell.is_blank())
+    return if is_missing { "{quantity.label} is missing." } else { none }
+  }
+
+  if quantity.parse(row[column]) is none { return quantity.rule() }
+  if quantity is :power and has_wrong_power(reading_from(row)) {
+    return "Power is too low for this flow and head. Check all three."
+  }
+
+  none
 }
 
 // Describes the first mistake in each row.
 pub fn problems(entries: [Entry], rows: [Cells]) -> List<Text> {
   var found = List<Text>()
   for i, row in rows {
-    for column, entry in entries {
-      if not is_wrong(entries, row, column) { continue }
-      quantity = entry.quantity() else continue
-      problem = if row[column].is_blank() {
-        "{quantity.label} is missing."
-      } else {
-        quantity.rule()
-      }
-
+    for column in 0..entries.size {
+      problem = problem_at(entries, row, column) else continue
       found.push("Row {i + 1}: {problem}")
       break
     }
@@ -96,5 +98,6 @@ pub fn left_out(typed: Sheet) -> List<Text> {
 }
 
 fn has_wrong_power(reading: TypedReading) -> Bool {
-  not reading.power.is_blank() and Quantity.power.parse(reading.power) is none
+  if Quantity.power.parse(reading.power) is none { return not reading.power.is_blank() }
+  reading_of(reading) is some(whole) and whole.usable_power() is none
 }

@@ -4,7 +4,7 @@ import ./interpret { interpret, pump_of }
 // The forms judge a row apart from the results, so these check that the two agree.
 
 test "a reading is marked just when it stops its pump or has its power left out" {
-  row: Cells = [each("", "600", "6x"), each("", "9", "-1"), each("", "28", "7,125")]
+  row: Cells = [each("", "600", "6x"), each("", "9", "-1"), each("", "28", "7,125", "2.8")]
   var sheet = example()
   sheet.pumps[0].readings.push(reading_from(row))
   is_marked = not problems(reading_entries, [row]).is_empty()

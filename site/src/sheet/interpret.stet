@@ -124,7 +124,7 @@ pub fn readings_of(rows: [TypedReading]) -> List<Reading>? {
 }
 
 // The power is optional, so one that can't be read counts as not measured.
-fn reading_of(typed: TypedReading) -> Reading? {
+pub fn reading_of(typed: TypedReading) -> Reading? {
   claim if result is some(reading) { meaning.is_typed_reading(reading, typed) }
 
   Reading {

@@ -4,7 +4,7 @@ import icons { Icon }
 import extra/data_table
 import extra/data_table/clipboard_text
 import widgets/toasts
-import ../sheet/entries { Cells, Entry, blank_row, is_wrong, pasted, problems }
+import ../sheet/entries { Cells, Entry, blank_row, pasted, problem_at, problems }
 import ./number_field { keyboard_for }
 
 data Line { at: Size }
@@ -69,7 +69,7 @@ pub view EntryTable(
             <input
               id={id_of(line.at, column)}
               aria-label="{kinds[column].label()} of {noun} {line.at + 1}"
-              aria-invalid={is_wrong(kinds, row, column)}
+              aria-invalid={problem_at(kinds, row, column) is not none}
               class.name={kinds[column] is :name}
               inputmode={keyboard_for(kinds[column].quantity())}
               autocomplete="off"

@@ -109,7 +109,7 @@ view PumpFields(position: Size, pump: TypedPump, name: Str) {
     />
   </div>
   <p class="note">
-    "Where no power was measured, energy is estimated from the efficiency and marked ≈."
+    "Where the power is missing or impossibly low, energy is estimated from the efficiency and marked ≈."
   </p>
   <div class="row">
     <button class="small" disabled={@is_full} on.click={add(pump)}>

@@ -19,10 +19,14 @@ test "without its last reading, a pump has no flow beyond the one before" {
 test "a mistyped reading is explained, and the other pumps keep their figures" {
   tab = open_tab("/")
   tab.type("Head of reading 3", "190")
-  expect problems_on(tab)[0].starts_with("The head doesn't fall from 150.0 to 300.0 m³/h.")
+  expect problems_on(tab)[0] == "Row 3: Power is too low for this flow and head. Check all three."
+  expect problems_on(tab)[1].starts_with("The head doesn't fall from 150.0 to 300.0 m³/h.")
   expect flows_in(tab, 1)[0] == "Needs data" and flows_in(tab, 2)[0] == "406.7"
   tab.type("Flow of reading 3", "150")
-  expect problems_on(tab) == ["Two readings are at 150.0 m³/h. Keep one of them."]
+  expect problems_on(tab) == [
+    "Row 3: Power is too low for this flow and head. Check all three.",
+    "Two readings are at 150.0 m³/h. Keep one of them.",
+  ]
 }
 
 test "a half-typed reading holds its pump back until it's finished" {
@@ -61,7 +65,7 @@ test "a power that's too low to be true doesn't win the pick" {
   tab.type("Power of reading 4", "2.68")
   expect tab.texts(css(".headline"))[0] == "Run P1"
   expect flows_in(tab, 2)[0] == "406.7" and tab.texts(css(".duties .energy"))[4] == "≈0.0624"
-  expect problems_on(tab) == ["Row 4: Power is too low to lift this flow to this head."]
+  expect problems_on(tab) == ["Row 4: Power is too low for this flow and head. Check all three."]
   expect tab.is_visible("Unfinished, and left out of these results: the power in 1 reading of P2.")
 }
 
