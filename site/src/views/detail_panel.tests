@@ -44,6 +44,19 @@ test "each kind of warning is explained" {
   ]
 }
 
+// With all of P1's readings, P2 gives 240.3 m³/h here, well within its own.
+test "a pump isn't said to pass its readings when that depends on another's" {
+  tab = open_tab("/")
+  for _ in 0..3 { tab.click("Remove reading 3") }
+  tab.click("Edit P2")
+  tab.click("Remove reading 4")
+  tab.click(cell_at(4, 1))
+  expect cautions(tab) == [
+    "P1 may run past its last reading, at 150.0 m³/h. Test it at a higher flow to find out.",
+    "P2 may run past its last reading, at 300.0 m³/h. Test it at a higher flow to find out.",
+  ]
+}
+
 test "the chosen cell stays put, until it's gone or a new inflow is typed" {
   tab = open_tab("/")
   tab.click(cell_at(6, 3))
