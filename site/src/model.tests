@@ -7,6 +7,7 @@ import ./rules/duty { Duty }
 import ./rules/duty_table { Row, duty_table }
 import ./sheet/interpret { interpret }
 import ./sheet/sheet { Sheet, TypedLevel, TypedPipe, TypedPump, TypedReading }
+import ./wording
 
 data ModelReading { flow: F64, head: F64, kilowatts: F64? }
 data ModelPipe { length: F64, millimeters: F64, friction: F64, fittings: F64 }
@@ -202,5 +203,44 @@ test "every cell of a typed worksheet agrees with the model" (seed: u32) {
   expect rows.size == 2.pow(model.pumps.size) - 1
   for row in rows {
     for level in 0..model.levels.size { check_cell(model, rows, row, level) }
+  }
+}
+
+// The same pump, tested over only a part of its curve.
+fn ModelPump.partly_tested(self, edit rng: random.Rng) -> ModelPump {
+  count = 2 + rng.below(@readings.size - 1)
+  first = rng.below(@readings.size - count + 1)
+  ModelPump { ..self, readings: @readings[first..first + count] }
+}
+
+fn is_true_of(pump: ModelPump, head: F64, warning: Str) -> Bool {
+  if warning.contains("its last") {
+    head < pump.lowest() + head_slack
+  } else {
+    head > pump.highest() - head_slack
+  }
+}
+
+test "what's said of a pump beyond its readings is borne out by the rest of the curves" (
+  seed: u32,
+) {
+  real = draw_model(seed)
+  var rng = random.new(seed)
+  tested = Model { ..real, pumps: real.pumps.map(pump => pump.partly_tested(edit rng)) }
+  :ready(station) = interpret(tested.typed()) else panic("the sheet should be complete")
+  for row in duty_table(station) {
+    positions = row.pumps.positions()
+    for level, cell in row.cells {
+      if cell is not :off_curve(_) { continue }
+      head = real.shared_head(positions.map(at => real.pumps[at]), real.levels[level])
+      warnings = wording.warnings(station, cell)
+      untrue = warnings.filter(
+        warning => not positions.any(
+          at => warning.starts_with("P{at + 1} ") and is_true_of(tested.pumps[at], head, warning)
+        )
+      )
+      expect untrue.size < warnings.size
+      for warning in untrue { expect warning.contains(" may ") }
+    }
   }
 }
