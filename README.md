@@ -19,7 +19,7 @@ It opens on a made-up station. Change that, or choose **New station** from the â
 | A cell that says | Means |
 |-|-|
 | Settles | Sewage is slower than your limit (0.70 m/s at first) in the main or in a running pump's own pipes. |
-| Beyond readings | A pump would work outside the flows at which it was tested, so no figure is given. |
+| Beyond readings | A pump would work outside the flows at which it was tested, so no figure is given. If the cell's detail names several, that's true of at least one. |
 | Shut out, or Can't lift | A pump's measured head at no flow can't open its check valve. This is never recommended. |
 | Needs data | A pump's readings, own pipes or efficiency are missing or wrong. |
 
@@ -47,7 +47,7 @@ The proofs count in whole liters an hour and micrometers of head. They say what 
 | Curves are never extended | In every cell with figures, each pump works within its own typed flows, and never has more head than it was typed to have at that flow or a lower one. A curve is only ever asked for its head or power from its first reading to its last. It passes through each reading, and is straight between them. A power that's given as measured is never less than what the sewage receives, and it's an estimate just where the readings give no such power. |
 | Pumps share one outlet pressure | A cell's flow is the sum of what its pumps give against one head, which is where their joint curve crosses the main's. Each pump's part is its flow there, with the head and power of its own curve. No pump gives more in company than it does alone. |
 | Every combination appears exactly once | The table has one row for each nonempty set of available pumps, and no other rows. Each cell is worked out for its own pumps and level. |
-| A cell has figures or a true remark | It has figures just when its pumps have their data, the curves cross within their readings, and every pump moves some sewage. Otherwise it says which of those fails, and just which pumps are beyond their readings or shut out. |
+| A cell has figures or a true remark | It has figures just when its pumps have their data, the curves cross within their readings, and every pump moves some sewage. Otherwise it says which of those fails, and just which pumps are shut out. That a pump which is named as beyond its readings really would be is only tested. |
 | Slow sewage gets a warning | A cell with figures has a speed for each pipe of the main at the whole flow, and for each running pump's own pipes at that pump's flow. It warns just when one is below the limit. A cell without figures has no speeds and no such warning. |
 | A recommendation meets the inflow | It has only available pumps, and together they give at least the inflow at that level. If any cell with figures is enough, one is recommended. None that's enough uses less energy per cubic meter, or the same with fewer pumps. The alternative that doesn't settle is the cheapest such cell that's enough. |
 | Without one, it says what's known | It's "Nothing is enough" just when every cell falls short or has a pump shut out, and otherwise "Nothing is known to be enough". Either way, it names the cell with the greatest flow. |

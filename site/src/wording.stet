@@ -36,7 +36,8 @@ pub fn warnings(station: Station, cell: Cell) -> List<Text> {
   match cell {
     :running(duty) => duty.speeds.filter(speed => speed.is_too_slow).map(settling_warning)
     :shut_out(shut) => shut.map(pump => shut_warning(station.slots[pump]))
-    :off_curve(overruns) => overruns.map(it => overrun_warning(station.slots[it.pump], it))
+    :off_curve(overruns) =>
+      overruns.map(it => overrun_warning(station.slots[it.pump], it, overruns.size == 1))
     :needs_data => ["A pump's readings, own pipes or efficiency are missing or wrong. See Pumps."]
   }
 }
@@ -50,15 +51,18 @@ fn shut_warning(slot: Slot) -> Text {
     + "too little to open its check valve here. It would run and move nothing."
 }
 
-fn overrun_warning(slot: Slot, overrun: Overrun) -> Text {
+// Of several pumps, only one need be past its readings. Its unknown flow moves the shared head,
+// which may bring the others within theirs.
+fn overrun_warning(slot: Slot, overrun: Overrun, is_only_one: Bool) -> Text {
   curve = curve_in(slot)
   (problem, reading, direction) = match overrun.end {
     :first => ("be pushed back before its first", curve.first(), "lower")
     :last => ("run past its last", curve.last(), "higher")
   }
 
-  "{slot.name} would {problem} reading, at {figures.flow(reading.flow)} m³/h. "
-    + "Test it at a {direction} flow to fill this cell."
+  (verb, aim) = if is_only_one { ("would", "fill this cell") } else { ("may", "find out") }
+  "{slot.name} {verb} {problem} reading, at {figures.flow(reading.flow)} m³/h. "
+    + "Test it at a {direction} flow to {aim}."
 }
 
 fn curve_in(slot: Slot) -> Curve {

@@ -18,7 +18,7 @@ pub fn System.head_needed(self, flow: TotalFlow) -> Int { @lift + @main.loss(flo
 // `flows` has each pump's part of `flow`.
 pub data Point { head: Int, flow: TotalFlow, flows: List<Flow> }
 
-// The pump at this position would have to work past an end of its readings.
+// The pump at this position is past an end of its readings, at the head where the search ended.
 pub data Overrun { pump: Size, end: CurveEnd }
 
 pub type Balance = found(Point) | off_curve(List<Overrun>)
@@ -35,7 +35,8 @@ pub fn balance(pumps: [Pump], system: System) -> Balance {
       and meet_at(pumps, system, point.head)
   }
 
-  // Otherwise it names just those pumps that are past an end of their readings.
+  // Otherwise it names those that are past an end of their readings, with each held at that end's
+  // flow. That isn't the real head, which is unknown, so of several, not all need really be.
   claim if result is :off_curve(overruns) {
     not overruns.is_empty() and any head: Int {
       meet_at(pumps, system, head) and are_overruns(overruns, pumps, head)
