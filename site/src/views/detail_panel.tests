@@ -85,3 +85,12 @@ test "a slow pipe's bar stops short of the mark" {
   expect (tab.attribute(css(".too-slow .bar"), "style") else "").contains("24%")
   expect (tab.attribute(css(".too-slow .limit"), "style") else "").contains("28%")
 }
+
+test "a pump that's named like a pair isn't taken for that pair" {
+  tab = open_tab("/")
+  tab.click("Edit P3")
+  tab.type("Pump name", "P1 + P2")
+  tab.click(cell_at(4, 1))
+  expect tab.texts(css(".meeting-label")) == ["534.9"]
+  expect tab.texts(css(".duties .tags"))[2..4] == ["P1 plus P2", "P1 + P2"]
+}
