@@ -1,3 +1,4 @@
+import random
 import ../rules/advice { advise }
 import ../rules/duty_table { duty_table }
 import ./example { example }
@@ -74,6 +75,19 @@ test "levels are sorted, and an unfinished one is left out" {
 
 test "blank and repeated names are told apart" {
   expect distinct_names(["P2", " ", "P2 ", "A"], "P") == ["P2", "P2 (2)", "P2 (3)", "A"]
+}
+
+// A browser draws a run of spaces as one.
+test "no two rows read the same, whatever the pumps are called" (seed: u32) {
+  pieces = ["P1 ", "P2 ", "+ ", " ", "(2) ", "P1 + P2 ", "P1 plus P2 "]
+  var rng = random.new(seed), sheet = example()
+  sheet.pumps = List.filled_by(6, _ => TypedPump {
+    name: List.filled_by(rng.below(4), _ => pieces[rng.below(pieces.size)]).join(""),
+  })
+
+  station = station_of(sheet)
+  shown = duty_table(station).map(row => station.name_of(row.pumps).words().list().join(" "))
+  expect Set.of(shown).size == 63
 }
 
 test "the most extreme numbers that can be typed still make a table" {
