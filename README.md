@@ -35,6 +35,7 @@ The worksheet is saved in the browser as you type. It can be undone, saved to a 
 - **A mistyped power or an unfinished level is left out,** and the results say so. That reading's flow and head still count. A power that would make the pump over 100% efficient counts as mistyped, and where the line between two readings would, the energy is estimated. A slip that leaves the power possible isn't noticed.
 - **Flows and speeds are rounded down,** so that one that falls short never looks enough. The pumps' parts may therefore add up to a little less than their total.
 - **Pipes run full, at a steady flow,** with Darcy-Weisbach losses and a fixed friction factor. Pumps have one speed. Air pockets, high points in the main, cavitation and surge aren't modeled.
+- **No two rows share a label.** A blank or repeated name gets a number, and a + by itself in a pump's name is shown as "plus".
 - A worksheet holds up to 6 pumps and 12 levels.
 
 ## The rules, and how they're checked

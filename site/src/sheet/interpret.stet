@@ -93,7 +93,12 @@ pub fn inflow_of(sheet: Sheet) -> Int? {
 }
 
 pub fn pump_names(sheet: Sheet) -> List<Text> {
-  distinct_names(sheet.pumps.map(pump => pump.name), "P")
+  distinct_names(sheet.pumps.map(pump => as_one_pump(pump.name)), "P")
+}
+
+// A + by itself joins the pumps of a combination, so in a name it's spelled out.
+fn as_one_pump(name: Str) -> Text {
+  unicode.trim(name).words().list().map(word => if word == "+" { "plus" } else { word }).join(" ")
 }
 
 fn slot_of(typed: TypedPump, name: Str) -> Slot {
