@@ -1,4 +1,5 @@
 import json
+import random
 import test_tabs { BrowserTab, css, open_tab }
 import ./reading_back { cell_at }
 import ./sheet/example { example }
@@ -27,4 +28,50 @@ test "a worksheet that's opened is advised on at its lowest level" {
   tab.type(css("input[type=file]"), "other.json")
   expect tab.texts(css(".headline, .detail h2"))
     == ["Run P1 + P2", "Not covered", "P1 + P2 at Stop"]
+}
+
+const confusing_names = ["", "", "Same", "Same", "Level 2", "P2"]
+
+test "through any edits, the advice is for the chosen level or else the lowest" {
+  var rng = random.new(each(0..8))
+  var depths: List<Int> = [4, 3, 2, 1]
+  chosen = 1 + rng.below(3)
+  tab = open_tab("/")
+  tab.click("Levels")
+  for row in 1..=4 {
+    tab.type("Name of level {row}", confusing_names[rng.below(6)])
+  }
+
+  tab.click(cell_at(1, 5 - chosen))
+  while depths.size > 1 {
+    at = rng.below(depths.size)
+    match rng.below(3) {
+      0 => tab.type("Name of level {at + 1}", confusing_names[rng.below(6)])
+      1 => {
+        for text in ["-", "-{depths[at]}.{rng.below(10)}"] {
+          tab.type("Level of level {at + 1}", text)
+        }
+      }
+      else => {
+        tab.click("Remove level {at + 1}")
+        _ = depths.remove(at)
+      }
+    }
+
+    expect chosen_height(tab).starts_with("−{if depths.has(chosen) { chosen } else { depths[0] }}.")
+  }
+}
+
+test "the chosen pump stays chosen as pumps are renamed and removed" {
+  var rng = random.new(each(0..8)), sheet = example()
+  for edit pump in sheet.pumps { pump.name = confusing_names[rng.below(6)] }
+  tab = open_tab("/")
+  tab.store(:unsent, "worksheet", json.encode(sheet))
+  tab.click(cell_at(3, 1))
+  for _ in 0..2 {
+    tab.click(css(".pump .row button:last-child"))
+    tab.click(css(".pump:first-of-type .opener"))
+    tab.type("Pump name", confusing_names[rng.below(6)])
+    expect tab.texts(css(".meeting-label")) == ["278.6"]
+  }
 }
