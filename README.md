@@ -29,7 +29,7 @@ The worksheet is saved in the browser as you type. It can be undone, saved to a 
 
 - **Energy needs more than flow and head.** It uses measured power where the readings on both sides have it. Elsewhere it uses the pump's overall efficiency (65% until you change it), and is marked ≈.
 - **"Most economical" is the least kWh/m³** among the combinations that give at least the inflow. A tie, to a millionth of a kWh/m³, goes to fewer pumps. A pick that settles is still the pick, but says so, and names the cheapest one that doesn't.
-- **The advice starts at the lowest level,** which is the hardest to pump from.
+- **The advice starts at the lowest level,** which is the hardest to pump from. It goes back there when the chosen level is gone, or another worksheet is opened.
 - **A curve is straight between readings, and its head must fall** as the flow rises. For a curve with a hump, start at the peak.
 - **An unfinished reading or pipe stops the figures that depend on it,** since leaving it out could flatter them. A wholly blank row is skipped.
 - **A mistyped power or an unfinished level is left out,** and the results say so. That reading's flow and head still count. A power that would make the pump over 100% efficient counts as mistyped, and where the line between two readings would, the energy is estimated. A slip that leaves the power possible isn't noticed.

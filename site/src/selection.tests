@@ -35,14 +35,14 @@ const confusing_names = ["", "", "Same", "Same", "Level 2", "P2"]
 test "through any edits, the advice is for the chosen level or else the lowest" {
   var rng = random.new(each(0..8))
   var depths: List<Int> = [4, 3, 2, 1]
-  chosen = 1 + rng.below(3)
+  wanted = 1 + rng.below(3)
   tab = open_tab("/")
   tab.click("Levels")
   for row in 1..=4 {
     tab.type("Name of level {row}", confusing_names[rng.below(6)])
   }
 
-  tab.click(cell_at(1, 5 - chosen))
+  tab.click(cell_at(1, 5 - wanted))
   while depths.size > 1 {
     at = rng.below(depths.size)
     match rng.below(3) {
@@ -58,7 +58,7 @@ test "through any edits, the advice is for the chosen level or else the lowest" 
       }
     }
 
-    expect chosen_height(tab).starts_with("−{if depths.has(chosen) { chosen } else { depths[0] }}.")
+    expect chosen_height(tab).starts_with("−{if depths.has(wanted) { wanted } else { depths[0] }}.")
   }
 }
 

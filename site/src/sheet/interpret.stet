@@ -101,6 +101,10 @@ fn as_one_pump(name: Str) -> Text {
   unicode.trim(name).words().list().map(word => if word == "+" { "plus" } else { word }).join(" ")
 }
 
+pub fn level_names(rows: [TypedLevel]) -> List<Text> {
+  distinct_names(rows.map(row => row.name), "Level ")
+}
+
 fn slot_of(typed: TypedPump, name: Str) -> Slot {
   Slot { name, is_available: typed.is_available, pump: pump_of(typed, name) }
 }
@@ -176,7 +180,7 @@ fn pipe_of(typed: TypedPipe, name: Str) -> Pipe? {
 fn levels_of(rows: [TypedLevel]) -> List<Level> {
   claim meaning.are_typed_levels(result, rows)
 
-  names = distinct_names(rows.map(row => row.name), "Level ")
+  names = level_names(rows)
   var levels = List<Level>()
   for i, row in rows {
     invariant every typed in rows[..i] { meaning.has_column(typed, levels) }

@@ -67,7 +67,7 @@ pub view DutyGrid(station: Station, rows: List<Row>, inflow: Int?) {
 view DutyCell(station: Station, row: Row, level: Size, is_best: Bool) {
   fn choose() {
     selection.choose_level(station.levels[level].name)
-    selection.choose_pumps(station.name_of(row.pumps))
+    selection.choose_pumps(row.pumps)
   }
 
   cell = row.cells.get(level) else return

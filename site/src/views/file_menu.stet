@@ -6,6 +6,7 @@ import uploads
 import widgets/dialog
 import widgets/menus
 import widgets/toasts
+import ../selection
 import ../sheet/example { example }
 import ../sheet/sheet { Sheet }
 import ../spreadsheet { to_csv }
@@ -22,6 +23,7 @@ fn replace_sheet(replacement: Sheet) {
   }
 
   worksheet.replace_with(replacement)
+  selection.start_over()
 }
 
 action open_file(file: File) {
