@@ -22,6 +22,14 @@ test "typing in one field is one step to undo, and each click is another" {
   expect tab.is_disabled("Redo")
 }
 
+test "Ctrl+Z takes back a paste, and leaves what was typed before it" {
+  tab = open_tab("/")
+  tab.type("Station name", "Noord")
+  tab.paste("Flow of reading 1", "1\t30\t18\n100\t25\t20")
+  tab.press("ctrl+z")
+  expect (tab.value("Head of reading 2"), tab.value("Station name")) == ("22.0", "Noord")
+}
+
 test "two tabs share the worksheet, and neither can undo the other's work" {
   (first, second) = (open_tab("/"), open_tab("/"))
   first.click("P2 available")
