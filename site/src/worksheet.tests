@@ -30,6 +30,26 @@ test "Ctrl+Z takes back a paste, and leaves what was typed before it" {
   expect (tab.value("Head of reading 2"), tab.value("Station name")) == ("22.0", "Noord")
 }
 
+test "wherever the focus is, the keys undo and redo just the last change, of any kind" {
+  tab = open_tab("/")
+  tab.type("Station name", "Noord")
+  before = tab.stored(:unsent, "worksheet")
+  match each(0..4) {
+    0 => tab.type("Power of reading 1", "18")
+    1 => tab.paste("Flow of reading 1", "1\t30")
+    2 => tab.click("Remove reading 5")
+    else => tab.click("P2 available")
+  }
+
+  after = tab.stored(:unsent, "worksheet")
+  expect after != before
+  tab.focus(each("Head of reading 1", "Expected inflow", "At water level", "Add pump"))
+  tab.press("ctrl+z")
+  expect tab.stored(:unsent, "worksheet") == before
+  tab.press("ctrl+shift+z")
+  expect tab.stored(:unsent, "worksheet") == after
+}
+
 test "two tabs share the worksheet, and neither can undo the other's work" {
   (first, second) = (open_tab("/"), open_tab("/"))
   first.click("P2 available")
