@@ -18,13 +18,15 @@ type Shortcut = undo | redo
 const commands: List<shortcuts.Command<Shortcut>> = [
   shortcuts.Command { id: Shortcut.undo, label: "Undo", keys: "mod+z" },
   shortcuts.Command { id: Shortcut.redo, label: "Redo", keys: "mod+shift+z" },
+  shortcuts.Command { id: Shortcut.redo, label: "Redo", keys: "mod+y" },
 ]
 
 view Page() {
   var listener = shortcuts.Listener()
 
   fn press(key: KeyEvent) {
-    shortcut = @listener.press(key, commands) else return
+    // A field's own undo only knows of typing, and would take that back in place of a later change.
+    shortcut = @listener.press(KeyEvent { ..key, in_text_field: false }, commands) else return
     match shortcut {
       :undo => worksheet.step_back()
       :redo => worksheet.step_forward()

@@ -44,10 +44,12 @@ test "wherever the focus is, the keys undo and redo just the last change, of any
   after = tab.stored(:unsent, "worksheet")
   expect after != before
   tab.focus(each("Head of reading 1", "Expected inflow", "At water level", "Add pump"))
-  tab.press("ctrl+z")
-  expect tab.stored(:unsent, "worksheet") == before
-  tab.press("ctrl+shift+z")
-  expect tab.stored(:unsent, "worksheet") == after
+  for redo in ["ctrl+shift+z", "ctrl+y"] {
+    tab.press("ctrl+z")
+    expect tab.stored(:unsent, "worksheet") == before
+    tab.press(redo)
+    expect tab.stored(:unsent, "worksheet") == after
+  }
 }
 
 test "two tabs share the worksheet, and neither can undo the other's work" {
