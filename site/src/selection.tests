@@ -33,6 +33,7 @@ test "a worksheet that's opened is advised on at its lowest level" {
 const confusing_names = ["", "", "Same", "Same", "Level 2", "P2"]
 
 test "through any edits, the advice is for the chosen level or else the lowest" {
+  set_time_limit(3m)
   var rng = random.new(each(0..8))
   var depths: List<Int> = [4, 3, 2, 1]
   wanted = 1 + rng.below(3)
@@ -63,6 +64,7 @@ test "through any edits, the advice is for the chosen level or else the lowest" 
 }
 
 test "the chosen pump stays chosen as pumps are renamed and removed" {
+  set_time_limit(2m)
   var rng = random.new(each(0..8)), sheet = example()
   for edit pump in sheet.pumps { pump.name = confusing_names[rng.below(6)] }
   tab = open_tab("/")

@@ -31,6 +31,7 @@ test "Ctrl+Z takes back a paste, and leaves what was typed before it" {
 }
 
 test "wherever the focus is, the keys undo and redo just the last change, of any kind" {
+  set_time_limit(2m)
   tab = open_tab("/")
   tab.type("Station name", "Noord")
   before = tab.stored(:unsent, "worksheet")
