@@ -36,7 +36,7 @@ The worksheet is saved in the browser as you type. It can be undone, saved to a 
 - **Flows and speeds are rounded down,** so that one that falls short never looks enough. The pumps' parts may therefore add up to a little less than their total.
 - **Pipes run full, at a steady flow,** with Darcy-Weisbach losses and a fixed friction factor. Pumps have one speed. Air pockets, high points in the main, cavitation and surge aren't modeled.
 - **No two rows share a label.** A blank or repeated name gets a number, and a + by itself in a pump's name is shown as "plus".
-- A worksheet holds up to 6 pumps and 12 levels.
+- A worksheet holds up to 6 pumps and 12 levels, and a list of readings or pipes takes up to 200 rows.
 
 ## The rules, and how they're checked
 
@@ -44,9 +44,9 @@ The proofs count in whole liters an hour and micrometers of head. They say what 
 
 | Rule | What's proved |
 |-|-|
-| The station is the one that was typed | A pump's curve has all of its own typed readings and no others, and a mistyped power costs only that power. Every pipe that isn't blank is counted, and every valid level has a column, from the lowest up. Flows, heads, powers, levels and the inflow lose nothing to rounding. A pump or the table is held back only if something that it needs is missing or wrong. |
+| The station is the one that was typed | A pump's curve has all of its own typed readings and no others, and a mistyped power costs only that power. Every pipe that isn't blank is counted, and every valid level has a column, from the lowest up. Flows, heads, powers, levels and the inflow lose nothing to rounding. The table is held back only if something that it needs is missing or wrong, and a pump only if its readings, own pipes or efficiency are. The efficiency is required even where every power was measured. |
 | Curves are never extended | In every cell with figures, each pump works within its own typed flows, and never has more head than it was typed to have at that flow or a lower one. A curve is only ever asked for its head or power from its first reading to its last. It passes through each reading, and is straight between them. A power that's given as measured is never less than what the sewage receives, and it's an estimate just where the readings give no such power. |
-| Pumps share one outlet pressure | A cell's flow is the sum of what its pumps give against one head, which is where their joint curve crosses the main's. Each pump's part is its flow there, with the head and power of its own curve. No pump gives more in company than it does alone. |
+| Pumps share one outlet pressure | A cell's flow is the sum of what its pumps give against one head, which is where their joint curve crosses the main's. Each pump's part is its flow there, with the head and power of its own curve. Where both cells have figures, no pump gives more in company than it does alone. |
 | Every combination appears exactly once | The table has one row for each nonempty set of available pumps, and no other rows. Each cell is worked out for its own pumps and level. |
 | A cell has figures or a true remark | It has figures just when its pumps have their data, the curves cross within their readings, and every pump moves some sewage. Otherwise it says which of those fails, and just which pumps are shut out. That a pump which is named as beyond its readings really would be is only tested. |
 | Slow sewage gets a warning | A cell with figures has a speed for each pipe of the main at the whole flow, and for each running pump's own pipes at that pump's flow. It warns just when one is below the limit. A cell without figures has no speeds and no such warning. |
