@@ -29,10 +29,13 @@ The worksheet is saved in the browser as you type. It can be undone, saved to a 
 
 - **Energy needs more than flow and head.** It uses measured power where the readings on both sides have it. Elsewhere it uses the pump's overall efficiency (65% until you change it), and is marked ≈.
 - **"Most economical" is the least kWh/m³** among the combinations that give at least the inflow. A tie, to a millionth of a kWh/m³, goes to fewer pumps. A pick that settles is still the pick, but says so, and names the cheapest one that doesn't.
+- **A pick has no margin.** If you want one, add it to the inflow.
+- **Estimated energy competes with measured.** When the pick's energy is wholly measured, and a combination with estimated energy is also enough, the advice names the cheapest such rival, with ties settled as for the pick. A pick that's marked ≈ gets no such note, nor does the loss test.
 - **The advice starts at the lowest level,** which is the hardest to pump from. It goes back there when the chosen level is gone, or another worksheet is opened.
 - **A curve is straight between readings, and its head must fall** as the flow rises. For a curve with a hump, start at the peak.
 - **An unfinished reading or pipe stops the figures that depend on it,** since leaving it out could flatter them. A wholly blank row is skipped.
-- **A mistyped power or an unfinished level is left out,** and the results say so. That reading's flow and head still count. A power that would make the pump over 100% efficient counts as mistyped, and where the line between two readings would, the energy is estimated. A slip that leaves the power possible isn't noticed.
+- **A mistyped power or an unfinished level is left out,** and the results say so. That reading's flow and head still count. A power that would make the pump over 100% efficient counts as mistyped, and where the line between two readings would, the energy is estimated.
+- **A pump whose highest power is more than five times its lowest gets a warning,** under its readings, and beside the results if it's available. The powers are still used. One that's left out as mistyped doesn't count, but one whose flow or head is unfinished does. A smaller slip that leaves the power possible isn't noticed.
 - **Flows and speeds are rounded down,** so that one that falls short never looks enough. The pumps' parts may therefore add up to a little less than their total.
 - **Pipes run full, at a steady flow,** with Darcy-Weisbach losses and a fixed friction factor. Pumps have one speed. Air pockets, high points in the main, cavitation and surge aren't modeled.
 - **No two rows share a label.** A blank or repeated name gets a number, and a + by itself in a pump's name is shown as "plus".
