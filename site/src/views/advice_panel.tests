@@ -103,3 +103,37 @@ test "there's no advice without a valid inflow" {
   tab.type("Expected inflow", "-5")
   expect headlines(tab).is_empty() and problems_on(tab).size == 1
 }
+
+test "a mistyped level doesn't turn Not covered into Still covered" {
+  tab = open_tab("/")
+  tab.type("Expected inflow", "480")
+  tab.click("Levels")
+  tab.type("Level of level 1", each("-4.2 m", ""))
+  expect headlines(tab).is_empty() and losses(tab).is_empty()
+  expect tab.texts(css(".advice .wanted-heights li")) == ["Give a valid height for Stop."]
+  expect tab.texts(css(".duties th"))
+    == ["Pumps", "Start −3.40 m", "High −2.40 m", "Overflow −1.20 m"]
+  expect best_flows(tab) == ["492.7", "512.0", "534.4"]
+  expect tab.texts(css(".detail h2")) == ["P1 + P3 at Start"]
+
+  tab.type("Level of level 1", "-4.2")
+  expect tab.value("At water level") == "Stop"
+  expect headlines(tab) == ["Run P1 + P2", "Not covered"]
+  expect tab.texts(css(".costs b"))[0] == "534.9"
+  expect losses(tab)[1] == "Without P2: P1 + P3 is 3.2 m³/h short"
+}
+
+test "a new level holds the advice back from when it's begun until it has a height" {
+  tab = open_tab("/")
+  tab.type("At water level", "High, −2.40 m")
+  tab.click("Levels")
+  tab.click("Add level")
+  before = tab.texts(css(".recommendation, .loss-test"))
+  expect headlines(tab) == ["Run P1", "Still covered"] and tab.texts(css(".costs b"))[0] == "455.2"
+  tab.type("Name of level 5", "Alarm")
+  expect headlines(tab).is_empty()
+  expect tab.texts(css(".advice .wanted-heights li")) == ["Give a valid height for Alarm."]
+  tab.type("Level of level 5", "-1.80")
+  expect tab.value("At water level") == "High"
+  expect tab.texts(css(".recommendation, .loss-test")) == before
+}
