@@ -1,5 +1,6 @@
+import random
 import test_tabs { BrowserTab, css, open_tab }
-import ../reading_back { problems_on }
+import ../reading_back { cell_at, problems_on }
 
 with test_tabs
 
@@ -136,4 +137,60 @@ test "a new level holds the advice back from when it's begun until it has a heig
   tab.type("Level of level 5", "-1.80")
   expect tab.value("At water level") == "High"
   expect tab.texts(css(".recommendation, .loss-test")) == before
+}
+
+// The example's levels, with the pick's flow and the loss test at an inflow of 480.
+table Mark | title: Str | height: Str | flow: Str | coverage: Str {
+  stop     | "Stop"     | "-4.2"      | "534.9"   | "Not covered"
+  start    | "Start"    | "-3,40"     | "492.7"   | "Still covered"
+  high     | "High"     | "−2.4"      | "512.0"   | "Still covered"
+  overflow | "Overflow" | " -1.2"     | "534.4"   | "Still covered"
+}
+
+const bad_heights = ["", " ", "-", "-3 m", "-501", "-1.2345"]
+
+data Typing { mark: Mark, is_named: Bool = true, bad_height: Text? = none }
+
+fn Typing.request(self) -> Text? {
+  if (try @bad_height).is_blank() and not @is_named { return none }
+  name: Text = if @is_named { @mark.title } else { "Level {Int(@mark) + 1}" }
+  "Give a valid height for {name}."
+}
+
+fn expect_advice(tab: BrowserTab, levels: [Typing], chosen: Mark?) {
+  requests = levels.filter_map(level => level.request())
+  valid = levels.filter(level => level.bad_height is none).map(level => level.mark)
+  if requests.is_empty() and not valid.is_empty() {
+    mark = valid.first_where(it => it == chosen) else valid[0]
+    expect tab.texts(css(".costs b"))[0] == mark.flow and headlines(tab)[1] == mark.coverage
+  } else {
+    expect tab.count(css(".recommendation, .loss-test")) == 0
+  }
+
+  expect tab.texts(css(".wanted-heights li")) == requests
+}
+
+test "through any typing, there's advice just when no level is unfinished, at the right level" {
+  set_time_limit(3m)
+  seed = each(0..10)
+  var rng = random.new(seed), levels = Mark.all.map(mark => Typing { mark })
+  chosen = Mark.all.get(seed % 5)
+  tab = open_tab("/")
+  tab.type("Expected inflow", "480")
+  tab.click("Levels")
+  if chosen is some(mark) { tab.click(cell_at(1, Int(mark) + 1)) }
+
+  // Each level is spoiled, and then each is put right.
+  for is_spoiling in [true, false] {
+    var order: List<Int> = [0, 1, 2, 3]
+    rng.shuffle(edit order)
+    for at in order {
+      edit level = levels[at]
+      level.is_named = rng.below(2) == 0
+      level.bad_height = if is_spoiling { bad_heights[rng.below(bad_heights.size)] } else { none }
+      tab.type("Name of level {at + 1}", if level.is_named { level.mark.title } else { "" })
+      tab.type("Level of level {at + 1}", level.bad_height else level.mark.height)
+      expect_advice(tab, levels, chosen)
+    }
+  }
 }
