@@ -34,7 +34,8 @@ The worksheet is saved in the browser as you type. It can be undone, saved to a 
 - **The advice starts at the lowest level,** which is the hardest to pump from. It goes back there when the chosen level is gone, or another worksheet is opened.
 - **A curve is straight between readings, and its head must fall** as the flow rises. For a curve with a hump, start at the peak.
 - **An unfinished reading or pipe stops the figures that depend on it,** since leaving it out could flatter them. A wholly blank row is skipped.
-- **A mistyped power or an unfinished level is left out,** and the results say so. That reading's flow and head still count. A power that would make the pump over 100% efficient counts as mistyped, and where the line between two readings would, the energy is estimated.
+- **While a level is unfinished, the advice gives no pick and no loss test,** whichever level is chosen. It names each such level and asks for its height. A level is unfinished if its height is missing or invalid, unless its row is wholly blank. It has no column, and the other columns, their marks, the detail and the CSV are still given. Once it's put right, the advice returns at the chosen level, or else the lowest.
+- **A mistyped power is left out,** and the results say so. That reading's flow and head still count. A power that would make the pump over 100% efficient counts as mistyped, and where the line between two readings would, the energy is estimated.
 - **A pump whose highest power is more than five times its lowest gets a warning,** under its readings, and beside the results if it's available. The powers are still used. One that's left out as mistyped doesn't count, but one whose flow or head is unfinished does. A smaller slip that leaves the power possible isn't noticed.
 - **Flows and speeds are rounded down,** so that one that falls short never looks enough. The pumps' parts may therefore add up to a little less than their total.
 - **Pipes run full, at a steady flow,** with Darcy-Weisbach losses and a fixed friction factor. Pumps have one speed. Air pockets, high points in the main, cavitation and surge aren't modeled.

@@ -3,7 +3,7 @@ import storage
 import extra/undo
 import ./rules/duty_table { Row, duty_table }
 import ./sheet/example { example }
-import ./sheet/interpret { inflow_of, interpret }
+import ./sheet/interpret { inflow_of, interpret, unfinished_levels }
 import ./sheet/sheet { Sheet }
 
 live store = storage.slot("worksheet", example(), area: :unsent, on.outside_change: forget_steps())
@@ -19,6 +19,7 @@ pub live is_unreadable = @store.is_unreadable
 
 pub live typed = @store.value
 pub live inflow = inflow_of(@typed)
+pub live levels_without_height = unfinished_levels(@typed.levels)
 pub live interpreted = interpret(@typed)
 pub live rows: List<Row> = if @interpreted is :ready(station) { duty_table(station) } else { [] }
 

@@ -1,5 +1,5 @@
 // Readings, pipes and levels are all typed into small tables, whose rows are lists of texts.
-import ./interpret { pump_names, reading_of }
+import ./interpret { pump_names, reading_of, unfinished_levels }
 import ./quantity { Quantity }
 import ./sheet { Sheet, TypedLevel, TypedPipe, TypedReading }
 
@@ -92,7 +92,7 @@ pub fn left_out(typed: Sheet) -> List<Text> {
     }
   }
 
-  levels = problems(level_entries, typed.levels.map(level => level.cells())).size
+  levels = unfinished_levels(typed.levels).size
   if levels > 0 { found.push(levels.with_noun("level", "levels")) }
   found
 }

@@ -27,5 +27,6 @@ test "a level that isn't blank has a column, or is said to be left out" {
   sheet.levels.push(level_from(row))
   :ready(station) = interpret(sheet) else panic("the other levels are enough")
   is_lost = station.levels.size < sheet.levels.size and row != blank_row(2)
+  expect problems(level_entries, [row]).is_empty() == not is_lost
   if is_lost { expect left_out(sheet) == ["1 level"] } else { expect left_out(sheet).is_empty() }
 }

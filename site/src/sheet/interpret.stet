@@ -1,5 +1,6 @@
 // Turns what was typed into a station. An unfinished reading or pipe stops the figures that depend
-// on it, since leaving it out could flatter them. An unfinished level only loses its own column.
+// on it, since leaving it out could flatter them. An unfinished level loses its own column, and
+// holds back the advice.
 import unicode
 import ../rules/curve { Curve, Reading, all_fall }
 import ../rules/pipe { Pipe, Pipeline }
@@ -103,6 +104,30 @@ fn as_one_pump(name: Str) -> Text {
 
 pub fn level_names(rows: [TypedLevel]) -> List<Text> {
   distinct_names(rows.map(row => row.name), "Level ")
+}
+
+// Any of these might be the lowest, so no advice can be given until there are none.
+pub fn unfinished_levels(rows: [TypedLevel]) -> List<Text> {
+  spec labels = level_names(rows)
+  claim result.size == rows.count(row => meaning.is_level_unfinished(row))
+  claim every i, row in rows {
+    if meaning.is_level_unfinished(row) { i < labels.size and result.has(labels[i]) }
+  }
+
+  // When there's advice, no level that was typed is missing from the table.
+  claim if result.is_empty() {
+    every row in rows {
+      row.is_blank() or any level in levels_of(rows) { meaning.says(row.height, :level, level.height) }
+    }
+  }
+
+  names = level_names(rows)
+  var found = List<Text>()
+  for i, row in rows {
+    if not row.is_blank() and Quantity.level.parse(row.height) is none { found.push(names[i]) }
+  }
+
+  found
 }
 
 fn slot_of(typed: TypedPump, name: Str) -> Slot {

@@ -94,6 +94,10 @@ pub spec fn are_typed_levels(levels: [Level], rows: [TypedLevel]) -> Bool {
     and every i in 1..levels.size { levels[i - 1].height <= levels[i].height }
 }
 
+pub spec fn is_level_unfinished(row: TypedLevel) -> Bool {
+  not is_valid(row.height, :level) and not (row.name.is_blank() and row.height.is_blank())
+}
+
 // An unfinished level needs none.
 pub spec fn has_column(row: TypedLevel, levels: [Level]) -> Bool {
   not is_valid(row.height, :level) or any level in levels { says(row.height, :level, level.height) }

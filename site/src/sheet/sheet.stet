@@ -58,6 +58,8 @@ pub fn TypedReading.is_blank(self) -> Bool {
   @flow.is_blank() and @head.is_blank() and @power.is_blank()
 }
 
+pub fn TypedLevel.is_blank(self) -> Bool { @name.is_blank() and @height.is_blank() }
+
 pub fn TypedPipe.is_blank(self) -> Bool {
   @name.is_blank()
     and @length.is_blank()

@@ -38,7 +38,12 @@ pub view AdvicePanel(station: Station, rows: List<Row>) {
         </select>
       </label>
     </div>
-    if worksheet.inflow is some(inflow) {
+    if not worksheet.levels_without_height.is_empty() {
+      <div class="held-back">
+        <h2>"No advice while a level is unfinished"</h2>
+        <WantedHeights/>
+      </div>
+    } else if worksheet.inflow is some(inflow) {
       <Recommendation station={station} rows={rows} level={selection.level} inflow={inflow}/>
       <LossTest station={station} rows={rows} level={selection.level} inflow={inflow}/>
     } else {
@@ -47,6 +52,12 @@ pub view AdvicePanel(station: Station, rows: List<Row>) {
       </p>
     }
   </section>
+}
+
+pub view WantedHeights() {
+  <ul class="wanted-heights">
+    for name in worksheet.levels_without_height { <li>"Give a valid height for {name}."</li> }
+  </ul>
 }
 
 view Recommendation(station: Station, rows: List<Row>, level: Size, inflow: Int) {

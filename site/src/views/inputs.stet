@@ -1,6 +1,7 @@
 // The side of the page where the station is typed in.
 import widgets/tabs
 import ../sheet/interpret { Missing }
+import ./advice_panel { WantedHeights }
 import ./levels_form { LevelsForm }
 import ./pipes_form { PipesForm }
 import ./pumps_form { PumpsForm }
@@ -48,6 +49,7 @@ pub view Unfinished(missing: Missing) {
   <section class="panel empty">
     <h2>"No duty table yet"</h2>
     <p>{request}</p>
+    if missing is :levels { <WantedHeights/> }
     if @shown != part {
       <button on.click={@shown = part}>"Go to {part.title}"</button>
     }
