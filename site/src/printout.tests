@@ -1,0 +1,61 @@
+// The page in its print styles, in a window that's as wide as the paper between its margins.
+import json
+import test_tabs { BrowserTab, css, open_tab }
+import ./sheet/example { example }
+import ./sheet/sheet { Sheet, TypedLevel }
+
+with test_tabs
+
+// In pixels, for upright A4 with margins of 1 cm.
+const a4_width = 718
+
+fn printed(sheet: Sheet, width: Int) -> BrowserTab {
+  tab = open_tab("/")
+  tab.store(:unsent, "worksheet", json.encode(sheet))
+  tab.resize(width, 1047)
+  tab.set_printing(true)
+  tab
+}
+
+// Each column is on the paper, in its own panel and under no other, and holds all of its text.
+fn expect_columns(tab: BrowserTab, levels: Int) {
+  headings = tab.bounding_boxes(css(".duties th"))
+  expect headings.size == levels + 1
+  (panel, detail) = (tab.bounding_box(css(".overview .panel")), tab.bounding_box(css(".detail")))
+  for heading in headings {
+    expect not heading.overlaps(detail)
+    expect panel.x <= heading.x and heading.x + heading.width <= panel.x + panel.width
+  }
+
+  expect not tab.overflows_horizontally(css("html, .duties, .duties :is(th, td), .duty"))
+}
+
+fn expect_whole(tab: BrowserTab, selector: Str, text: Str) {
+  expect tab.texts(css(selector)) == [text]
+  expect not tab.overflows_horizontally(css(selector))
+}
+
+fn kortenoord(levels: Int) -> Sheet {
+  Sheet {
+    ..example(),
+    name: "Rioolgemaal Nieuwerkerk aan den IJssel, Kortenoord-West (capaciteitstoets 2027)",
+    levels: List.filled_by(levels, i => TypedLevel {
+      name: "Regenweerinschakelpeil {i + 1}",
+      height: (-4.2 + 0.25 * F64(i)).to_fixed(2),
+    }),
+  }
+}
+
+test "levels with long names all have their columns on A4" {
+  set_time_limit(2m)
+  levels = each(4, 12)
+  expect_columns(printed(kortenoord(levels), a4_width), levels)
+}
+
+test "the station's name and the advice's level are printed whole" {
+  set_time_limit(2m)
+  sheet = kortenoord(4)
+  tab = printed(sheet, a4_width)
+  expect_whole(tab, ".top-bar .paper-only", sheet.name)
+  expect_whole(tab, ".advice .paper-only", "Regenweerinschakelpeil 1, −4.20 m")
+}
