@@ -1,8 +1,9 @@
 // The page in its print styles, in a window that's as wide as the paper between its margins.
 import json
+import random
 import test_tabs { BrowserTab, css, open_tab }
 import ./sheet/example { example }
-import ./sheet/sheet { Sheet, TypedLevel }
+import ./sheet/sheet { Sheet, TypedLevel, TypedReading, max_levels }
 
 with test_tabs
 
@@ -58,4 +59,42 @@ test "the station's name and the advice's level are printed whole" {
   tab = printed(sheet, a4_width)
   expect_whole(tab, ".top-bar .paper-only", sheet.name)
   expect_whole(tab, ".advice .paper-only", "Regenweerinschakelpeil 1, −4.20 m")
+}
+
+// It's a short name, a long word or many words.
+fn draw_name(edit rng: random.Rng) -> Text {
+  ["W", "Overstort "][rng.below(2)].repeat([1, 12, 90][rng.below(3)]) + "Z"
+}
+
+// Vast pumps on a vast main make the figures wide.
+fn enlarge(edit sheet: Sheet) {
+  for edit pipe in sheet.main { pipe.diameter = "5000" }
+  for edit pump in sheet.pumps {
+    pump.branch = []
+    pump.readings = [
+      TypedReading { flow: "0", head: "500" },
+      TypedReading { flow: "50000", head: "0" },
+    ]
+  }
+}
+
+test "whatever the names and however many levels, nothing is lost from the printout" {
+  set_time_limit(3m)
+  levels = each(1..=max_levels)
+  var rng = random.new(levels), sheet = kortenoord(levels)
+  sheet.name = draw_name(edit rng)
+  for edit level in sheet.levels { level.name = draw_name(edit rng) }
+  for edit pump in sheet.pumps { pump.name = draw_name(edit rng) }
+  for edit pipe in sheet.main { pipe.name = draw_name(edit rng) }
+  if levels % 4 == 0 { enlarge(edit sheet) }
+
+  // These are for margins of 2 cm, 1 cm and none.
+  tab = printed(sheet, a4_width)
+  for width in [642, a4_width, 794] {
+    tab.resize(width, 1047)
+    expect_columns(tab, levels)
+    expect not tab.overflows_horizontally(css(".top-bar, .panel, .advice > div"))
+    expect_whole(tab, ".top-bar .paper-only", sheet.name)
+    expect_whole(tab, ".advice .paper-only", "{sheet.levels[0].name}, −4.20 m")
+  }
 }
