@@ -40,6 +40,7 @@ The worksheet is saved in the browser as you type. It can be undone, saved to a 
 - **Flows and speeds are rounded down,** so that one that falls short never looks enough. The pumps' parts may therefore add up to a little less than their total.
 - **Pipes run full, at a steady flow,** with Darcy-Weisbach losses and a fixed friction factor. Pumps have one speed. Air pockets, high points in the main, cavitation and surge aren't modeled.
 - **No two rows share a label.** A blank or repeated name gets a number, and a + by itself in a pump's name is shown as "plus".
+- **The printout has every column on upright A4,** the whole station name, and the whole name and height of the advice's level. Names wrap, also within a word.
 - A worksheet holds up to 6 pumps and 12 levels, and a list of readings or pipes takes up to 200 rows.
 
 ## The rules, and how they're checked
@@ -62,7 +63,7 @@ The proofs count in whole liters an hour and micrometers of head. They say what 
 
 **They take the formulas as given.** Pipe loss and its place in the heads, speed, estimated power and energy are only tested. So is the reason for writing off a cell that has a pump shut out, which is that fewer pumps give as much. For these, model.tests compares every cell of generated worksheets with a separate calculation in floating point. The figures for a day and the sum of solo flows are tested on examples.
 
-**They stop before the screen.** Passing the chosen level and inflow to the rules, the wording and rounding, the notices of what's left out, and everything that's drawn, saved or exported are only tested. The page tests read back the table, the advice, the chart and the sketch, and compare them with figures that were worked out apart from this program. Printing and dark mode have only been looked at.
+**They stop before the screen.** Passing the chosen level and inflow to the rules, the wording and rounding, the notices of what's left out, and everything that's drawn, saved or exported are only tested. The page tests read back the table, the advice, the chart and the sketch, and compare them with figures that were worked out apart from this program. Tests measure the print layout at A4's width. Its page breaks, and dark mode, have only been looked at.
 
 The limits of 6 pumps and 12 levels, and any range or index that the compiler can't prove safe, are checked at run time.
 

@@ -50,8 +50,14 @@ h3 { font-size: 0.9rem; }
   font-size: 0.82rem;
 }
 
+/* A field cuts a long text short, so on paper that text is written out in its place. */
+@media screen {
+  .paper-only { display: none; }
+}
+
 @media print {
-  html { font-size: 75%; }
+  .screen-only { display: none; }
+  html { font-size: 75%; overflow-wrap: anywhere; }
   html, body { background: none; }
   main { print-color-adjust: exact; }
 }

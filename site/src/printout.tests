@@ -59,6 +59,9 @@ test "the station's name and the advice's level are printed whole" {
   tab = printed(sheet, a4_width)
   expect_whole(tab, ".top-bar .paper-only", sheet.name)
   expect_whole(tab, ".advice .paper-only", "Regenweerinschakelpeil 1, −4.20 m")
+  expect not tab.is_visible(css(".screen-only"))
+  tab.set_printing(false)
+  expect tab.is_visible(css(".screen-only")) and not tab.is_visible(css(".paper-only"))
 }
 
 // It's a short name, a long word or many words.

@@ -1,6 +1,7 @@
 .advice { display: grid; gap: 1rem; }
 .advice > div { display: flex; flex-direction: column; gap: 0.4rem; min-width: 0; }
 .question select { width: 100%; max-width: 11rem; }
+.question .paper-only { font-weight: 650; }
 .question :global(input) { font-size: 1.2rem; font-weight: 650; }
 
 h2 {
@@ -11,6 +12,7 @@ h2 {
 }
 
 .headline { display: flex; align-items: center; gap: 0.4rem; font-size: 1.4rem; font-weight: 650; line-height: 1.3; }
+.headline { overflow-wrap: normal; } /* On paper, long pump names would break up "Run". */
 .holds { color: var(--good); }
 .doubt { color: var(--silt); }
 .fails { color: var(--bad); }

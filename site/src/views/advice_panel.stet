@@ -4,7 +4,7 @@ import ../figures
 import ../rules/advice { Choice, Verdict, advise, cheapest_clean, unanswered }
 import ../rules/duty_table { Row }
 import ../rules/standby { Coverage, standby_for }
-import ../rules/station { Station }
+import ../rules/station { Level, Station }
 import ../selection
 import ../wording
 import ../worksheet
@@ -15,6 +15,8 @@ fn set_inflow(text: Str) {
   worksheet.change(it => it.inflow = text)
   selection.follow_pick()
 }
+
+fn label_of(level: Level) -> Text { "{level.name}, {figures.height(level.height)} m" }
 
 pub view AdvicePanel(station: Station, rows: List<Row>) {
   <section class="panel advice" aria-label="Advice">
@@ -28,15 +30,17 @@ pub view AdvicePanel(station: Station, rows: List<Row>) {
       <label>
         "At water level"
         <select
+          class="screen-only"
           aria-label="At water level"
           value={station.levels[selection.level].name}
           on.change={selection.choose_level(value)}
         >
           for level in station.levels key level.name {
-            <option value={level.name}>"{level.name}, {figures.height(level.height)} m"</option>
+            <option value={level.name}>{label_of(level)}</option>
           }
         </select>
       </label>
+      <p class="paper-only">{label_of(station.levels[selection.level])}</p>
     </div>
     if not worksheet.levels_without_height.is_empty() {
       <div class="held-back">

@@ -44,3 +44,8 @@
 @media screen {
   .duties { max-height: max(85vh, 38rem); }
 }
+
+/* Paper can't scroll, so no figure may widen its column. */
+@media print {
+  .duty { padding-inline: 0.2rem; white-space: normal; }
+}

@@ -5,7 +5,9 @@ import ./file_menu { FileMenu }
 pub view TopBar() {
   <header class="top-bar">
     <h1><Icon name={icons.waves}/>"Pump Station Duty Table"</h1>
+    <p class="paper-only">{worksheet.typed.name}</p>
     <input
+      class="screen-only"
       aria-label="Station name"
       placeholder="Station name"
       autocomplete="off"
