@@ -2,7 +2,7 @@
 // reading of numbers, and the formulas. It must share no code with the rules.
 import math
 import random
-import ./rules/advice { advise }
+import ./rules/advice { advise, estimated_rival }
 import ./rules/duty { Duty }
 import ./rules/duty_table { Row, duty_table }
 import ./sheet/interpret { interpret }
@@ -203,6 +203,30 @@ test "every cell of a typed worksheet agrees with the model" (seed: u32) {
   expect rows.size == 2.pow(model.pumps.size) - 1
   for row in rows {
     for level in 0..model.levels.size { check_cell(model, rows, row, level) }
+  }
+}
+
+// The rows go from the fewest pumps to the most, so of two that tie, the first wins.
+test "the rival is the cheapest estimate that's enough, if the pick was measured" (seed: u32) {
+  :ready(station) = interpret(draw_model(seed).typed()) else panic("the sheet should be complete")
+  rows = duty_table(station)
+  for level in 0..station.levels.size {
+    for inflow in [1000, 100_000, 200_000, 400_000] {
+      var enough = List<(Int, Size, Bool)>()
+      for at, row in rows {
+        :running(duty) = row.cells[level] else continue
+        if duty.flow >= inflow { enough.push((duty.energy, at, duty.is_estimate())) }
+      }
+
+      enough.sort()
+      first_estimate = enough.find_where(it => it.2) else 0
+      rival = estimated_rival(rows, level, inflow)
+      if first_estimate == 0 {
+        expect rival is none
+      } else {
+        expect rival?.pumps == rows[enough[first_estimate].1].pumps
+      }
+    }
   }
 }
 

@@ -111,6 +111,35 @@ pub fn cheapest_clean(rows: [Row], level: Size, inflow: Int) -> Choice? {
   advise(clean, level, inflow).pick()
 }
 
+// The cheapest choice that's enough, but lost to a measured pick on energy that's only estimated.
+pub fn estimated_rival(rows: [Row], level: Size, inflow: Int) -> Choice? {
+  spec is_pick_measured = advise(rows, level, inflow) is :met(pick) and not pick.duty.is_estimate()
+  claim if result is some(rival) {
+    is_pick_measured
+      and is_in_table(rival, rows, level)
+      and rival.duty.flow >= inflow
+      and rival.duty.is_estimate()
+  }
+
+  // A measured pick never beats an estimate without one being named, and that's the cheapest.
+  claim every row in rows {
+    if is_pick_measured
+        and row.cells.get(level) is some(:running(duty))
+        and duty.flow >= inflow
+        and duty.is_estimate() {
+      result is some(rival)
+        and rival.duty.energy <= duty.energy
+        and wins_any_tie(rival, row, level, inflow)
+    }
+  }
+
+  pick = try advise(rows, level, inflow).pick()
+  if pick.duty.is_estimate() { return none }
+  estimated =
+    rows.filter(row => row.cells.get(level) is some(:running(duty)) and duty.is_estimate())
+  advise(estimated, level, inflow).pick()
+}
+
 // How many combinations the readings say nothing about.
 pub fn unanswered(rows: [Row], level: Size) -> Int {
   rows.count(row => row.cells.get(level) is some(:off_curve(_) | :needs_data))

@@ -1,3 +1,4 @@
+import ./curve { Curve, Reading }
 import ./duty_table { duty_table }
 import ./pipe { Pipeline }
 import ./pump { Pump }
@@ -28,6 +29,18 @@ test "a tie goes to fewer pumps, in whatever order the rows come" {
   expect rows.all(row => row.cells[high] is :running(duty) and duty.energy == 54_500)
   expect [200_000, 200_001, 400_001].map(inflow => picked(advise(rows, high, inflow)).size)
     == [1, 2, 3]
+}
+
+// The measured pump draws 6 kW and the others an estimated 10.9, so either pair with it ties.
+test "a tie between estimated rivals is settled as it is for the pick" {
+  curve = Curve(big_pump().curve.readings.map(it => Reading { ..it, power: 6000 }))
+  pumps = [Pump { ..big_pump(), curve }, big_pump(), big_pump()]
+  var rows = duty_table(Station { ..station_with(pumps), main: Pipeline([]) })
+  if each(false, true) { rows.reverse() }
+  expect picked(advise(rows, high, 200_000)) == [0]
+  expect estimated_rival(rows, high, 200_000) is some(rival)
+    and rival.duty.energy == 42_250
+    and rival.pumps.positions() == picked(advise(rows, high, 200_001))
 }
 
 test "if nothing is enough, the strongest is named but not recommended" {

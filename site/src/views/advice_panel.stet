@@ -1,7 +1,7 @@
 // The expected inflow, what to run for it, and what happens if a pump is lost.
 import icons { Icon }
 import ../figures
-import ../rules/advice { Choice, Verdict, advise, cheapest_clean, unanswered }
+import ../rules/advice { Choice, Verdict, advise, cheapest_clean, estimated_rival, unanswered }
 import ../rules/duty_table { Row }
 import ../rules/standby { Coverage, standby_for }
 import ../rules/station { Level, Station }
@@ -76,6 +76,12 @@ view Recommendation(station: Station, rows: List<Row>, level: Size, inflow: Int)
         if choice.duty.settles() {
           <p class="caution">
             "Sewage may settle. {cleaner_way(station, cheapest_clean(rows, level, inflow))}"
+          </p>
+        }
+        if estimated_rival(rows, level, inflow) is some(rival) {
+          <p class="caution rival">
+            "{station.name_of(rival.pumps)} is also enough, "
+            "but its {wording.energy(rival.duty)} kWh/m³ is only an estimate."
           </p>
         }
       }

@@ -67,6 +67,7 @@ test "a power that's too low to be true doesn't win the pick" {
   expect flows_in(tab, 2)[0] == "406.7" and tab.texts(css(".duties .energy"))[4] == "≈0.0624"
   expect problems_on(tab) == ["Row 4: Power is too low for this flow and head. Check all three."]
   expect tab.is_visible("Unfinished, and left out of these results: the power in 1 reading of P2.")
+  expect tab.is_visible("P2 is also enough, but its ≈0.0624 kWh/m³ is only an estimate.")
 }
 
 test "a new pump takes the first free name, and needs readings" {
