@@ -48,6 +48,7 @@ h3 { font-size: 0.9rem; }
   background: var(--silt-tint);
   border-radius: 6px;
   font-size: 0.82rem;
+  overflow-wrap: anywhere;
 }
 
 /* A field cuts a long text short, so on paper that text is written out in its place. */

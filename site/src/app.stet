@@ -5,6 +5,7 @@ import widgets/tooltips
 import ./rules/station { Station }
 import ./selection
 import ./sheet/entries { left_out }
+import ./sheet/power_slip { slips_in_results }
 import ./views/advice_panel { AdvicePanel }
 import ./views/detail_panel { DetailPanel }
 import ./views/duty_grid { DutyGrid }
@@ -62,11 +63,13 @@ view Page() {
 
 view Results(station: Station) {
   live unfinished = left_out(worksheet.typed)
+  live slips = slips_in_results(worksheet.typed)
 
   <AdvicePanel station={station} rows={worksheet.rows}/>
   if not @unfinished.is_empty() {
     <p class="caution">"Unfinished, and left out of these results: {@unfinished.join(", ")}."</p>
   }
+  for warning in @slips { <p class="caution slip">{warning}</p> }
   <div class="workings" class.many-levels={station.levels.size > 4}>
     <div class="overview">
       <DutyGrid station={station} rows={worksheet.rows} inflow={worksheet.inflow}/>

@@ -97,7 +97,7 @@ pub fn left_out(typed: Sheet) -> List<Text> {
   found
 }
 
-fn has_wrong_power(reading: TypedReading) -> Bool {
+pub fn has_wrong_power(reading: TypedReading) -> Bool {
   if Quantity.power.parse(reading.power) is none { return not reading.power.is_blank() }
   reading_of(reading) is some(whole) and whole.usable_power() is none
 }

@@ -42,7 +42,7 @@ pub fn Quantity.rule(self) -> Text {
   "{@label} must be from {plain(@low)} to {plain(@high)}, with at most {@places.with_noun("decimal", "decimals")}."
 }
 
-fn plain(amount: Amount) -> Text {
+pub fn plain(amount: Amount) -> Text {
   var text = "{amount}"
   while text.ends_with("0") { text.truncate(text.size - 1) }
   text.strip_suffix(".") else text

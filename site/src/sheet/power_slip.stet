@@ -1,0 +1,73 @@
+// A power that's far from the pump's others is probably a slip. It may be right, so it's still
+// used.
+import ./entries { has_wrong_power }
+import ./interpret { pump_names }
+import ./quantity { Amount, Quantity, plain }
+import ./sheet { Sheet, TypedReading }
+
+const slip_factor = 5
+
+// In kW.
+data Spread { lowest: Amount, highest: Amount }
+
+fn suspect_spread(rows: [TypedReading]) -> Spread? {
+  // A warning gives two powers that count, of which one is more than five times the other.
+  claim if result is some(spread) {
+    spread.highest.units > 5 * spread.lowest.units
+      and any row in rows { counted(row) == spread.lowest }
+      and any row in rows { counted(row) == spread.highest }
+  }
+
+  // Those are the lowest and the highest.
+  claim every row in rows {
+    if result is some(spread) and counted(row) is some(power) {
+      spread.lowest <= power <= spread.highest
+    }
+  }
+
+  // No two powers are that far apart without one.
+  claim every one in rows {
+    every other in rows {
+      if counted(one) is some(low) and counted(other) is some(high) and high.units > 5 * low.units {
+        result is not none
+      }
+    }
+  }
+
+  powers = rows.filter_map(power_in)
+  (lowest, highest) = (try powers.min(), try powers.max())
+  if highest > lowest * slip_factor { Spread { lowest, highest } } else { none }
+}
+
+fn power_in(row: TypedReading) -> Amount? {
+  claim result == counted(row)
+
+  if has_wrong_power(row) { none } else { Quantity.power.parse(row.power) }
+}
+
+// A valid power counts, unless it's known to be less than what the sewage receives.
+spec fn counted(row: TypedReading) -> Amount? {
+  power = try Quantity.power.parse(row.power)
+  flow = Quantity.flow.parse(row.flow) else return power
+  head = Quantity.head.parse(row.head) else return power
+  if power.units * 3600 * 100 * 1_000_000 >= 981 * flow.units * head.units { power } else { none }
+}
+
+pub fn slip_warning(name: Str, rows: [TypedReading]) -> Text? {
+  spread = try suspect_spread(rows)
+  "{name}'s powers run from {plain(spread.lowest)} to {plain(spread.highest)} kW. "
+    + "Check them for a slip."
+}
+
+// A pump that's switched off has no part in the results.
+pub fn slips_in_results(sheet: Sheet) -> List<Text> {
+  names = pump_names(sheet)
+  var warnings = List<Text>()
+  for i, pump in sheet.pumps {
+    if pump.is_available and slip_warning(names[i], pump.readings) is some(warning) {
+      warnings.push(warning)
+    }
+  }
+
+  warnings
+}
