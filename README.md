@@ -56,14 +56,17 @@ The proofs count in whole liters an hour and micrometers of head. They say what 
 | A cell has figures or a true remark | It has figures just when its pumps have their data, the curves cross within their readings, and every pump moves some sewage. Otherwise it says which of those fails, and just which pumps are shut out. That a pump which is named as beyond its readings really would be is only tested. |
 | Slow sewage gets a warning | A cell with figures has a speed for each pipe of the main at the whole flow, and for each running pump's own pipes at that pump's flow. It warns just when one is below the limit. A cell without figures has no speeds and no such warning. |
 | A recommendation meets the inflow | It has only available pumps, and together they give at least the inflow at that level. If any cell with figures is enough, one is recommended. None that's enough uses less energy per cubic meter, or the same with fewer pumps. The alternative that doesn't settle is the cheapest such cell that's enough. |
-| Without one, it says what's known | It's "Nothing is enough" just when every cell falls short or has a pump shut out, and otherwise "Nothing is known to be enough". Either way, it names the cell with the greatest flow. |
+| An estimate that lost is named | A rival is named just when the pick's energy is wholly measured and a cell with estimated energy is enough too. No such cell is cheaper than the one that's named, or as cheap with fewer pumps. |
+| Without a pick, it says what's known | It's "Nothing is enough" just when every cell falls short or has a pump shut out, and otherwise "Nothing is known to be enough". Either way, it names the cell with the greatest flow. |
 | Losing a pump | Each available pump is lost in turn, and the same choice is made among the rows without it. It's "Still covered" just when each loss leaves other available pumps that meet the inflow. It's "Not covered" just when, after some loss, every remaining cell falls short or has a pump shut out. Otherwise it's "Not known to be covered". |
+| Unfinished levels are found | Just the unfinished levels are listed. When none is, every level that isn't blank has its column. That the page holds the advice back for that list is only tested. |
+| A likely slip in a power is found | A pump's powers are suspect just when one is more than five times another, among those that are valid and not known to be impossibly low. The two that are given are the lowest and the highest of those. Which pumps are warned of beside the results is only tested. |
 
 **The proofs start at the numbers in the fields.** Reading a number from text, telling that a row is blank, and the names of pumps, pipes and levels are only tested.
 
 **They take the formulas as given.** Pipe loss and its place in the heads, speed, estimated power and energy are only tested. So is the reason for writing off a cell that has a pump shut out, which is that fewer pumps give as much. For these, model.tests compares every cell of generated worksheets with a separate calculation in floating point. The figures for a day and the sum of solo flows are tested on examples.
 
-**They stop before the screen.** Passing the chosen level and inflow to the rules, the wording and rounding, the notices of what's left out, and everything that's drawn, saved or exported are only tested. The page tests read back the table, the advice, the chart and the sketch, and compare them with figures that were worked out apart from this program. Tests measure the print layout at A4's width. Its page breaks, and dark mode, have only been looked at.
+**They stop before the screen.** Passing the chosen level and inflow to the rules, showing their answers, the wording and rounding, the notices of what's left out, and everything that's drawn, saved or exported are only tested. The page tests read back the table, the advice, the chart and the sketch, and compare them with figures that were worked out apart from this program. Tests measure the print layout at A4's width. Its page breaks, and dark mode, have only been looked at.
 
 The limits of 6 pumps and 12 levels, and any range or index that the compiler can't prove safe, are checked at run time.
 
