@@ -56,7 +56,7 @@ The proofs count in whole liters an hour and micrometers of head. They say what 
 | A cell has figures or a true remark | It has figures just when its pumps have their data, the curves cross within their readings, and every pump moves some sewage. Otherwise it says which of those fails, and just which pumps are shut out. That a pump which is named as beyond its readings really would be is only tested. |
 | Slow sewage gets a warning | A cell with figures has a speed for each pipe of the main at the whole flow, and for each running pump's own pipes at that pump's flow. It warns just when one is below the limit. A cell without figures has no speeds and no such warning. |
 | A recommendation meets the inflow | It has only available pumps, and together they give at least the inflow at that level. If any cell with figures is enough, one is recommended. None that's enough uses less energy per cubic meter, or the same with fewer pumps. The alternative that doesn't settle is the cheapest such cell that's enough. |
-| An estimate that lost is named | A rival is named just when the pick's energy is wholly measured and a cell with estimated energy is enough too. No such cell is cheaper than the one that's named, or as cheap with fewer pumps. |
+| An estimate that lost is named | A rival is named just when the pick's energy is wholly measured and a cell with estimated energy is enough too. No such cell is cheaper than the one that's named, or as cheap with fewer pumps. That one estimated pump makes its whole cell an estimate is only tested. |
 | Without a pick, it says what's known | It's "Nothing is enough" just when every cell falls short or has a pump shut out, and otherwise "Nothing is known to be enough". Either way, it names the cell with the greatest flow. |
 | Losing a pump | Each available pump is lost in turn, and the same choice is made among the rows without it. It's "Still covered" just when each loss leaves other available pumps that meet the inflow. It's "Not covered" just when, after some loss, every remaining cell falls short or has a pump shut out. Otherwise it's "Not known to be covered". |
 | Unfinished levels are found | Just the unfinished levels are listed. When none is, every level that isn't blank has its column. That the page holds the advice back for that list is only tested. |
