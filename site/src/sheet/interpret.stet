@@ -117,7 +117,8 @@ pub fn unfinished_levels(rows: [TypedLevel]) -> List<Text> {
   // When there's advice, no level that was typed is missing from the table.
   claim if result.is_empty() {
     every row in rows {
-      row.is_blank() or any level in levels_of(rows) { meaning.says(row.height, :level, level.height) }
+      row.is_blank()
+        or any level in levels_of(rows) { meaning.says(row.height, :level, level.height) }
     }
   }
 
