@@ -11,9 +11,9 @@ A worksheet for a sewage pumping station. It crosses pump test readings with pip
 
 It opens on a made-up station. Change that, or choose **New station** from the ⋯ menu.
 
-1. Under **Pumps**, type or paste each pump's readings of flow and head, with the electrical power if you have it. Add the pump's own pipes, and switch off any pump that's out of service.
+1. Under **Pumps**, type or paste each pump's readings of flow and head, with the electrical power if you have it. Add the pump's own pipes, give its lowest frequency if it has a variable-speed drive, and switch off any pump that's out of service.
 2. Under **Pipes**, give the shared main. Under **Levels**, give the wet-well levels and the discharge level, in meters NAP.
-3. Read the table. Choose a cell to see where the curves meet, each pump's part and the speed in each pipe.
+3. Read the table. Choose a cell to see where the curves meet, each pump's part and the speed in each pipe. If it has a drive, step through its frequencies there.
 4. Type an expected inflow. The table marks the most economical combination at each level, and the advice tests losing each pump at the level that's chosen.
 
 | A cell that says | Means |
@@ -25,12 +25,24 @@ It opens on a made-up station. Change that, or choose **New station** from the �
 
 The worksheet is saved in the browser as you type. It can be undone, saved to a file and opened again, and the results can be exported as CSV or printed. Numbers may have a decimal point or a comma, but no thousands separator.
 
+## Variable-speed drives
+
+- **A lowest frequency is a whole number from 30 to 49 Hz,** with no decimals. Blank means no drive. Anything else is marked, the pump stays at 50 Hz, and the results say so.
+- **Readings are taken at 50 Hz.** At f Hz, each reading's flow is multiplied by f/50, its head by the square of that, and its power by the cube. The curve ends at these moved readings. Pipes and efficiency don't change, and a power that's left out as mistyped stays out.
+- **This ignores the extra losses in the motor and the drive,** so a real saving will be somewhat smaller.
+- **A setting is a combination at one whole frequency,** up to 50 Hz. Its pumps with drives all run at that frequency, none below its own lowest, and the others stay at 50 Hz.
+- **A setting qualifies if it has figures and meets the inflow.** Below 50 Hz it must also not settle. The pick, the alternative that doesn't settle, the estimated rival and each fallback are chosen among all that qualify. Where none does, the verdict comes from the 50 Hz cells.
+- **The advice names a pump that has a drive with its frequency,** even at 50 Hz. A slowed pick is compared with the cheapest 50 Hz cell that's enough, if there is one, even if that settles. The saving is marked ≈ if either is.
+- **"Left out for lack of data" counts the 50 Hz cells.** It adds "at 50 Hz" when one of those qualifies at a lower frequency.
+- **A cell keeps its 50 Hz figures or remark, and adds its cheapest qualifying setting if that's slower.** "Most economical" stands under the figures that earned it. When an available pump has a drive, the CSV has four last columns for the added setting. Without an inflow, nothing is added.
+- **The detail starts at the added setting, or else 50 Hz.** It starts over when it shows another cell, when the inflow changes, or when the drives no longer allow its frequency. Through other edits it stays where it was stepped to. Stepping changes neither the advice nor the table.
+
 ## What the brief left open
 
 - **Energy needs more than flow and head.** It uses measured power where the readings on both sides have it. Elsewhere it uses the pump's overall efficiency (65% until you change it), and is marked ≈.
-- **"Most economical" is the least kWh/m³** among the combinations that give at least the inflow. A tie, to a millionth of a kWh/m³, goes to fewer pumps. A pick that settles is still the pick, but says so, and names the cheapest one that doesn't.
+- **"Most economical" is the least kWh/m³** among the settings that qualify. A tie, to a millionth of a kWh/m³, goes to fewer pumps, and then to the higher frequency. A pick that settles is still the pick, but says so, and names the cheapest one that doesn't.
 - **A pick has no margin.** If you want one, add it to the inflow.
-- **Estimated energy competes with measured.** When the pick's energy is wholly measured, and a combination with estimated energy is also enough, the advice names the cheapest such rival, with ties settled as for the pick. A pick that's marked ≈ gets no such note, nor does the loss test.
+- **Estimated energy competes with measured.** When the pick's energy is wholly measured, and a setting with estimated energy also qualifies, the advice names the cheapest such rival, with ties settled as for the pick. It may be the pick's own pumps at another frequency. A pick that's marked ≈ gets no such note, nor does the loss test.
 - **The advice starts at the lowest level,** which is the hardest to pump from. It goes back there when the chosen level is gone, or another worksheet is opened.
 - **A curve is straight between readings, and its head must fall** as the flow rises. For a curve with a hump, start at the peak.
 - **An unfinished reading or pipe stops the figures that depend on it,** since leaving it out could flatter them. A wholly blank row is skipped.
@@ -38,7 +50,7 @@ The worksheet is saved in the browser as you type. It can be undone, saved to a 
 - **A mistyped power is left out,** and the results say so. That reading's flow and head still count. A power that would make the pump over 100% efficient counts as mistyped, and where the line between two readings would, the energy is estimated.
 - **A pump whose highest power is more than five times its lowest gets a warning,** under its readings, and beside the results if it's available. The powers are still used. One that's left out as mistyped doesn't count, but one whose flow or head is unfinished does. A smaller slip that leaves the power possible isn't noticed.
 - **Flows and speeds are rounded down,** so that one that falls short never looks enough. The pumps' parts may therefore add up to a little less than their total.
-- **Pipes run full, at a steady flow,** with Darcy-Weisbach losses and a fixed friction factor. Pumps have one speed. Air pockets, high points in the main, cavitation and surge aren't modeled.
+- **Pipes run full, at a steady flow,** with Darcy-Weisbach losses and a fixed friction factor. Air pockets, high points in the main, cavitation and surge aren't modeled.
 - **No two rows share a label.** A blank or repeated name gets a number, and a + by itself in a pump's name is shown as "plus".
 - **The printout has every column on upright A4,** the whole station name, and the whole name and height of the advice's level. Names wrap, also within a word.
 - A worksheet holds up to 6 pumps and 12 levels, and a list of readings or pipes takes up to 200 rows.
