@@ -155,10 +155,15 @@ fn Curve.segment_of(self, flow: Flow) -> Size {
   claim result + 1 < @readings.size
   claim @readings[result].flow <= flow <= @readings[result + 1].flow
 
-  var at = 0
-  while @readings[at + 1].flow < flow { at += 1 }
+  var low: Size = 0, high: Size = @readings.size - 1
+  while high - low > 1 {
+    invariant low < high < @readings.size and @readings[low].flow <= flow <= @readings[high].flow
 
-  at
+    middle = (low + high) / 2
+    if @readings[middle].flow < flow { low = middle } else { high = middle }
+  }
+
+  low
 }
 
 fn portion(amount: Head, part: Flow, whole: Flow) -> Head {

@@ -49,6 +49,9 @@ pub fn Pipeline.loss(self, flow: TotalFlow) -> Int {
   load * load / million
 }
 
+// About what `loss` multiplies the square of the flow by.
+pub fn Pipeline.loss_per_flow_squared(self) -> F64 { 1e12 / (F64(@capacity) * F64(@capacity)) }
+
 // The flow in millionths of the capacity.
 fn Pipeline.load(self, flow: TotalFlow) -> Int {
   min(flow * 1000 * million / @capacity, 1000 * million)

@@ -59,6 +59,7 @@ pub fn Pump.nearest_flow(self, head: Int) -> Flow {
   claim if @end_passed(head) is none { @gives(result, head) }
 
   var low: Int = @curve.first().flow, high: Int = @curve.last().flow + 1
+  var probe = max(@likely_flow(head), low + 1), stride = 1
   while high - low > 1 {
     invariant @curve.first().flow <= low < high <= @curve.last().flow + 1
 
@@ -68,11 +69,35 @@ pub fn Pump.nearest_flow(self, head: Int) -> Flow {
     // It can't at `high`, unless that's past its last.
     invariant high > @curve.last().flow or @outlet_head(high) < head
 
-    middle = (low + high) / 2
-    if @outlet_head(middle) >= head { low = middle } else { high = middle }
+    // It strides away from the guess until it has passed the answer, and then halves what's left.
+    if not (low < probe < high) { probe = (low + high) / 2 }
+    if @outlet_head(probe) >= head {
+      low = probe
+      probe += stride
+    } else {
+      high = probe
+      probe -= stride
+    }
+
+    stride *= 2
   }
 
   low
+}
+
+// A guess from the quadratic formula. A wrong one only makes the search slower.
+fn Pump.likely_flow(self, head: Int) -> Flow {
+  readings = @curve.readings
+  bend = @branch.loss_per_flow_squared()
+  next = readings.partition_point(it => F64(it.head - head) >= bend * F64(it.flow) * F64(it.flow))
+  if next == 0 { return @curve.first().flow }
+  if next == readings.size { return @curve.last().flow }
+
+  (left, right) = (readings[next - 1], readings[next])
+  slope = F64(left.head - right.head) / F64(right.flow - left.flow)
+  spare = F64(left.head - head) + slope * F64(left.flow)
+  flow = 2.0 * spare / (slope + (slope * slope + 4.0 * bend * spare).sqrt())
+  flow.to_int_clamped(left.flow, right.flow)
 }
 
 pub fn Pump.power(self, flow: Flow) -> Power {
