@@ -3,10 +3,11 @@ import ./balance { System, max_pumps }
 import ./combination { Combination }
 import ./pipe { Pipeline }
 import ./pump { Pump }
-import ./units { Height }
+import ./units { Height, SlowHertz }
 
 // `pump` is none while its readings are missing or wrong. It still has its rows in the table.
-pub data Slot { name: Text, is_available: Bool, pump: Pump? }
+// `lowest_hertz` is none if it has no drive.
+pub data Slot { name: Text, is_available: Bool, pump: Pump?, lowest_hertz: SlowHertz? = none }
 
 // A water level in the wet well.
 pub data Level { name: Text, height: Height }

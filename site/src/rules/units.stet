@@ -15,6 +15,12 @@ pub type Height = Int where -500_000_000 <= it <= 500_000_000
 
 pub type Watts = Int where 0 <= it <= 10_000_000
 
+// Readings are taken at this frequency, and a pump without a drive always runs at it.
+pub const full_speed = 50
+
+pub type Hertz = Int where 30 <= it <= full_speed
+pub type SlowHertz = Int where 30 <= it < full_speed
+
 pub fn cubic_meters(liters: Int) -> F64 { F64(liters) / F64(liters_per_cubic_meter) }
 
 pub fn cubic_meters_a_second(flow: Int) -> F64 { cubic_meters(flow) / 3600.0 }

@@ -1,5 +1,6 @@
 // Readings, pipes and levels are all typed into small tables, whose rows are lists of texts.
-import ./interpret { pump_names, reading_of, unfinished_levels }
+import ../rules/units { full_speed }
+import ./interpret { lowest_hertz_of, pump_names, reading_of, unfinished_levels }
 import ./quantity { Quantity }
 import ./sheet { Sheet, TypedLevel, TypedPipe, TypedReading }
 
@@ -81,7 +82,7 @@ pub fn reading_from(row: Cells) -> TypedReading {
   TypedReading { flow: row[0], head: row[1], power: row[2] }
 }
 
-// Counts the unfinished powers and levels, which the results do without.
+// Counts the unfinished powers, frequencies and levels, which the results do without.
 pub fn left_out(typed: Sheet) -> List<Text> {
   names = pump_names(typed)
   var found = List<Text>()
@@ -89,6 +90,10 @@ pub fn left_out(typed: Sheet) -> List<Text> {
     powers = pump.readings.count(has_wrong_power)
     if powers > 0 {
       found.push("the power in {powers.with_noun("reading", "readings")} of {names[i]}")
+    }
+
+    if lowest_hertz_of(pump) is none and not pump.lowest_frequency.is_blank() {
+      found.push("the lowest frequency of {names[i]} (it stays at {full_speed} Hz)")
     }
   }
 

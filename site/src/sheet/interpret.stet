@@ -6,7 +6,7 @@ import ../rules/curve { Curve, Reading, all_fall }
 import ../rules/pipe { Pipe, Pipeline }
 import ../rules/pump { Pump }
 import ../rules/station { Level, Slot, Station }
-import ../rules/units { Watts }
+import ../rules/units { SlowHertz, Watts }
 import ./meaning
 import ./quantity { Amount, Quantity }
 import ./sheet { Sheet, TypedLevel, TypedPipe, TypedPump, TypedReading }
@@ -27,6 +27,13 @@ pub fn interpret(sheet: Sheet) -> Interpreted {
   claim if result is :ready(station) {
     every i, typed in sheet.pumps {
       i < station.slots.size and is_slot_for(station.slots[i], typed)
+    }
+  }
+
+  // A pump has a drive just if its lowest frequency is valid, and then it's the one that was typed.
+  claim if result is :ready(station) {
+    every i, typed in sheet.pumps {
+      i < station.slots.size and meaning.is_typed_drive(station.slots[i].lowest_hertz, typed)
     }
   }
 
@@ -132,7 +139,18 @@ pub fn unfinished_levels(rows: [TypedLevel]) -> List<Text> {
 }
 
 fn slot_of(typed: TypedPump, name: Str) -> Slot {
-  Slot { name, is_available: typed.is_available, pump: pump_of(typed, name) }
+  Slot {
+    name,
+    is_available: typed.is_available,
+    pump: pump_of(typed, name),
+    lowest_hertz: lowest_hertz_of(typed),
+  }
+}
+
+pub fn lowest_hertz_of(typed: TypedPump) -> SlowHertz? {
+  claim meaning.is_typed_drive(result, typed)
+
+  ones(try Quantity.lowest_frequency.parse(typed.lowest_frequency))
 }
 
 pub fn pump_of(typed: TypedPump, name: Str) -> Pump? {
@@ -239,3 +257,4 @@ fn distinct_names(typed: [Text], default_prefix: Str) -> List<Text> {
 fn millionths(amount: Amount) -> Int { amount.units }
 fn thousandths(amount: Amount) -> Int { amount.units / 1000 }
 fn hundredths(amount: Amount) -> Int { amount.units / 10_000 }
+fn ones(amount: Amount) -> Int { amount.units / 1_000_000 }

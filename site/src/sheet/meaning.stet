@@ -4,6 +4,7 @@ import ../rules/curve { Reading }
 import ../rules/pipe { Pipe }
 import ../rules/pump { Pump }
 import ../rules/station { Level }
+import ../rules/units { SlowHertz }
 import ./quantity { Quantity }
 import ./sheet { TypedLevel, TypedPipe, TypedPump, TypedReading }
 
@@ -27,6 +28,13 @@ pub spec fn is_typed_pump(pump: Pump, typed: TypedPump) -> Bool {
   are_typed_readings(pump.curve.readings, typed.readings)
     and are_typed_pipes(pump.branch.pipes, typed.branch)
     and says_scaled(typed.efficiency, :efficiency, pump.efficiency, 100.0)
+}
+
+pub spec fn is_typed_drive(lowest_hertz: SlowHertz?, typed: TypedPump) -> Bool {
+  match lowest_hertz {
+    some(hertz) => says(typed.lowest_frequency, :lowest_frequency, hertz * 1_000_000)
+    none => not is_valid(typed.lowest_frequency, :lowest_frequency)
+  }
 }
 
 // No reading is made up, and none is left out.

@@ -10,6 +10,7 @@ pub table Quantity | label: Str           | unit: Str | places: Int | low: Amoun
   head             | "Head"               | "m"       | 3           | 0           | 500
   power            | "Power"              | "kW"      | 2           | 0.01        | 10_000
   efficiency       | "Overall efficiency" | "%"       | 1           | 5           | 100
+  lowest_frequency | "Lowest frequency"   | "Hz"      | 0           | 30          | 49
   length           | "Length"             | "m"       | 2           | 0.1         | 100_000
   diameter         | "Diameter"           | "mm"      | 1           | 25          | 5000
   friction         | "Friction"           | "λ"       | 5           | 0.005       | 0.2
@@ -39,6 +40,10 @@ pub fn Quantity.parse(self, typed: Str) -> Amount? {
 }
 
 pub fn Quantity.rule(self) -> Text {
+  if @places == 0 {
+    return "{@label} must be a whole number from {plain(@low)} to {plain(@high)}."
+  }
+
   "{@label} must be from {plain(@low)} to {plain(@high)}, with at most {@places.with_noun("decimal", "decimals")}."
 }
 

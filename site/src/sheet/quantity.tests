@@ -23,7 +23,8 @@ test "a number reads back as it was written, if it's in range" (
   scale = 10.pow(quantity.places)
   size = Int(digits).abs()
   (sign, mark) = (if digits < 0 { "-" } else { "" }, if has_comma { "," } else { "." })
-  parsed = quantity.parse("{sign}{size / scale}{mark}{(size % scale).zero_pad(quantity.places)}")
+  decimals = if scale == 1 { "" } else { "{mark}{(size % scale).zero_pad(quantity.places)}" }
+  parsed = quantity.parse("{sign}{size / scale}{decimals}")
   amount = Amount.units(Int(digits) * 1_000_000 / scale)
   if quantity.low <= amount <= quantity.high {
     expect parsed == amount
@@ -44,4 +45,11 @@ test "words and half-typed numbers are refused" {
 test "a rule is put in words" {
   expect Quantity.flow.rule() == "Flow must be from 0 to 50000, with at most 2 decimals."
   expect Quantity.friction.rule() == "Friction must be from 0.005 to 0.2, with at most 5 decimals."
+}
+
+test "a lowest frequency is a whole number from 30 to 49" {
+  expect Quantity.lowest_frequency.parse("30") == 30
+  expect Quantity.lowest_frequency.parse(" 49 ") == 49
+  expect Quantity.lowest_frequency.parse(each("29", "50", "42.5", "42,5", "425e-1", "40 Hz"))
+    is none
 }

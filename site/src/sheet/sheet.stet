@@ -24,6 +24,7 @@ pub data TypedPump is Json {
   readings: List<TypedReading> = [TypedReading {}, TypedReading {}, TypedReading {}],
   efficiency: Text = "65",
   branch: List<TypedPipe> = [],
+  lowest_frequency: Text = "",
 }
 
 pub data Sheet is Json {

@@ -62,6 +62,28 @@ test "a saved file opens in another browser" {
   expect other.value("Station name") == "Noord" and flows_in(other, 1)[0] == "406.7"
 }
 
+// This is the station that's typed in from nothing above.
+const saved_before_drives = `{"name":"Oud","pumps":[{"name":"P1","is_available":true,"readings":[`
+  + `{"flow":"250","head":"5","power":""},{"flow":"0","head":"30","power":""}],"efficiency":"65",`
+  + `"branch":[]}],"main":[{"name":"","length":"2509,6","diameter":"200","friction":"0,02",`
+  + `"fittings":""}],"levels":[{"name":"","height":"-6"}],"discharge":"9","min_speed":"0.70",`
+  + `"inflow":"50"}`
+
+test "a worksheet that was saved before there were drives opens with none" {
+  tab = open_tab("/")
+  if each(false, true) {
+    tab.store(:unsent, "worksheet", saved_before_drives)
+    tab.reload()
+  } else {
+    tab.add_file("Oud.json", "application/json", saved_before_drives.bytes)
+    tab.type(css("input[type=file]"), "Oud.json")
+  }
+
+  expect tab.value("Lowest frequency") == "" and tab.count(css(".problem, .caution")) == 0
+  expect tab.texts(css(".headline")) == ["Run P1", "Not covered"]
+  expect tab.texts(css(".costs b"))[..2] == ["82.2", "≈0.0913"]
+}
+
 test "a file that isn't a worksheet changes nothing" {
   tab = open_tab("/")
   tab.add_file("other.json", "application/json", `{"name": "Something else"}`.bytes)

@@ -113,6 +113,15 @@ view PumpFields(position: Size, pump: TypedPump, name: Str) {
   <p class="note">
     "Where the power is missing or impossibly low, energy is estimated from the efficiency and marked ≈."
   </p>
+  <NumberField
+    kind={:lowest_frequency}
+    text={pump.lowest_frequency}
+    is_optional={true}
+    on.change={save(TypedPump { ..pump, lowest_frequency: value })}
+  />
+  <p class="note">
+    "For a variable-speed drive. Leave it blank if there's none. Readings are taken at 50 Hz."
+  </p>
   <div class="row">
     <button class="small" disabled={@is_full} on.click={add(pump)}>
       <Icon name={icons.copy_icon}/>"Copy {name}"

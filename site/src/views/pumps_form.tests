@@ -86,3 +86,31 @@ test "six pumps show 63 different combinations, even if two have one name" {
   expect shown.size == 63 and Set.of(shown).size == 63
   expect tab.is_disabled("Add pump") and tab.is_disabled("Copy P1 (2)")
 }
+
+test "a mistyped lowest frequency is marked, and its pump stays at 50 Hz" {
+  tab = open_tab("/")
+  expect tab.attribute("Lowest frequency", "aria-invalid") == "false"
+  tab.type("Lowest frequency", each("29", "50", "42.5", "40 Hz"))
+  expect tab.attribute("Lowest frequency", "aria-invalid") == "true"
+  expect problems_on(tab) == ["Lowest frequency must be a whole number from 30 to 49."]
+  expect tab.texts(css(".caution")) == [
+    "Unfinished, and left out of these results: the lowest frequency of P1 (it stays at 50 Hz).",
+  ]
+  expect tab.texts(css(".headline"))[0] == "Run P1" and tab.texts(css(".costs b"))[0] == "427.4"
+  tab.type("Lowest frequency", "30")
+  expect tab.count(css(".problem, .caution")) == 0
+}
+
+test "a lowest frequency is undone, saved and copied with its pump" {
+  tab = open_tab("/")
+  for text in ["3", "35"] { tab.type("Lowest frequency", text) }
+  tab.click("Undo")
+  expect tab.value("Lowest frequency") == ""
+  tab.click("Redo")
+  tab.reload()
+  expect tab.value("Lowest frequency") == "35"
+  tab.click("Copy P1")
+  expect tab.is_visible("Remove P4") and tab.value("Lowest frequency") == "35"
+  tab.click("Edit P2")
+  expect tab.value("Lowest frequency") == ""
+}
