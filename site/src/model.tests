@@ -11,7 +11,14 @@ import ./wording
 
 data ModelReading { flow: F64, head: F64, kilowatts: F64? }
 data ModelPipe { length: F64, millimeters: F64, friction: F64, fittings: F64 }
-data ModelPump { readings: List<ModelReading>, pipes: List<ModelPipe>, percent: F64 }
+
+data ModelPump {
+  readings: List<ModelReading>,
+  pipes: List<ModelPipe>,
+  percent: F64,
+  lowest_hertz: Int? = none,
+}
+
 data Model { pumps: List<ModelPump>, main: List<ModelPipe>, levels: List<F64>, discharge: F64 }
 
 fn ModelReading.useful_kilowatts(self) -> F64 { 9.81 * @flow * @head / 3600.0 }
@@ -57,6 +64,26 @@ fn ModelPump.against(self, head: F64) -> ModelReading {
   }
 
   @readings[@readings.size - 1]
+}
+
+fn ModelPump.at(self, hertz: Int) -> ModelPump {
+  ratio = if @lowest_hertz is none { 1.0 } else { F64(hertz) / 50.0 }
+  readings = @readings.map(it => ModelReading {
+    flow: it.flow * ratio,
+    head: it.head * ratio * ratio,
+    kilowatts: it.kilowatts.map(power => power * ratio * ratio * ratio),
+  })
+
+  ModelPump { ..self, readings }
+}
+
+fn frequencies_of(pumps: [ModelPump]) -> List<Int> {
+  drives = pumps.filter_map(pump => pump.lowest_hertz)
+  List
+    .filled_by(21, i => 50 - i)
+    .filter(
+      hertz => hertz == 50 or (not drives.is_empty() and drives.all(lowest => lowest <= hertz))
+    )
 }
 
 fn blend(from: F64?, to: F64?, part: F64) -> F64? { (try from) * (1.0 - part) + (try to) * part }
@@ -110,6 +137,16 @@ fn draw_model(seed: u32) -> Model {
   }
 }
 
+// About two pumps in three get a drive.
+fn draw_model_with_drives(seed: u32) -> Model {
+  var model = draw_model(seed), rng = random.new(Int(seed) + 1)
+  for edit pump in model.pumps {
+    if rng.below(3) > 0 { pump.lowest_hertz = 30 + rng.below(20) }
+  }
+
+  model
+}
+
 fn ModelPipe.typed(self) -> TypedPipe {
   TypedPipe {
     length: "{@length}",
@@ -132,6 +169,7 @@ fn Model.typed(self) -> Sheet {
       readings: pump.readings.reversed().map(reading => reading.typed()),
       branch: pump.pipes.map(pipe => pipe.typed()),
       efficiency: "{pump.percent}",
+      lowest_frequency: pump.lowest_hertz.map(hertz => "{hertz}") else "",
     }),
     main: @main.map(pipe => pipe.typed()),
     levels: @levels.reversed().map(level => TypedLevel { height: "{level}" }),
@@ -143,9 +181,10 @@ fn Model.typed(self) -> Sheet {
 const flow_slack = 0.01
 const head_slack = 0.001
 
-fn check_cell(model: Model, rows: [Row], row: Row, level: Size) {
+fn check_cell(model: Model, rows: [Row], row: Row, level: Size, hertz: Int = 50) {
+  cell = row.cell_at(level, hertz) else panic("this setting should have a cell")
   positions = row.pumps.positions()
-  pumps = positions.map(at => model.pumps[at])
+  pumps = positions.map(at => model.pumps[at].at(hertz))
   head = model.shared_head(pumps, model.levels[level])
 
   // At the very end of a curve, either answer is right. pump.tests has those cases.
@@ -154,17 +193,17 @@ fn check_cell(model: Model, rows: [Row], row: Row, level: Size) {
   }
 
   if pumps.any(it => head < it.lowest() or (head > it.highest() and it.readings[0].flow > 0.0)) {
-    expect row.cells[level] is :off_curve(_)
+    expect cell is :off_curve(_)
   } else if pumps.any(it => head > it.highest()) {
-    expect row.cells[level] == :shut_out(positions.filter(at => head > model.pumps[at].highest()))
+    expect cell == :shut_out(positions.filter(at => head > model.pumps[at].at(hertz).highest()))
 
     // The advice writes this cell off, and loses nothing by that: fewer pumps give as much.
     flow = pumps.sum(pump => pump.against(head).flow) - flow_slack
-    if flow > 0.0 {
+    if hertz == 50 and flow > 0.0 {
       expect advise(rows, level, (flow * 1000.0).to_int_clamped()) is :met(_)
     }
   } else {
-    :running(duty) = row.cells[level] else panic("this cell should have figures")
+    :running(duty) = cell else panic("this cell should have figures")
     check_figures(duty, pumps, model.main, head)
   }
 }
@@ -203,6 +242,19 @@ test "every cell of a typed worksheet agrees with the model" (seed: u32) {
   expect rows.size == 2.pow(model.pumps.size) - 1
   for row in rows {
     for level in 0..model.levels.size { check_cell(model, rows, row, level) }
+  }
+}
+
+test "every setting of a worksheet with drives agrees with the model" (seed: u32) {
+  model = draw_model_with_drives(seed)
+  :ready(station) = interpret(model.typed()) else panic("the sheet should be complete")
+  rows = duty_table(station)
+  for row in rows {
+    frequencies = frequencies_of(row.pumps.positions().map(at => model.pumps[at]))
+    expect row.lowest_hertz() == frequencies.min()
+    for level in 0..model.levels.size {
+      for hertz in frequencies { check_cell(model, rows, row, level, hertz: hertz) }
+    }
   }
 }
 

@@ -1,5 +1,5 @@
 // A pump's curve is its test readings, joined by straight lines. It ends where they do.
-import ./units { Flow, Head, Watts }
+import ./units { Flow, Head, Hertz, Watts, full_speed }
 
 pub data Reading { flow: Flow, head: Head, power: Watts? = none }
 
@@ -56,6 +56,61 @@ pub fn Curve.new(typed: [Reading]) -> Curve fails CurveError {
 
   proof sorted_readings_fall(readings)
   Curve { readings }
+}
+
+// Returns none if two readings would merge, which typed ones are too far apart to do.
+pub fn Curve.slowed(self, hertz: Hertz) -> Curve? {
+  claim if result is some(slow) { are_moved(slow.readings, @readings, hertz) }
+  claim if are_apart(@readings) { result is not none }
+
+  readings = List.filled_by(@readings.size, i => @readings[i].moved(hertz, i == 0))
+  for i in 1..readings.size {
+    (left, right) = (readings[i - 1], readings[i])
+    if left.flow >= right.flow or left.head <= right.head { return none }
+  }
+
+  Curve { readings }
+}
+
+// No rounding flatters the pump, and the first flow goes up so that the curve isn't extended.
+fn Reading.moved(self, hertz: Hertz, is_first: Bool) -> Reading {
+  claim is_moved(result, self, hertz, is_first)
+
+  flow = Int(@flow) * hertz
+  Reading {
+    flow: if is_first { flow.ceil_div(full_speed) } else { flow / full_speed },
+    head: Int(@head) * hertz * hertz / (full_speed * full_speed),
+    power: @moved_power(hertz),
+  }
+}
+
+fn Reading.moved_power(self, hertz: Hertz) -> Watts? {
+  watts: Int = try @usable_power()
+  (watts * hertz * hertz * hertz).ceil_div(full_speed * full_speed * full_speed)
+}
+
+pub spec fn are_moved(slow: [Reading], tested: [Reading], hertz: Hertz) -> Bool {
+  slow.size == tested.size and every i, it in slow { is_moved(it, tested[i], hertz, i == 0) }
+}
+
+// To within a unit, the flow goes with f/50, the head with its square and the power with its cube.
+spec fn is_moved(slow: Reading, tested: Reading, hertz: Hertz, is_first: Bool) -> Bool {
+  excess = slow.flow * 50 - tested.flow * hertz
+  (if is_first { 0 <= excess < 50 } else { -50 < excess <= 0 })
+    and -2500 < slow.head * 2500 - tested.head * hertz * hertz <= 0
+    and match tested.usable_power() {
+      some(watts) =>
+        slow.power is some(less) and 0 <= less * 125_000 - watts * hertz * hertz * hertz < 125_000
+      none => slow.power is none
+    }
+}
+
+// They differ by at least the last digit that can be typed.
+pub spec fn are_apart(readings: [Reading]) -> Bool {
+  every i in 1..readings.size {
+    readings[i].flow - readings[i - 1].flow >= 10
+      and readings[i - 1].head - readings[i].head >= 1000
+  }
 }
 
 pub fn Curve.first(self) -> Reading { @readings[0] }

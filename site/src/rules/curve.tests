@@ -62,3 +62,25 @@ test "readings that don't make a falling curve are refused" {
   expect Curve([first, Reading { flow: 200, head: 2000 }]) fails CurveError.not_falling(100, 200)
   expect Curve([first, Reading { flow: 0, head: 1900 }]) fails CurveError.not_falling(0, 100)
 }
+
+test "at 40 Hz a reading has 0.8 of its flow, 0.64 of its head and 0.512 of its power" {
+  expect sample().slowed(40)?.readings == [
+    Reading { flow: 80, head: 1280, power: 26 },
+    Reading { flow: 240, head: 1024, power: 47 },
+    Reading { flow: 320, head: 640 },
+  ]
+}
+
+// At 33 Hz the ends are at 6.6 and 13.2.
+test "the closest readings that can be typed stay apart, and their ends are rounded inward" {
+  curve = Curve([Reading { flow: 10, head: 1000 }, Reading { flow: 20, head: 0 }])
+  expect curve.slowed(33)?.readings.map(it => it.flow) == [7, 13]
+  expect curve.slowed(each(30..50)) is not none
+}
+
+test "slowing changes no reading from measured to estimated, or back" {
+  power = each(5449, 5450)
+  last = Reading { flow: 100_000, head: 20_000_000, power }
+  slow = Curve([Reading { flow: 0, head: 30_000_000 }, last]).slowed(each(30..50))
+  expect (slow?.last().usable_power() is none) == (power == 5449)
+}

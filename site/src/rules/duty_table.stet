@@ -2,9 +2,19 @@
 import ./combination { Combination }
 import ./duty { Cell, cell_for }
 import ./station { Station }
+import ./units { Hertz, full_speed }
 
-// It has a cell for each of the station's levels.
-pub data Row { pumps: Combination, cells: List<Cell> }
+// `cells` has one for each of the station's levels, at full speed. `slowed` has the same at 49 Hz,
+// 48 Hz and so on, as far down as the pumps' drives go.
+pub data Row { pumps: Combination, cells: List<Cell>, slowed: List<List<Cell>> = [] }
+  where slowed.size <= 20
+
+pub fn Row.lowest_hertz(self) -> Hertz { full_speed - @slowed.size }
+
+pub fn Row.cell_at(self, level: Size, hertz: Hertz) -> read Cell? {
+  if hertz == full_speed { return @cells.get(level) }
+  (try @slowed.get(full_speed - 1 - hertz)).get(level)
+}
 
 pub fn duty_table(station: Station) -> List<Row> {
   // Every combination of available pumps appears exactly once, and no other appears at all.
@@ -16,19 +26,36 @@ pub fn duty_table(station: Station) -> List<Row> {
   // Each cell is worked out for its own row's pumps and its own column's level.
   claim every row in result { is_row_of(station, row) }
 
-  station.available().parts().map(pumps => row_for(station, pumps))
+  parts = station.available().parts()
+  lowest = parts.map(pumps => station.lowest_hertz(pumps)).min() else full_speed
+  slowed = List.filled_by(full_speed - lowest, i => station.at(full_speed - 1 - i))
+  parts.map(pumps => row_for(station, slowed, pumps))
 }
 
-spec fn is_row_of(station: Station, row: Row) -> Bool {
+// It has a cell at each frequency that's a setting of its pumps, and at no other.
+pub spec fn is_row_of(station: Station, row: Row) -> Bool {
   row.cells.size == station.levels.size and every i, level in station.levels {
-    identical(row.cells[i], cell_for(station, row.pumps, level))
+    identical(row.cells[i], cell_for(station, row.pumps, level)) and every hertz: Hertz {
+      match row.cell_at(i, hertz) {
+        some(cell) => station.is_setting(row.pumps, hertz)
+          and identical(cell, cell_for(station.at(hertz), row.pumps, level))
+        none => not station.is_setting(row.pumps, hertz)
+      }
+    }
   }
 }
 
-fn row_for(station: Station, pumps: Combination) -> Row {
+fn row_for(station: Station, slowed: [Station], pumps: Combination) -> Row {
+  proved require full_speed - station.lowest_hertz(pumps) <= slowed.size <= 20
+  proved require every i, it in slowed { identical(it, station.at(49 - i)) }
   claim result.pumps == pumps and is_row_of(station, result)
 
-  Row { pumps, cells: station.levels.map(level => cell_for(station, pumps, level)) }
+  allowed = slowed[..full_speed - station.lowest_hertz(pumps)]
+  Row { pumps, cells: cells_for(station, pumps), slowed: allowed.map(it => cells_for(it, pumps)) }
+}
+
+fn cells_for(station: Station, pumps: Combination) -> List<Cell> {
+  station.levels.map(level => cell_for(station, pumps, level))
 }
 
 // What these pumps' solo flows add up to. It's shown only to say how far off that sum is.
