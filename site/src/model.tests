@@ -2,7 +2,7 @@
 // reading of numbers, and the formulas. It must share no code with the rules.
 import math
 import random
-import ./rules/advice { advise, estimated_rival }
+import ./rules/advice { Choice, advise, advise_without, baseline, cheapest_clean, estimated_rival }
 import ./rules/duty { Duty }
 import ./rules/duty_table { Row, duty_table }
 import ./sheet/interpret { interpret }
@@ -277,6 +277,72 @@ test "the rival is the cheapest estimate that's enough, if the pick was measured
         expect rival is none
       } else {
         expect rival?.pumps == rows[enough[first_estimate].1].pumps
+      }
+    }
+  }
+}
+
+// A setting that qualifies. They sort from the best to the worst.
+data Offer {
+  energy: Int,
+  pump_count: Int,
+  slowed_by: Int,
+  row: Size,
+  settles: Bool,
+  is_estimate: Bool,
+}
+
+Offer is Ordered
+
+fn offers_in(rows: [Row], level: Size, inflow: Int) -> List<Offer> {
+  var offers = List<Offer>()
+  for at, row in rows {
+    for slowed_by, cells in [row.cells] + row.slowed {
+      :running(duty) = cells[level] else continue
+      settles = duty.speeds.any(speed => speed.cm_a_second < 70)
+      if duty.flow < inflow or (settles and slowed_by > 0) { continue }
+      (pump_count, is_estimate) = (duty.shares.size, duty.is_estimate())
+      offers.push(Offer {
+        energy: duty.energy,
+        pump_count,
+        slowed_by,
+        row: at,
+        settles,
+        is_estimate,
+      })
+    }
+  }
+
+  offers.sorted()
+}
+
+fn expect_same(rows: [Row], choice: Choice?, offer: Offer?) {
+  expect choice.map(it => (it.pumps, Int(it.hertz), it.duty.energy))
+    == offer.map(it => (rows[it.row].pumps, 50 - it.slowed_by, it.energy))
+}
+
+test "each part of the advice is the first of its kind among all the settings" (seed: u32) {
+  sheet = draw_model_with_drives(seed).typed()
+  :ready(station) = interpret(sheet) else panic("the sheet should be complete")
+  rows = duty_table(station)
+  for level in 0..station.levels.size {
+    for inflow in [1000, 100_000, 200_000, 400_000] {
+      offers = offers_in(rows, level, inflow)
+      (is_measured, is_slowed) =
+        (offers.first()?.is_estimate == false, (offers.first()?.slowed_by else 0) > 0)
+      expect_same(rows, advise(rows, level, inflow).pick(), offers.first())
+      expect_same(
+        rows,
+        cheapest_clean(rows, level, inflow),
+        offers.first_where(it => not it.settles),
+      )
+      rival = offers.first_where(it => is_measured and it.is_estimate)
+      expect_same(rows, estimated_rival(rows, level, inflow), rival)
+      unslowed = offers.first_where(it => is_slowed and it.slowed_by == 0)
+      expect_same(rows, baseline(rows, level, inflow), unslowed)
+      for lost in station.available().positions() {
+        fallback = offers.first_where(it => not rows[it.row].pumps.has(lost))
+        expect_same(rows, advise_without(lost, rows, level, inflow).pick(), fallback)
       }
     }
   }

@@ -16,3 +16,8 @@ pub fn cell_at(row: Int, level: Int) -> Text {
 pub fn number_in(tab: BrowserTab, selector: Str, attribute: Str) -> F64 {
   tab.attribute(css(selector), attribute)?.to_float() else panic("that attribute isn't a number")
 }
+
+pub fn give_drive(tab: BrowserTab, pump: Str, lowest: Str = "30") {
+  if not tab.is_visible("Remove {pump}") { tab.click("Edit {pump}") }
+  tab.type("Lowest frequency", lowest)
+}

@@ -1,15 +1,25 @@
 // What the page says about a cell.
 import ./figures
+import ./rules/advice { Choice }
 import ./rules/balance { Overrun }
 import ./rules/combination { Combination }
 import ./rules/curve { Curve }
 import ./rules/duty { Cell, Duty, Speed }
 import ./rules/station { Slot, Station }
+import ./rules/units { Hertz }
 
 pub fn energy(duty: Duty) -> Text { marked(figures.energy(duty.energy), duty.is_estimate()) }
 
 pub fn marked(figure: Str, is_estimate: Bool) -> Text {
   if is_estimate { "≈{figure}" } else { figure }
+}
+
+pub fn pump_at(slot: Slot, hertz: Hertz) -> Text {
+  if slot.lowest_hertz is none { slot.name } else { "{slot.name} at {hertz} Hz" }
+}
+
+pub fn setting(station: Station, choice: Choice) -> Text {
+  choice.pumps.positions().map(at => pump_at(station.slots[at], choice.hertz)).join(" + ")
 }
 
 // Says in a few words what's wrong, and is empty if nothing is.

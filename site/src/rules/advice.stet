@@ -5,11 +5,13 @@ import ./combination { Combination, Position }
 import ./duty { Duty }
 import ./duty_table { Row, duty_table }
 import ./station { Level, Station }
+import ./units { Hertz, full_speed }
 
-pub data Choice { pumps: Combination, duty: Duty }
+// A setting, and what it does. Those of its pumps that have drives run at `hertz`.
+pub data Choice { pumps: Combination, hertz: Hertz, duty: Duty }
 
-// If nothing is known to meet the inflow, the verdict has the strongest choice that is known. It's
-// `unknown` if some combination has no answer, since that one might be enough.
+// If no setting qualifies, the verdict has the strongest choice that is known at full speed. It's
+// `unknown` if some combination has no answer there, since that one might be enough.
 pub type Verdict = met(Choice) | short(Choice?) | unknown(Choice?)
 
 pub fn Verdict.pick(self) -> Choice? {
@@ -17,37 +19,25 @@ pub fn Verdict.pick(self) -> Choice? {
 }
 
 pub fn advise(rows: [Row], level: Size, inflow: Int) -> Verdict {
-  // What's recommended is a cell of the table, and meets the inflow.
+  // What's recommended is a setting in the table, and qualifies.
   claim if result is :met(choice) {
-    is_in_table(choice, rows, level) and choice.duty.flow >= inflow
+    is_in_table(choice, rows, level) and qualifies(choice, inflow)
   }
 
-  // If any cell meets the inflow, something is recommended, and it uses no more energy.
-  claim every row in rows {
-    if row.cells.get(level) is some(:running(duty)) and duty.flow >= inflow {
-      result is :met(choice) and choice.duty.energy <= duty.energy
-    }
-  }
-
-  claim if result is :met(choice) {
-    every row in rows { wins_any_tie(choice, row, level, inflow) }
-  }
+  // If any setting qualifies, something is recommended, and none is better.
+  claim every row in rows { has_no_better(row, level, inflow, result.pick()) }
 
   // It says that nothing is enough just when every combination is known to fall short.
   claim (result is :short(_)) == every row in rows { falls_short(row, level, inflow) }
 
-  // Without a pick, the choice that's named is in the table, and nothing there gives more.
+  // Without a pick, the choice that's named is a 50 Hz cell, and none of those gives more.
   claim if result is :short(most) | :unknown(most) {
-    (if most is some(choice) { is_in_table(choice, rows, level) })
+    (if most is some(choice) { is_in_table(choice, rows, level) and choice.hertz == 50 })
       and every row in rows { gives_no_more(row, level, most) }
   }
 
-  choices = rows.filter_map(row => choice_at(row, level))
-  enough = choices.filter(choice => choice.duty.flow >= inflow)
-  if enough.min_by(choice => (choice.duty.energy, choice.pumps.size())) is some(cheapest) {
-    return :met(cheapest)
-  }
-
+  if best_of(qualifying(rows, level, inflow)) is some(cheapest) { return :met(cheapest) }
+  choices = rows.filter_map(row => choice_at(row, level, full_speed))
   strongest = copy choices.max_by(choice => choice.duty.flow)
   if unanswered(rows, level) > 0 { :unknown(strongest) } else { :short(strongest) }
 }
@@ -55,21 +45,11 @@ pub fn advise(rows: [Row], level: Size, inflow: Int) -> Verdict {
 pub fn advise_without(lost: Position, rows: [Row], level: Size, inflow: Int) -> Verdict {
   // The fallback never counts on the pump that was lost.
   claim if result is :met(choice) {
-    is_in_table(choice, rows, level) and choice.duty.flow >= inflow and not choice.pumps.has(lost)
+    is_in_table(choice, rows, level) and qualifies(choice, inflow) and not choice.pumps.has(lost)
   }
 
   claim every row in rows {
-    if not row.pumps.has(lost)
-        and row.cells.get(level) is some(:running(duty))
-        and duty.flow >= inflow {
-      result is :met(choice) and choice.duty.energy <= duty.energy
-    }
-  }
-
-  claim if result is :met(choice) {
-    every row in rows {
-      row.pumps.has(lost) or wins_any_tie(choice, row, level, inflow)
-    }
+    row.pumps.has(lost) or has_no_better(row, level, inflow, result.pick())
   }
 
   claim (result is :short(_))
@@ -77,7 +57,7 @@ pub fn advise_without(lost: Position, rows: [Row], level: Size, inflow: Int) -> 
 
   claim if result is :short(most) | :unknown(most) {
     (if most is some(choice) {
-      is_in_table(choice, rows, level) and not choice.pumps.has(lost)
+      is_in_table(choice, rows, level) and choice.hertz == 50 and not choice.pumps.has(lost)
     }) and every row in rows { row.pumps.has(lost) or gives_no_more(row, level, most) }
   }
 
@@ -102,65 +82,149 @@ pub fn cheapest_clean(rows: [Row], level: Size, inflow: Int) -> Choice? {
   }
 
   claim every row in rows {
-    if row.cells.get(level) is some(:running(duty)) and duty.flow >= inflow and not duty.settles() {
-      result is some(choice) and choice.duty.energy <= duty.energy
+    every hertz: Hertz {
+      if offer(row, level, hertz, inflow) is some(other) and not other.duty.settles() {
+        result is some(choice) and is_no_worse(choice, other)
+      }
     }
   }
 
-  clean = rows.filter(row => row.cells.get(level) is some(:running(duty)) and not duty.settles())
-  advise(clean, level, inflow).pick()
+  best_of(qualifying(rows, level, inflow).filter(choice => not choice.duty.settles()))
 }
 
-// The cheapest choice that's enough, but lost to a measured pick on energy that's only estimated.
+// The cheapest choice that qualifies, but lost to a measured pick on energy that's only estimated.
 pub fn estimated_rival(rows: [Row], level: Size, inflow: Int) -> Choice? {
   spec is_pick_measured = advise(rows, level, inflow) is :met(pick) and not pick.duty.is_estimate()
   claim if result is some(rival) {
     is_pick_measured
       and is_in_table(rival, rows, level)
-      and rival.duty.flow >= inflow
+      and qualifies(rival, inflow)
       and rival.duty.is_estimate()
   }
 
   // A measured pick never beats an estimate without one being named, and that's the cheapest.
   claim every row in rows {
-    if is_pick_measured
-        and row.cells.get(level) is some(:running(duty))
-        and duty.flow >= inflow
-        and duty.is_estimate() {
-      result is some(rival)
-        and rival.duty.energy <= duty.energy
-        and wins_any_tie(rival, row, level, inflow)
+    every hertz: Hertz {
+      if is_pick_measured
+          and offer(row, level, hertz, inflow) is some(other)
+          and other.duty.is_estimate() {
+        result is some(rival) and is_no_worse(rival, other)
+      }
     }
   }
 
   pick = try advise(rows, level, inflow).pick()
   if pick.duty.is_estimate() { return none }
-  estimated =
-    rows.filter(row => row.cells.get(level) is some(:running(duty)) and duty.is_estimate())
-  advise(estimated, level, inflow).pick()
+  best_of(qualifying(rows, level, inflow).filter(choice => choice.duty.is_estimate()))
 }
 
-// How many combinations the readings say nothing about.
+// What a slowed pick is compared with: the cheapest cell that's enough at full speed.
+pub fn baseline(rows: [Row], level: Size, inflow: Int) -> Choice? {
+  // There's only a saving for a slowed pick, and it's never a loss.
+  claim if result is some(cell) {
+    is_in_table(cell, rows, level)
+      and cell.hertz == 50
+      and cell.duty.flow >= inflow
+      and advise(rows, level, inflow) is :met(pick)
+      and pick.hertz < 50
+      and pick.duty.energy <= cell.duty.energy
+  }
+
+  // Nor is it flattered by a dear comparison.
+  claim every row in rows {
+    if advise(rows, level, inflow) is :met(pick)
+        and pick.hertz < 50
+        and offer(row, level, 50, inflow) is some(other) {
+      result is some(cell) and is_no_worse(cell, other)
+    }
+  }
+
+  pick = try advise(rows, level, inflow).pick()
+  if pick.hertz == full_speed { return none }
+  best_of(qualifying(rows, level, inflow).filter(choice => choice.hertz == full_speed))
+}
+
+// How many combinations the readings say nothing about at full speed.
 pub fn unanswered(rows: [Row], level: Size) -> Int {
   rows.count(row => row.cells.get(level) is some(:off_curve(_) | :needs_data))
 }
 
-fn choice_at(row: Row, level: Size) -> Choice? {
-  :running(duty) = try row.cells.get(level) else return none
-  Choice { pumps: row.pumps, duty }
+fn best_of(choices: [Choice]) -> Choice? {
+  claim if result is some(best) {
+    any choice in choices { identical(choice, best) }
+  }
+
+  claim every other in choices { result is some(best) and is_no_worse(best, other) }
+
+  choices.min_by(choice => (choice.duty.energy, choice.pumps.size(), -choice.hertz))
+}
+
+fn qualifying(rows: [Row], level: Size, inflow: Int) -> List<Choice> {
+  claim every choice in result {
+    is_in_table(choice, rows, level) and qualifies(choice, inflow)
+  }
+
+  claim every row in rows {
+    every hertz: Hertz {
+      if offer(row, level, hertz, inflow) is some(wanted) {
+        any choice in result { identical(choice, wanted) }
+      }
+    }
+  }
+
+  var found = List<Choice>()
+  for row in rows {
+    for hertz in row.lowest_hertz()..=full_speed {
+      choice = choice_at(row, level, hertz) else continue
+      if choice.duty.flow < inflow or (hertz < full_speed and choice.duty.settles()) { continue }
+      found.push(choice)
+    }
+  }
+
+  found
+}
+
+fn choice_at(row: Row, level: Size, hertz: Hertz) -> Choice? {
+  :running(duty) = try row.cell_at(level, hertz) else return none
+  Choice { pumps: row.pumps, hertz, duty }
 }
 
 spec fn is_in_table(choice: Choice, rows: [Row], level: Size) -> Bool {
   any row in rows {
     row.pumps == choice.pumps
-      and row.cells.get(level) is some(:running(duty))
+      and row.cell_at(level, choice.hertz) is some(:running(duty))
       and identical(duty, choice.duty)
   }
 }
 
-// A cell that's beyond the readings, or lacks data, isn't known to fall short.
+// It meets the inflow, and only at 50 Hz may it settle.
+spec fn qualifies(choice: Choice, inflow: Int) -> Bool {
+  choice.duty.flow >= inflow and (choice.hertz == 50 or not choice.duty.settles())
+}
+
+// The row's setting at this frequency, if it has figures and qualifies.
+spec fn offer(row: Row, level: Size, hertz: Hertz, inflow: Int) -> Choice? {
+  some(:running(duty)) = row.cell_at(level, hertz) else return none
+  choice = Choice { pumps: row.pumps, hertz, duty }
+  if qualifies(choice, inflow) { choice } else { none }
+}
+
+pub spec fn has_offer(row: Row, level: Size, inflow: Int) -> Bool {
+  any hertz: Hertz { offer(row, level, hertz, inflow) is not none }
+}
+
+spec fn has_no_better(row: Row, level: Size, inflow: Int, pick: Choice?) -> Bool {
+  every hertz: Hertz {
+    if offer(row, level, hertz, inflow) is some(other) {
+      pick is some(choice) and is_no_worse(choice, other)
+    }
+  }
+}
+
+// No setting qualifies, and the 50 Hz cell is known to fall short. One that's beyond the readings,
+// or lacks data, isn't.
 pub spec fn falls_short(row: Row, level: Size, inflow: Int) -> Bool {
-  match row.cells.get(level) {
+  not has_offer(row, level, inflow) and match row.cells.get(level) {
     some(:running(duty)) => duty.flow < inflow
     some(:off_curve(_) | :needs_data) => false
     some(:shut_out(_)) | none => true
@@ -172,12 +236,11 @@ spec fn gives_no_more(row: Row, level: Size, most: Choice?) -> Bool {
   most is some(choice) and duty.flow <= choice.duty.flow
 }
 
-// A tie in energy goes to fewer pumps.
-spec fn wins_any_tie(choice: Choice, rival: Row, level: Size, inflow: Int) -> Bool {
-  some(:running(duty)) = rival.cells.get(level) else return true
-  duty.flow < inflow
-    or duty.energy != choice.duty.energy
-    or choice.pumps.size() <= rival.pumps.size()
+// A tie in energy goes to fewer pumps, and then to the higher frequency.
+spec fn is_no_worse(choice: Choice, other: Choice) -> Bool {
+  if choice.duty.energy != other.duty.energy { return choice.duty.energy < other.duty.energy }
+  if choice.pumps.size() != other.pumps.size() { return choice.pumps.size() < other.pumps.size() }
+  choice.hertz >= other.hertz
 }
 
 // From the station to the advice: an engineer who follows it runs only available pumps, and what
@@ -185,14 +248,14 @@ spec fn wins_any_tie(choice: Choice, rival: Row, level: Size, inflow: Int) -> Bo
 pub proof fn advice_never_floods(station: Station, level: Size, inflow: Int) {
   require level < station.levels.size
   claim if advise(duty_table(station), level, inflow) is :met(choice) {
-    keeps_up(station, choice.pumps, station.levels[level], inflow)
+    keeps_up(station, choice, station.levels[level], inflow)
   }
 }
 
-// These pumps are all available, and together they give at least the inflow.
-pub spec fn keeps_up(station: Station, running: Combination, level: Level, inflow: Int) -> Bool {
-  running.is_part_of(station.available())
-    and station.pumps_in(running) is some(pumps)
+// Its pumps are all available, and together at its frequency they give at least the inflow.
+pub spec fn keeps_up(station: Station, choice: Choice, level: Level, inflow: Int) -> Bool {
+  choice.pumps.is_part_of(station.available())
+    and station.at(choice.hertz).pumps_in(choice.pumps) is some(pumps)
     and balance(pumps, station.system_at(level)) is :found(point)
     and point.flow >= inflow
 }

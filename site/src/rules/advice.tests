@@ -1,4 +1,5 @@
 import ./curve { Curve, Reading }
+import ./duty { Cell }
 import ./duty_table { duty_table }
 import ./pipe { Pipeline }
 import ./pump { Pump }
@@ -41,6 +42,27 @@ test "a tie between estimated rivals is settled as it is for the pick" {
   expect estimated_rival(rows, high, 200_000) is some(rival)
     and rival.duty.energy == 42_250
     and rival.pumps.positions() == picked(advise(rows, high, 200_001))
+}
+
+// Every setting that's given has the same flow and energy.
+fn tied_row(flags: [Bool], frequencies: [Int]) -> Row {
+  tied = Cell.running(Duty { flow: 1000, head: 0, energy: 50_000, shares: [], speeds: [] })
+  cells = List.filled_by(
+    21,
+    i => List.filled(1, if frequencies.has(50 - i) { tied } else { :needs_data }),
+  )
+  Row { pumps: Combination.where_true(flags), cells: cells[0], slowed: cells[1..] }
+}
+
+test "a tie goes to fewer pumps before it goes to the higher frequency" {
+  var rows: List<Row> = [
+    tied_row([true, true], [50, 48]),
+    tied_row([true], [30, 40]),
+    tied_row([false, true], [35, 42]),
+  ]
+  if each(false, true) { rows.reverse() }
+  expect advise(rows, 0, 1000) is :met(pick) and pick.pumps.positions() == [1] and pick.hertz == 42
+  expect advise_without(1, rows, 0, 1000).pick()?.hertz == 40
 }
 
 test "if nothing is enough, the strongest is named but not recommended" {

@@ -1,5 +1,5 @@
 // The test of losing one pump. `level` is a column of the table, and `inflow` is in liters an hour.
-import ./advice { Verdict, advise_without, falls_short, keeps_up }
+import ./advice { Verdict, advise_without, falls_short, has_offer, keeps_up }
 import ./combination { Position }
 import ./duty_table { Row, duty_table }
 import ./station { Station }
@@ -24,7 +24,7 @@ pub fn standby_for(station: Station, rows: [Row], level: Size, inflow: Int) -> S
     }
   }
 
-  // It's covered just when, whichever pump is lost, some row without it is enough.
+  // It's covered just when, whichever pump is lost, some setting without it qualifies.
   claim if result is some(standby) {
     (standby.coverage is :covered)
       == every lost in pumps { has_fallback(lost, rows, level, inflow) }
@@ -54,9 +54,7 @@ fn worst_of(losses: [Loss]) -> Coverage {
 }
 
 spec fn has_fallback(lost: Position, rows: [Row], level: Size, inflow: Int) -> Bool {
-  any row in rows {
-    not row.pumps.has(lost) and row.cells.get(level) is some(:running(duty)) and duty.flow >= inflow
-  }
+  any row in rows { not row.pumps.has(lost) and has_offer(row, level, inflow) }
 }
 
 spec fn is_essential(lost: Position, rows: [Row], level: Size, inflow: Int) -> Bool {
@@ -74,7 +72,7 @@ pub proof fn covered_never_floods(station: Station, level: Size, inflow: Int, br
       loss.pump == broken
         and loss.verdict is :met(fallback)
         and not fallback.pumps.has(broken)
-        and keeps_up(station, fallback.pumps, station.levels[level], inflow)
+        and keeps_up(station, fallback, station.levels[level], inflow)
     }
   }
 
@@ -87,6 +85,6 @@ pub proof fn covered_never_floods(station: Station, level: Size, inflow: Int, br
 pub proof fn fallback_keeps_up(station: Station, level: Size, inflow: Int, lost: Position) {
   require level < station.levels.size
   claim if advise_without(lost, duty_table(station), level, inflow) is :met(fallback) {
-    keeps_up(station, fallback.pumps, station.levels[level], inflow)
+    keeps_up(station, fallback, station.levels[level], inflow)
   }
 }

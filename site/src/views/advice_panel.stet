@@ -1,7 +1,9 @@
 // The expected inflow, what to run for it, and what happens if a pump is lost.
 import icons { Icon }
 import ../figures
-import ../rules/advice { Choice, Verdict, advise, cheapest_clean, estimated_rival, unanswered }
+import ../rules/advice {
+  Choice, Verdict, advise, baseline, cheapest_clean, estimated_rival, unanswered,
+}
 import ../rules/duty_table { Row }
 import ../rules/standby { Coverage, standby_for }
 import ../rules/station { Level, Station }
@@ -71,8 +73,13 @@ view Recommendation(station: Station, rows: List<Row>, level: Size, inflow: Int)
     <h2>"Most economical"</h2>
     match advise(rows, level, inflow) {
       :met(choice) => {
-        <p class="headline">"Run " <PumpTags station={station} pumps={choice.pumps}/></p>
+        <p class="headline">
+          "Run " <PumpTags station={station} pumps={choice.pumps} hertz={choice.hertz}/>
+        </p>
         <Costs choice={choice} inflow={inflow}/>
+        if baseline(rows, level, inflow) is some(other) {
+          <p class="saving">{saving(station, choice, other, inflow)}</p>
+        }
         if choice.duty.settles() {
           <p class="caution">
             "Sewage may settle. {cleaner_way(station, cheapest_clean(rows, level, inflow))}"
@@ -80,7 +87,7 @@ view Recommendation(station: Station, rows: List<Row>, level: Size, inflow: Int)
         }
         if estimated_rival(rows, level, inflow) is some(rival) {
           <p class="caution rival">
-            "{station.name_of(rival.pumps)} is also enough, "
+            "{wording.setting(station, rival)} is also enough, "
             "but its {wording.energy(rival.duty)} kWh/m³ is only an estimate."
           </p>
         }
@@ -117,14 +124,20 @@ view NoPick(headline: Str, station: Station, most: Choice?) {
   <p class="headline fails">{headline}</p>
   if most is some(choice) {
     <p>
-      "The most in the table is {figures.flow(choice.duty.flow)} m³/h, from {station.name_of(choice.pumps)}."
+      "The most in the table is {figures.flow(choice.duty.flow)} m³/h, from {wording.setting(station, choice)}."
     </p>
   }
 }
 
+fn saving(station: Station, pick: Choice, other: Choice, inflow: Int) -> Text {
+  kwh = other.duty.kwh_a_day(inflow) - pick.duty.kwh_a_day(inflow)
+  figure = wording.marked(kwh.to_fixed(0), pick.duty.is_estimate() or other.duty.is_estimate())
+  "Saves {figure} kWh a day against {wording.setting(station, other)}."
+}
+
 fn cleaner_way(station: Station, clean: Choice?) -> Text {
   choice = clean else return "Nothing in the table meets the inflow without that risk."
-  "{station.name_of(choice.pumps)} keeps it moving, at {wording.energy(choice.duty)} kWh/m³."
+  "{wording.setting(station, choice)} keeps it moving, at {wording.energy(choice.duty)} kWh/m³."
 }
 
 data Banner { headline: Str, tone: Literal }
@@ -166,10 +179,10 @@ fn fallback(station: Station, verdict: Verdict, inflow: Int) -> Text {
   match verdict {
     :met(choice) => {
       warning = if choice.duty.settles() { ", but may settle" } else { "" }
-      "{station.name_of(choice.pumps)} gives {figures.flow(choice.duty.flow)} m³/h{warning}"
+      "{wording.setting(station, choice)} gives {figures.flow(choice.duty.flow)} m³/h{warning}"
     }
     :short(some(most)) =>
-      "{station.name_of(most.pumps)} is {figures.shortfall(inflow - most.duty.flow)} m³/h short"
+      "{wording.setting(station, most)} is {figures.shortfall(inflow - most.duty.flow)} m³/h short"
     :short(none) => "nothing is pumped"
     :unknown(_) => "the readings can't tell"
   }
