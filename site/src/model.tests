@@ -5,6 +5,7 @@ import random
 import ./rules/advice { Choice, advise, advise_without, baseline, cheapest_clean, estimated_rival }
 import ./rules/duty { Duty }
 import ./rules/duty_table { Row, duty_table }
+import ./rules/station { Station }
 import ./sheet/interpret { interpret }
 import ./sheet/sheet { Sheet, TypedLevel, TypedPipe, TypedPump, TypedReading }
 import ./wording
@@ -181,7 +182,7 @@ fn Model.typed(self) -> Sheet {
 const flow_slack = 0.01
 const head_slack = 0.001
 
-fn check_cell(model: Model, rows: [Row], row: Row, level: Size, hertz: Int = 50) {
+fn check_cell(model: Model, station: Station, rows: [Row], row: Row, level: Size, hertz: Int = 50) {
   cell = row.cell_at(level, hertz) else panic("this setting should have a cell")
   positions = row.pumps.positions()
   pumps = positions.map(at => model.pumps[at].at(hertz))
@@ -204,11 +205,11 @@ fn check_cell(model: Model, rows: [Row], row: Row, level: Size, hertz: Int = 50)
     }
   } else {
     :running(duty) = cell else panic("this cell should have figures")
-    check_figures(duty, pumps, model.main, head)
+    check_figures(station, duty, pumps, model.main, head)
   }
 }
 
-fn check_figures(duty: Duty, pumps: [ModelPump], main: [ModelPipe], head: F64) {
+fn check_figures(station: Station, duty: Duty, pumps: [ModelPump], main: [ModelPipe], head: F64) {
   flow = pumps.sum(pump => pump.against(head).flow)
   expect (F64(duty.flow) / 1000.0 - flow).abs() < flow_slack
   expect (F64(duty.head) / 1e6 - head).abs() < head_slack
@@ -228,9 +229,11 @@ fn check_figures(duty: Duty, pumps: [ModelPump], main: [ModelPipe], head: F64) {
   expect (F64(duty.energy) * F64(duty.flow) / 1e9 - kilowatts).abs() < 0.02
   expect duty.is_estimate() == pumps.any(pump => pump.against(head).believed() is none)
 
-  expect duty.speeds.size == carried.size
+  speeds = duty.speeds(station)
+  expect duty.slowest == speeds.min_by(speed => speed.cm_a_second)
+  expect speeds.size == carried.size
   for i, (pipe, through) in carried {
-    shown = F64(duty.speeds[i].cm_a_second) / 100.0
+    shown = F64(speeds[i].cm_a_second) / 100.0
     expect pipe.speed(through - flow_slack) - 0.01 < shown <= pipe.speed(through + flow_slack)
   }
 }
@@ -241,7 +244,7 @@ test "every cell of a typed worksheet agrees with the model" (seed: u32) {
   rows = duty_table(station)
   expect rows.size == 2.pow(model.pumps.size) - 1
   for row in rows {
-    for level in 0..model.levels.size { check_cell(model, rows, row, level) }
+    for level in 0..model.levels.size { check_cell(model, station, rows, row, level) }
   }
 }
 
@@ -253,7 +256,7 @@ test "every setting of a worksheet with drives agrees with the model" (seed: u32
     frequencies = frequencies_of(row.pumps.positions().map(at => model.pumps[at]))
     expect row.lowest_hertz() == frequencies.min()
     for level in 0..model.levels.size {
-      for hertz in frequencies { check_cell(model, rows, row, level, hertz: hertz) }
+      for hertz in frequencies { check_cell(model, station, rows, row, level, hertz: hertz) }
     }
   }
 }
@@ -294,12 +297,12 @@ data Offer {
 
 Offer is Ordered
 
-fn offers_in(rows: [Row], level: Size, inflow: Int) -> List<Offer> {
+fn offers_in(station: Station, rows: [Row], level: Size, inflow: Int) -> List<Offer> {
   var offers = List<Offer>()
   for at, row in rows {
     for slowed_by, cells in [row.cells] + row.slowed {
       :running(duty) = cells[level] else continue
-      settles = duty.speeds.any(speed => speed.cm_a_second < 70)
+      settles = duty.speeds(station).any(speed => speed.cm_a_second < 70)
       if duty.flow < inflow or (settles and slowed_by > 0) { continue }
       (pump_count, is_estimate) = (duty.shares.size, duty.is_estimate())
       offers.push(Offer {
@@ -327,7 +330,7 @@ test "each part of the advice is the first of its kind among all the settings" (
   rows = duty_table(station)
   for level in 0..station.levels.size {
     for inflow in [1000, 100_000, 200_000, 400_000] {
-      offers = offers_in(rows, level, inflow)
+      offers = offers_in(station, rows, level, inflow)
       (is_measured, is_slowed) =
         (offers.first()?.is_estimate == false, (offers.first()?.slowed_by else 0) > 0)
       expect_same(rows, advise(rows, level, inflow).pick(), offers.first())

@@ -43,7 +43,7 @@ pub fn to_csv(station: Station, rows: [Row], decimal_mark: Str) -> Text {
 
 fn figures_of(cell: Cell) -> List<Text> {
   :running(duty) = cell else return ["", "", "", ""]
-  slowest = duty.slowest().map(speed => figures.speed(speed.cm_a_second)) else ""
+  slowest = duty.slowest.map(speed => figures.speed(speed.cm_a_second)) else ""
   source = if duty.is_estimate() { "estimated" } else { "measured" }
   [figures.flow(duty.flow), figures.energy(duty.energy), slowest, source]
 }

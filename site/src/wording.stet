@@ -44,7 +44,7 @@ pub fn head_story(duty: Duty, lift: Int) -> Text {
 
 pub fn warnings(station: Station, cell: Cell) -> List<Text> {
   match cell {
-    :running(duty) => duty.speeds.filter(speed => speed.is_too_slow).map(settling_warning)
+    :running(duty) => duty.speeds(station).filter(speed => speed.is_too_slow).map(settling_warning)
     :shut_out(shut) => shut.map(pump => shut_warning(station.slots[pump]))
     :off_curve(overruns) =>
       overruns.map(it => overrun_warning(station.slots[it.pump], it, overruns.size == 1))

@@ -46,7 +46,7 @@ test "a tie between estimated rivals is settled as it is for the pick" {
 
 // Every setting that's given has the same flow and energy.
 fn tied_row(flags: [Bool], frequencies: [Int]) -> Row {
-  tied = Cell.running(Duty { flow: 1000, head: 0, energy: 50_000, shares: [], speeds: [] })
+  tied = Cell.running(Duty { flow: 1000, head: 0, energy: 50_000, shares: [], slowest: none })
   cells = List.filled_by(
     21,
     i => List.filled(1, if frequencies.has(50 - i) { tied } else { :needs_data }),

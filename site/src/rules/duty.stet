@@ -1,7 +1,7 @@
 // What one combination of pumps does at one water level.
 import ./balance { Overrun, Point, balance }
 import ./combination { Combination, Position }
-import ./pipe { Pipe }
+import ./pipe { Pipe, Pipeline }
 import ./pump { Power, Pump }
 import ./station { Level, Station }
 import ./units { Flow, Head }
@@ -11,17 +11,27 @@ import ./units { Flow, Head }
 pub type Cell = running(Duty) | shut_out(List<Position>) | off_curve(List<Overrun>) | needs_data
 
 // `head` is the shared one, at the outlet. `energy` is in millionths of a kWh per cubic meter.
-// `speeds` has the main's pipes in order, and then each pump's own.
-pub data Duty { flow: Int, head: Int, energy: Int, shares: List<Share>, speeds: List<Speed> }
+// It keeps only its slowest speed, since the table can have 16,000 settings of 1,400 pipes each.
+pub data Duty { flow: Int, head: Int, energy: Int, shares: List<Share>, slowest: Speed? }
 
 // One pump's part. Its `head` is that on its curve, before its own pipework has taken any.
 pub data Share { pump: Position, flow: Flow, head: Head, power: Power }
 
 pub data Speed { pipe: Text, cm_a_second: Int, is_too_slow: Bool }
 
-pub fn Duty.settles(self) -> Bool { @speeds.any(speed => speed.is_too_slow) }
-pub fn Duty.slowest(self) -> Speed? { @speeds.min_by(speed => speed.cm_a_second) }
+pub fn Duty.settles(self) -> Bool { @slowest is some(speed) and speed.is_too_slow }
 pub fn Duty.is_estimate(self) -> Bool { @shares.any(share => share.power.is_estimate) }
+
+// The main's pipes in order, and then each pump's own.
+pub fn Duty.speeds(self, station: Station) -> List<Speed> {
+  var speeds = station.main.pipes.map(pipe => speed_in(pipe, @flow, station.min_speed))
+  for share in @shares {
+    pump = station.slots[share.pump].pump else panic("a pump that runs has its data")
+    speeds.append(pump.branch.pipes.map(pipe => speed_in(pipe, share.flow, station.min_speed)))
+  }
+
+  speeds
+}
 
 // The pumps switch on and off, and run just long enough to clear the inflow.
 pub fn Duty.hours_a_day(self, inflow: Int) -> F64 { 24.0 * F64(inflow) / F64(@flow) }
@@ -50,13 +60,13 @@ pub fn cell_for(station: Station, combination: Combination, level: Level) -> Cel
   // Every pipe that carries a flow has its speed listed, and there's a warning just if one is slow.
   claim if result is :running(duty) and station.pumps_in(combination) is some(pumps) {
     duty.shares.size == pumps.size
-      and duty.speeds == all_speeds(station, pumps, duty.shares, duty.flow)
+      and duty.speeds(station) == all_speeds(station, pumps, duty.shares, duty.flow)
       and duty.settles() == has_slow_pipe(station, pumps, duty.shares, duty.flow)
   }
 
   // The table only looks at the slowest pipe, and that's enough.
   claim if result is :running(duty) {
-    duty.settles() == (duty.slowest() is some(speed) and speed.is_too_slow)
+    duty.settles() == duty.speeds(station).any(speed => speed.is_too_slow)
   }
 
   // A remark takes the place of the figures only if it's true, and it names the right pumps.
@@ -95,7 +105,7 @@ pub fn cell_for(station: Station, combination: Combination, level: Level) -> Cel
     flow: point.flow,
     head: point.head,
     energy: energy_of(shares, point),
-    speeds: speeds_of(station, pumps, shares, point),
+    slowest: slowest_of(station, pumps, shares, point.flow),
     shares,
   })
 }
@@ -154,18 +164,22 @@ spec fn has_slow_pipe(station: Station, pumps: [Pump], shares: [Share], flow: In
     }
 }
 
-fn speeds_of(station: Station, pumps: [Pump], shares: [Share], point: Point) -> List<Speed> {
+fn slowest_of(station: Station, pumps: [Pump], shares: [Share], flow: Int) -> Speed? {
   proved require shares.size == pumps.size
-  claim result == all_speeds(station, pumps, shares, point.flow)
-  claim result.any(speed => speed.is_too_slow) == has_slow_pipe(station, pumps, shares, point.flow)
-  claim every speed in result { speed.is_too_slow == (speed.cm_a_second < station.min_speed) }
+  claim (result is some(speed) and speed.is_too_slow) == has_slow_pipe(station, pumps, shares, flow)
 
-  var speeds = station.main.pipes.map(pipe => speed_in(pipe, point.flow, station.min_speed))
+  var slowest = slowest_in(station.main, flow, station.min_speed)
   for i, pump in pumps {
-    speeds.append(pump.branch.pipes.map(pipe => speed_in(pipe, shares[i].flow, station.min_speed)))
+    own = slowest_in(pump.branch, shares[i].flow, station.min_speed) else continue
+    if slowest is some(other) and other.cm_a_second <= own.cm_a_second { continue }
+    slowest = own
   }
 
-  speeds
+  slowest
+}
+
+fn slowest_in(line: Pipeline, flow: Int, min_speed: Int) -> Speed? {
+  speed_in(try line.pipes.min_by(pipe => pipe.cm_a_second(flow)), flow, min_speed)
 }
 
 fn speed_in(pipe: Pipe, flow: Int, min_speed: Int) -> Speed {

@@ -26,8 +26,9 @@ test "sewage settles below the least speed, and not at it" {
 // Together they give 116.2 m³/h.
 test "a branch can be too slow while the main is fast enough" {
   pump = Pump { ..big_pump(), branch: line_losing(2.0) }
-  duty = duty_of(station_with([pump, pump]))
-  expect duty.speeds.map(speed => speed.cm_a_second) == [102, 51, 51]
+  station = station_with([pump, pump])
+  duty = duty_of(station)
+  expect duty.speeds(station).map(speed => speed.cm_a_second) == [102, 51, 51]
   expect duty.settles()
 }
 

@@ -1,6 +1,6 @@
 // What lies behind one cell of the table.
 import ../figures
-import ../rules/duty { Duty }
+import ../rules/duty { Duty, Speed }
 import ../rules/duty_table { Row, solo_sum }
 import ../rules/station { Station }
 import ../wording
@@ -23,7 +23,7 @@ pub view DetailPanel(station: Station, rows: List<Row>, row: Row, level: Size, i
         }
       </p>
       <Shares station={station} duty={duty}/>
-      <Speeds duty={duty} min_speed={station.min_speed}/>
+      <Speeds speeds={duty.speeds(station)} min_speed={station.min_speed}/>
     }
   </section>
 }
@@ -40,8 +40,8 @@ view Shares(station: Station, duty: Duty) {
   </ul>
 }
 
-view Speeds(duty: Duty, min_speed: Int) {
-  fastest = duty.speeds.map(speed => speed.cm_a_second).max() else 0
+view Speeds(speeds: List<Speed>, min_speed: Int) {
+  fastest = speeds.map(speed => speed.cm_a_second).max() else 0
   full_scale = max(fastest, min_speed) + 1
 
   <div>
@@ -50,7 +50,7 @@ view Speeds(duty: Duty, min_speed: Int) {
       <span class="note">"(settles below {figures.speed(min_speed)} m/s)"</span>
     </h3>
     <ul class="speeds">
-      for i, speed in duty.speeds key i {
+      for i, speed in speeds key i {
         <li class.too-slow={speed.is_too_slow}>
           <span>"{speed.pipe} "</span>
           <span class="gauge">

@@ -91,7 +91,7 @@ view DutyCell(station: Station, row: Row, level: Size, is_best: Bool) {
 view Figures(duty: Duty) {
   <span><b class="rate">{figures.flow(duty.flow)}</b>" m³/h"</span>
   <span><span class="energy">{wording.energy(duty)}</span>" kWh/m³"</span>
-  if duty.slowest() is some(speed) and speed.is_too_slow {
+  if duty.slowest is some(speed) and speed.is_too_slow {
     <span class="slow">"Settles, {figures.speed(speed.cm_a_second)} m/s"</span>
   }
 }

@@ -74,17 +74,18 @@ view Main(station: Station, cell: Cell) {
   pipes = station.main.pipes
   widest = pipes.max_by(pipe => pipe.diameter) else return
   width = main_width / F64(pipes.size)
+  speeds: List<Speed> = if cell is :running(duty) { duty.speeds(station) } else { [] }
 
   for i, pipe in pipes key i {
     x = main_left + width * F64(i)
     bore = 4.0 + 18.0 * pipe.diameter / widest.diameter
     <rect class="bore" x={x} y={main_y - bore / 2.0} width={width} height={bore}/>
-    if cell is :running(duty) {
+    if speeds.get(i) is some(speed) {
       <Sewage
         x={x}
         width={width}
         bore={bore}
-        speed={duty.speeds[i]}
+        speed={speed}
         has_label={pipes.size <= max_labeled_pipes}
       />
     }
