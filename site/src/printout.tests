@@ -28,7 +28,7 @@ fn expect_columns(tab: BrowserTab, levels: Int) {
     expect panel.x <= heading.x and heading.x + heading.width <= panel.x + panel.width
   }
 
-  expect not tab.overflows_horizontally(css("html, .duties, .duties :is(th, td), .duty"))
+  expect not tab.overflows_horizontally(css("html, .duties, .duties :is(th, td), .duty, .added"))
 }
 
 fn expect_whole(tab: BrowserTab, selector: Str, text: Str) {
@@ -83,16 +83,28 @@ fn enlarge(edit sheet: Sheet) {
 
 test "whatever the names and however many levels, nothing is lost from the printout" {
   set_time_limit(3m)
-  levels = each(1..=max_levels)
+  expect_nothing_lost(each(1..=max_levels))
+}
+
+test "nor is anything lost with drives, whose settings the cells add" {
+  set_time_limit(3m)
+  expect_nothing_lost(each(1, 3, 4, 5, 11, max_levels), has_drives: true)
+}
+
+fn expect_nothing_lost(levels: Int, has_drives: Bool = false) {
   var rng = random.new(levels), sheet = kortenoord(levels)
   sheet.name = draw_name(edit rng)
   for edit level in sheet.levels { level.name = draw_name(edit rng) }
   for edit pump in sheet.pumps { pump.name = draw_name(edit rng) }
   for edit pipe in sheet.main { pipe.name = draw_name(edit rng) }
   if levels % 4 == 0 { enlarge(edit sheet) }
+  if has_drives {
+    for edit pump in sheet.pumps { pump.lowest_frequency = "30" }
+  }
 
   // These are for margins of 2 cm, 1 cm and none.
   tab = printed(sheet, a4_width)
+  expect (tab.count(css(".added")) > 0) == has_drives
   for width in [642, a4_width, 794] {
     tab.resize(width, 1047)
     expect_columns(tab, levels)

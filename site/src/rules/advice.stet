@@ -75,6 +75,19 @@ pub fn pick_for(rows: [Row], level: Size, inflow: Int?) -> Combination? {
   advise(rows, level, try inflow).pick()?.pumps
 }
 
+// What a cell adds to its 50 Hz figures: its cheapest qualifying setting, if that's a slower one.
+pub fn added_setting(row: Row, level: Size, inflow: Int?) -> Choice? {
+  claim if inflow is some(flow) and advise([row], level, flow) is :met(best) and best.hertz < 50 {
+    identical(result, some(best))
+  } else {
+    result is none
+  }
+
+  if row.slowed.is_empty() { return none }
+  best = try advise([row], level, try inflow).pick()
+  if best.hertz < full_speed { best } else { none }
+}
+
 // The most economical choice that also keeps solids moving in every pipe.
 pub fn cheapest_clean(rows: [Row], level: Size, inflow: Int) -> Choice? {
   claim if result is some(choice) {

@@ -2,11 +2,12 @@
 import icons { Icon }
 import ../figures
 import ../rules/advice {
-  Choice, Verdict, advise, baseline, cheapest_clean, estimated_rival, unanswered,
+  Choice, Verdict, added_setting, advise, baseline, cheapest_clean, estimated_rival, unanswered,
 }
 import ../rules/duty_table { Row }
 import ../rules/standby { Coverage, standby_for }
 import ../rules/station { Level, Station }
+import ../rules/units { full_speed }
 import ../selection
 import ../wording
 import ../worksheet
@@ -68,6 +69,9 @@ pub view WantedHeights() {
 
 view Recommendation(station: Station, rows: List<Row>, level: Size, inflow: Int) {
   left_out = unanswered(rows, level)
+  is_answered_slowed =
+    rows.any(row => unanswered([row], level) > 0 and added_setting(row, level, inflow) is not none)
+  scope = if is_answered_slowed { " at {full_speed} Hz" } else { "" }
 
   <div class="recommendation">
     <h2>"Most economical"</h2>
@@ -101,7 +105,7 @@ view Recommendation(station: Station, rows: List<Row>, level: Size, inflow: Int)
     }
     if left_out > 0 {
       <p class="note">
-        "Left out for lack of data: {left_out.with_noun("combination", "combinations")}."
+        "Left out for lack of data: {left_out.with_noun("combination", "combinations")}{scope}."
       </p>
     }
   </div>

@@ -34,6 +34,18 @@
 .best { background: var(--good-tint); }
 .duty:has(.slow) { background: var(--silt-tint); }
 
+.added {
+  display: grid;
+  margin: 0.15rem -0.2rem 0;
+  padding: 0.15rem 0.2rem;
+  color: var(--foreground);
+  border-top: 1px solid var(--border);
+  white-space: normal;
+}
+
+.added.best { border-color: transparent; border-radius: 4px; }
+.setting span { display: inline-block; }
+
 .blank {
   justify-content: center;
   white-space: normal;
@@ -48,4 +60,5 @@
 /* Paper can't scroll, so no figure may widen its column. */
 @media print {
   .duty { padding-inline: 0.2rem; white-space: normal; }
+  .added { margin-inline: 0; padding-inline: 0; }
 }

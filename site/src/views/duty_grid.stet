@@ -2,7 +2,7 @@
 import fields
 import extra/data_table
 import ../figures
-import ../rules/advice { pick_for }
+import ../rules/advice { Choice, added_setting, pick_for }
 import ../rules/duty { Duty }
 import ../rules/duty_table { Row }
 import ../rules/station { Station }
@@ -54,6 +54,7 @@ pub view DutyGrid(station: Station, rows: List<Row>, inflow: Int?) {
             station={station}
             row={row}
             level={level}
+            added={added_setting(row, level, inflow)}
             is_best={@picks.get(level) == some(some(row.pumps))}
           />
         } else {
@@ -64,28 +65,41 @@ pub view DutyGrid(station: Station, rows: List<Row>, inflow: Int?) {
   </section>
 }
 
-view DutyCell(station: Station, row: Row, level: Size, is_best: Bool) {
+view DutyCell(station: Station, row: Row, level: Size, added: Choice?, is_best: Bool) {
   fn choose() {
     selection.choose_level(station.levels[level].name)
     selection.choose_pumps(row.pumps)
   }
 
   cell = row.cells.get(level) else return
+  is_best_at_full_speed = is_best and added is none
 
   <button
     class="plain duty"
     aria-pressed={selection.level == level and selection.row?.pumps == row.pumps}
     on.click={choose()}
-    class.best={is_best}
+    class.best={is_best_at_full_speed}
     class.blank={cell is not :running(_)}
   >
     if cell is :running(duty) {
       <Figures duty={duty}/>
-      if is_best { <span class="pick">"Most economical"</span> }
+      if is_best_at_full_speed { <span class="pick">"Most economical"</span> }
     } else {
       <span>{wording.remark(station, row.pumps, cell)}</span>
     }
+    if added is some(choice) { <AddedSetting choice={choice} is_best={is_best}/> }
   </button>
+}
+
+view AddedSetting(choice: Choice, is_best: Bool) {
+  <span class="added" class.best={is_best}>
+    <span class="setting">
+      "At {choice.hertz} Hz: "
+      <span>"{figures.flow(choice.duty.flow)} m³/h,"</span>" "
+      <span>"{wording.energy(choice.duty)} kWh/m³"</span>
+    </span>
+    if is_best { <span class="pick">"Most economical"</span> }
+  </span>
 }
 
 view Figures(duty: Duty) {

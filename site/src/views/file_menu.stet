@@ -44,7 +44,7 @@ fn download(text: Str, extension: Str) {
 
 fn export_table(decimal_mark: Str) {
   :ready(station) = worksheet.interpreted else return
-  download(to_csv(station, worksheet.rows, decimal_mark), "csv")
+  download(to_csv(station, worksheet.rows, worksheet.inflow, decimal_mark), "csv")
 }
 
 pub view FileMenu() {

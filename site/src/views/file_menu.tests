@@ -1,5 +1,5 @@
 import test_tabs { BrowserTab, css, open_tab }
-import ../reading_back { flows_in }
+import ../reading_back { flows_in, give_drive }
 
 with test_tabs
 
@@ -8,10 +8,9 @@ fn pick(tab: BrowserTab, item: Str) {
   tab.click(item)
 }
 
-fn exported_lines(marks: Str) -> List<Text> {
-  tab = open_tab("/")
+fn exported_lines(tab: BrowserTab, marks: Str) -> List<Text> {
   pick(tab, "Export CSV with decimal {marks}")
-  text = tab.downloads()[0].text().replace("\"", "")
+  text = tab.downloads().reversed()[0].text().replace("\"", "")
   text.lines().map(line => Text(line))
 }
 
@@ -93,12 +92,38 @@ test "a file that isn't a worksheet changes nothing" {
 }
 
 test "the table is exported with a line for each cell" {
-  lines = exported_lines("points")
+  lines = exported_lines(open_tab("/"), "points")
   expect lines.size == 29
   expect lines[8] == "P2,Overflow,-1.20,,,,,Beyond readings"
   expect lines[9] == "P3,Stop,-4.20,278.6,0.0457,0.61,measured,Settles"
 }
 
 test "decimal commas come with semicolons" {
-  expect exported_lines("commas")[13] == "P1 + P2;Stop;-4,20;534,9;0,0868;1,18;measured;"
+  expect exported_lines(open_tab("/"), "commas")[13]
+    == "P1 + P2;Stop;-4,20;534,9;0,0868;1,18;measured;"
+}
+
+test "with a drive, each line ends with the setting that its cell adds" {
+  tab = open_tab("/")
+  give_drive(tab, "P1")
+  tab.type("Power of reading 5", "")
+  tab.type("Expected inflow", "380")
+  lines = exported_lines(tab, "points")
+  expect lines.size == 29 and lines.all(line => line.split(',').list().size == 12)
+  expect lines[0].ends_with(
+    ",Remark,Slowed frequency (Hz),Slowed flow (m³/h),Slowed energy (kWh/m³),Slowed power"
+  )
+  expect lines[4] == "P1,Overflow,-1.20,471.5,0.0597,1.04,estimated,,43,384.5,0.0429,measured"
+  expect lines[8] == "P2,Overflow,-1.20,,,,,Beyond readings,,,,"
+  expect exported_lines(tab, "commas")[4].ends_with(";43;384,5;0,0429;measured")
+  tab.type("Expected inflow", "")
+  expect exported_lines(tab, "points")[4] == "P1,Overflow,-1.20,471.5,0.0597,1.04,estimated,,,,,"
+}
+
+test "a drive that's mistyped, or on a pump that's off, adds no columns" {
+  tab = open_tab("/")
+  lowest = each("29", "50", "42.5", "40 Hz", "30")
+  give_drive(tab, "P1", lowest: lowest)
+  if lowest == "30" { tab.click("P1 available") }
+  expect exported_lines(tab, "points").all(line => line.split(',').list().size == 8)
 }
