@@ -74,7 +74,7 @@ view Results(station: Station) {
     <div class="overview">
       <DutyGrid station={station} rows={worksheet.rows} inflow={worksheet.inflow}/>
       if selection.row is some(row) {
-        <Sketch station={station} row={row} level={selection.level}/>
+        <Sketch station={station} row={row} level={selection.level} hertz={selection.hertz}/>
       }
     </div>
     if selection.row is some(row) {
@@ -83,6 +83,7 @@ view Results(station: Station) {
         rows={worksheet.rows}
         row={row}
         level={selection.level}
+        hertz={selection.hertz}
         inflow={worksheet.inflow}
       />
     }

@@ -1,9 +1,10 @@
 // The cell that's being looked at. It stays with its level and its pumps while the worksheet is
 // edited. Their names wouldn't do for that, since a blank or repeated one is numbered by position.
-import ./rules/advice { pick_for }
+import ./rules/advice { added_setting, pick_for }
 import ./rules/combination { Combination }
 import ./rules/duty_table { Row }
 import ./rules/station { Station }
+import ./rules/units { Hertz, full_speed }
 import ./sheet/interpret { level_names }
 import ./sheet/sheet { Sheet }
 import ./worksheet
@@ -63,16 +64,54 @@ fn picked_row() -> Size? {
 
 fn positions_of(pumps: Combination) -> List<Size> { pumps.positions().map(at => Size(at)) }
 
-pub fn choose_level(name: Str) {
-  @last_seen = Chosen {
-    ..@chosen,
-    level: level_names(worksheet.typed.levels).find_where(it => it == name),
-  }
+fn position_of(level_name: Str) -> Size? {
+  level_names(worksheet.typed.levels).find_where(it => it == level_name)
 }
+
+pub fn choose_level(name: Str) { @last_seen = Chosen { ..@chosen, level: position_of(name) } }
 
 pub fn choose_pumps(pumps: Combination) {
   @last_seen = Chosen { ..@chosen, pumps: positions_of(pumps) }
 }
 
 pub fn follow_pick() { @last_seen.pumps = [] }
-pub fn start_over() { @last_seen = Chosen {} }
+
+pub fn start_over() {
+  @last_seen = Chosen {}
+  @last_step = none
+}
+
+// The frequency that the detail was stepped to, and the cell that it showed.
+data Step { cell: Chosen, hertz: Hertz }
+
+var last_step: Step? = none
+live step = lasting_step()
+
+// A step that has lapsed is forgotten, so going back to its cell or its inflow starts over too.
+task keep_step {
+  restart on @step
+
+  @last_step = @step
+}
+
+pub live hertz: Hertz = @step?.hertz else added_hertz() else full_speed
+
+pub fn step_to(wanted: Hertz) { @last_step = shown_cell().map(cell => Step { cell, hertz: wanted }) }
+
+fn lasting_step() -> Step? {
+  last = try @last_step
+  cell = last.cell.followed_into(worksheet.typed)
+  if cell != shown_cell() or cell.sheet.inflow != last.cell.sheet.inflow { return none }
+  if last.hertz < (try @row).lowest_hertz() { none } else { Step { ..last, cell } }
+}
+
+fn shown_cell() -> Chosen? {
+  :ready(station) = worksheet.interpreted else return none
+  Chosen {
+    sheet: worksheet.typed,
+    level: position_of(station.levels[@level].name),
+    pumps: positions_of((try @row).pumps),
+  }
+}
+
+fn added_hertz() -> Hertz? { added_setting(try @row, @level, worksheet.inflow)?.hertz }

@@ -6,7 +6,7 @@ import ./rules/combination { Combination }
 import ./rules/curve { Curve }
 import ./rules/duty { Cell, Duty, Speed }
 import ./rules/station { Slot, Station }
-import ./rules/units { Hertz }
+import ./rules/units { Hertz, full_speed }
 
 pub fn energy(duty: Duty) -> Text { marked(figures.energy(duty.energy), duty.is_estimate()) }
 
@@ -42,12 +42,14 @@ pub fn head_story(duty: Duty, lift: Int) -> Text {
   "The outlet pressure is {figures.meters(duty.head)} m: {parts} in the main."
 }
 
-pub fn warnings(station: Station, cell: Cell) -> List<Text> {
+// The figures that these give of a slowed pump are those of its moved readings.
+pub fn warnings(station: Station, cell: Cell, hertz: Hertz = full_speed) -> List<Text> {
+  slots = station.at(hertz).slots.map(slot => Slot { ..slot, name: pump_at(slot, hertz) })
   match cell {
     :running(duty) => duty.speeds(station).filter(speed => speed.is_too_slow).map(settling_warning)
-    :shut_out(shut) => shut.map(pump => shut_warning(station.slots[pump]))
+    :shut_out(shut) => shut.map(pump => shut_warning(slots[pump]))
     :off_curve(overruns) =>
-      overruns.map(it => overrun_warning(station.slots[it.pump], it, overruns.size == 1))
+      overruns.map(it => overrun_warning(slots[it.pump], it, overruns.size == 1))
     :needs_data => ["A pump's readings, own pipes or efficiency are missing or wrong. See Pumps."]
   }
 }

@@ -59,11 +59,12 @@ fn cells_for(station: Station, pumps: Combination) -> List<Cell> {
 }
 
 // What these pumps' solo flows add up to. It's shown only to say how far off that sum is.
-pub fn solo_sum(rows: [Row], pumps: Combination, level: Size) -> Int? {
+pub fn solo_sum(rows: [Row], pumps: Combination, level: Size, hertz: Hertz) -> Int? {
   var sum = 0
   for row in rows {
     if row.pumps.positions().size > 1 or not row.pumps.is_part_of(pumps) { continue }
-    :running(duty) = row.cells[level] else return none
+    own_hertz = if row.slowed.is_empty() { full_speed } else { hertz }
+    :running(duty) = try row.cell_at(level, own_hertz) else return none
     sum += duty.flow
   }
 

@@ -5,6 +5,7 @@ polyline { fill: none; stroke-width: 2; stroke-linejoin: round; }
 
 .grid { stroke: var(--border); stroke-width: 0.7; }
 .curve { stroke: var(--pump); }
+.faint { stroke: var(--pump); opacity: 0.25; }
 .reading { fill: var(--background); stroke: var(--pump); stroke-width: 1.5; }
 .joint { stroke: var(--foreground); stroke-width: 2.5; }
 .system { stroke: var(--main); stroke-width: 2.5; }
@@ -19,6 +20,7 @@ polyline { fill: none; stroke-width: 2; stroke-linejoin: round; }
 
 figcaption { display: flex; flex-wrap: wrap; gap: 0.1rem 0.8rem; }
 .key-joint { --pump: var(--foreground); }
+.key-faint { --pump: color-mix(in srgb, var(--foreground) 25%, transparent); }
 .key-system { --pump: var(--main); }
 
 .key::before {

@@ -5,7 +5,8 @@ import ../rules/duty_table { Row }
 import ../rules/pump { Pump }
 import ../rules/station { Station }
 import ../rules/traces { Spot, joint_trace, pump_trace, reading_spots, system_trace }
-import ../rules/units
+import ../rules/units { Hertz, full_speed }
+import ../wording
 import ./axis { Axis }
 
 // The edges of the plot, within the drawing.
@@ -31,11 +32,19 @@ fn Frame.points(self, spots: [Spot]) -> Text {
   spots.map(spot => "{@x(spot.flow).to_fixed(1)},{@y(spot.head).to_fixed(1)}").join(" ")
 }
 
-pub view Chart(station: Station, row: Row, level: Size, inflow: Int?) {
-  pumps = station.pumps_in(row.pumps) else return
+pub view Chart(station: Station, row: Row, level: Size, hertz: Hertz, inflow: Int?) {
+  pumps = station.at(hertz).pumps_in(row.pumps) else return
   system = station.system_at(station.levels[level])
   joint = joint_trace(pumps)
-  frame = Frame.around(pumps.flat_map(reading_spots) + joint, system.lift)
+  unslowed: List<Pump> = if hertz < full_speed {
+    station.pumps_in(row.pumps) else return
+  } else {
+    []
+  }
+
+  unslowed_joint = joint_trace(unslowed)
+  frame =
+    Frame.around((pumps + unslowed).flat_map(reading_spots) + joint + unslowed_joint, system.lift)
 
   <figure class="chart">
     <svg
@@ -54,15 +63,25 @@ pub view Chart(station: Station, row: Row, level: Size, inflow: Int?) {
         </text>
       }
       <g clip-path="url(#plot)">
+        for i, position in row.pumps.positions() key position {
+          if unslowed.get(i) is some(pump) and station.slots[position].lowest_hertz is not none {
+            <polyline class="faint pump-{position}" points={frame.points(pump_trace(pump))}/>
+          }
+        }
+        if unslowed.size > 1 {
+          <polyline class="faint key-joint" points={frame.points(unslowed_joint)}/>
+        }
         <polyline class="system" points={frame.points(system_trace(system, frame.flows.high))}/>
         if pumps.size > 1 { <polyline class="joint" points={frame.points(joint)}/> }
       </g>
       for i, position in row.pumps.positions() key position {
         <PumpCurve frame={frame} pump={pumps[i]} position={position}/>
       }
-      if row.cells[level] is :running(duty) { <DutyPoint frame={frame} duty={duty}/> }
+      if row.cell_at(level, hertz) is some(:running(duty)) {
+        <DutyPoint frame={frame} duty={duty}/>
+      }
     </svg>
-    <Legend station={station} row={row}/>
+    <Legend station={station} row={row} hertz={hertz}/>
   </figure>
 }
 
@@ -107,14 +126,15 @@ view DutyPoint(frame: Frame, duty: Duty) {
   </text>
 }
 
-view Legend(station: Station, row: Row) {
+view Legend(station: Station, row: Row, hertz: Hertz) {
   positions = row.pumps.positions()
 
   <figcaption class="note">
     for position in positions key position {
-      <span class="key pump-{position}">{station.slots[position].name}</span>
+      <span class="key pump-{position}">{wording.pump_at(station.slots[position], hertz)}</span>
     }
     if positions.size > 1 { <span class="key key-joint">"Together"</span> }
+    if hertz < full_speed { <span class="key key-faint">"At {full_speed} Hz"</span> }
     <span class="key key-system">"Lift and main"</span>
     <span>"○ A reading, less the loss in the pump's own pipes"</span>
   </figcaption>

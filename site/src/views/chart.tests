@@ -1,5 +1,5 @@
 import test_tabs { BrowserTab, css, open_tab }
-import ../reading_back { cell_at, number_in }
+import ../reading_back { cell_at, give_drive, number_in }
 
 with test_tabs
 
@@ -48,4 +48,27 @@ test "a cell that's beyond the readings has curves, but no point" {
   tab = open_tab("/")
   tab.click(cell_at(2, 4))
   expect tab.count(css(".reading")) == 4 and tab.count(css(".meeting")) == 0
+}
+
+// At 40 Hz, P1's last reading is at 440 m³/h and 7.36 m, of which its riser loses 0.77.
+test "a slowed curve ends at its moved readings, and the 50 Hz curve stays faintly" {
+  tab = open_tab("/")
+  give_drive(tab, "P1")
+  tab.type("Frequency", "40")
+  expect ends_of(tab, ".curve", 600.0) == ["0 at 15.4", "440 at 6.6"]
+  expect ends_of(tab, ".faint", 600.0) == ["0 at 24.0", "550 at 10.3"]
+  expect center_of(tab, ".meeting", 600.0) == "281 at 11.0"
+  expect tab.texts(css(".key")) == ["P1 at 40 Hz", "At 50 Hz", "Lift and main"]
+  tab.type("Frequency", "50")
+  expect tab.count(css(".faint, .key-faint")) == 0
+}
+
+test "beside a slowed pump, one without a drive keeps its curve" {
+  tab = open_tab("/")
+  give_drive(tab, "P1")
+  tab.click(cell_at(4, 1))
+  tab.type("Frequency", "40")
+  expect ends_of(tab, ".pump-1 .curve", 1000.0) == ["0 at 23.0", "450 at 12.9"]
+  expect ends_of(tab, ".faint.key-joint", 1000.0) == ["934 at 12.9", "0 at 24.0"]
+  expect tab.count(css(".faint")) == 2 and tab.count(css(".faint.pump-0")) == 1
 }

@@ -1,23 +1,38 @@
 // What lies behind one cell of the table.
+import icons { Icon }
 import ../figures
 import ../rules/duty { Duty, Speed }
 import ../rules/duty_table { Row, solo_sum }
 import ../rules/station { Station }
+import ../rules/units { Hertz, full_speed }
+import ../selection
 import ../wording
 import ./chart { Chart }
 import ./tags { PumpTag, PumpTags }
 
-pub view DetailPanel(station: Station, rows: List<Row>, row: Row, level: Size, inflow: Int?) {
-  cell = row.cells[level]
+pub view DetailPanel(
+  station: Station,
+  rows: List<Row>,
+  row: Row,
+  level: Size,
+  hertz: Hertz,
+  inflow: Int?,
+) {
+  cell = row.cell_at(level, hertz) else return
 
   <section class="panel detail" aria-label="The chosen cell">
     <h2><PumpTags station={station} pumps={row.pumps}/>" at {station.levels[level].name}"</h2>
-    <Chart station={station} row={row} level={level} inflow={inflow}/>
-    for sentence in wording.warnings(station, cell) { <p class="caution">{sentence}</p> }
+    if station.has_drive(row.pumps) {
+      <Stepper hertz={hertz} lowest={row.lowest_hertz()} on.change={selection.step_to(value)}/>
+    }
+    <Chart station={station} row={row} level={level} hertz={hertz} inflow={inflow}/>
+    for sentence in wording.warnings(station, cell, hertz: hertz) {
+      <p class="caution">{sentence}</p>
+    }
     if cell is :running(duty) {
       <p class="story">
         {wording.head_story(duty, station.system_at(station.levels[level]).lift)}
-        if duty.shares.size > 1 and solo_sum(rows, row.pumps, level) is some(sum) {
+        if duty.shares.size > 1 and solo_sum(rows, row.pumps, level, hertz) is some(sum) {
           " The pumps' solo flows add up to {figures.flow(sum)} m³/h, and together they give "
           "{figures.flow(duty.flow)}."
         }
@@ -26,6 +41,38 @@ pub view DetailPanel(station: Station, rows: List<Row>, row: Row, level: Size, i
       <Speeds speeds={duty.speeds(station)} min_speed={station.min_speed}/>
     }
   </section>
+}
+
+view Stepper(hertz: Hertz, lowest: Hertz, on.change: Hertz) {
+  <div class="stepper">
+    <span>"Frequency " <b class="hertz">"{hertz} Hz"</b></span>
+    <button
+      class="small icon screen-only"
+      aria-label="1 Hz slower"
+      disabled={hertz <= lowest}
+      on.click={on.change(hertz - 1)}
+    >
+      <Icon name={icons.minus}/>
+    </button>
+    <input
+      type="range"
+      class="screen-only"
+      aria-label="Frequency"
+      aria-valuetext="{hertz} Hz"
+      min={lowest}
+      max={full_speed}
+      value={hertz}
+      on.input={on.change(value)}
+    />
+    <button
+      class="small icon screen-only"
+      aria-label="1 Hz faster"
+      disabled={hertz == full_speed}
+      on.click={on.change(hertz + 1)}
+    >
+      <Icon name={icons.plus}/>
+    </button>
+  </div>
 }
 
 view Shares(station: Station, duty: Duty) {

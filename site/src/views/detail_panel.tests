@@ -1,9 +1,11 @@
 import test_tabs { BrowserTab, css, open_tab }
-import ../reading_back { cell_at }
+import ../reading_back { cell_at, give_drive }
 
 with test_tabs
 
 fn title(tab: BrowserTab) -> Text { tab.texts(css(".detail h2")).join("") }
+fn hertz(tab: BrowserTab) -> Text { tab.texts(css(".hertz")).join("") }
+fn outcome(tab: BrowserTab) -> Text { tab.texts(css(".outcome")).join("") }
 fn cautions(tab: BrowserTab) -> List<Text> { tab.texts(css(".detail .caution")) }
 
 test "a cell shows each pump's part, and the speed in each pipe" {
@@ -93,4 +95,114 @@ test "a pump that's named like a pair isn't taken for that pair" {
   tab.click(cell_at(4, 1))
   expect tab.texts(css(".meeting-label")) == ["534.9"]
   expect tab.texts(css(".duties .tags"))[2..4] == ["P1 plus P2", "P1 + P2"]
+}
+
+test "the detail steps through the frequencies, and the advice and the table stay" {
+  tab = open_tab("/")
+  expect hertz(tab) == ""
+  give_drive(tab, "P1")
+  before = tab.texts(css(".advice, .duties"))
+  expect (hertz(tab), outcome(tab)) == ("49 Hz", "413.7 m³/h")
+  tab.click("1 Hz slower")
+  expect (hertz(tab), outcome(tab)) == ("48 Hz", "399.8 m³/h") and cautions(tab).is_empty()
+  tab.type("Frequency", "42")
+  expect tab.texts(css(".outcome, .meeting-label")) == ["312.2 m³/h", "312.2"]
+  expect cautions(tab) == ["Sewage may settle in Polder main, where it moves at 0.69 m/s."]
+  expect tab.texts(css(".too-slow.speed, .speeds .too-slow"))
+    == ["0.69 m/s", "Polder main 0.69 m/s"]
+  expect tab.texts(css(".advice, .duties")) == before
+}
+
+test "stepping needs no inflow, and goes from the lowest frequency to 50 Hz" {
+  tab = open_tab("/")
+  give_drive(tab, "P1", lowest: "48")
+  tab.type("Expected inflow", "")
+  expect hertz(tab) == "50 Hz" and tab.is_disabled("1 Hz faster")
+  for _ in 0..2 { tab.click("1 Hz slower") }
+  expect outcome(tab) == "399.8 m³/h" and tab.is_disabled("1 Hz slower")
+  expect tab.attribute("Frequency", "min") == "48"
+  tab.click("1 Hz faster")
+  expect outcome(tab) == "413.7 m³/h"
+}
+
+// Alone at 46 Hz, P1 gives 371.48 m³/h, and P3 has no drive and gives 278.67.
+test "the pumps' parts and their solo flows are those of the setting" {
+  tab = open_tab("/")
+  give_drive(tab, "P1")
+  tab.type("Expected inflow", "440")
+  expect (title(tab), hertz(tab)) == ("P1 + P3 at Stop", "46 Hz")
+  expect tab.texts(css(".shares li"))
+    == ["P1 291.7 m³/h at 15.69 m, drawing 18.6 kW", "P3 150.4 m³/h at 15.59 m, drawing 10.9 kW"]
+  expect tab.texts(css(".story"))[0]
+    .ends_with("add up to 650.1 m³/h, and together they give 442.2.")
+}
+
+test "a setting without figures gives its own remark, from the moved readings" {
+  tab = open_tab("/")
+  give_drive(tab, "P2")
+  tab.click(cell_at(2, 4))
+  expect (hertz(tab), outcome(tab)) == ("46 Hz", "405.0 m³/h")
+  tab.type("Frequency", "48")
+  expect outcome(tab) == "429.8 m³/h"
+  tab.click("1 Hz faster")
+  expect outcome(tab) == "Beyond readings" and tab.count(css(".meeting, .shares")) == 0
+  expect cautions(tab)[0].starts_with("P2 at 49 Hz would run past its last reading, at 441.0 m³/h.")
+  tab.click(cell_at(4, 1))
+  tab.type("Frequency", "30")
+  expect outcome(tab) == "P2 shut out"
+  expect cautions(tab)[0].starts_with("P2 at 30 Hz lifts 8.28 m at most")
+}
+
+fn stepped_to_40() -> BrowserTab {
+  tab = open_tab("/")
+  give_drive(tab, "P1")
+  tab.type("Frequency", "40")
+  tab
+}
+
+test "the detail starts over at another cell or inflow, and also on going back" {
+  tab = stepped_to_40()
+  match each(0..4) {
+    0 => {
+      tab.click(cell_at(1, 2))
+      expect hertz(tab) == "48 Hz"
+      tab.type("At water level", "Stop, −4.20 m")
+    }
+    1 => {
+      tab.click(cell_at(2, 1))
+      expect hertz(tab) == ""
+      tab.click(cell_at(1, 1))
+    }
+    2 => {
+      tab.type("Expected inflow", "280")
+      expect hertz(tab) == "43 Hz"
+      tab.type("Frequency", "40")
+      tab.click("Undo")
+    }
+    else => {
+      tab.type("Lowest frequency", "45")
+      expect hertz(tab) == "49 Hz"
+      tab.type("Lowest frequency", "30")
+    }
+  }
+
+  expect (title(tab), hertz(tab)) == ("P1 at Stop", "49 Hz")
+}
+
+test "a step outlasts other edits, but doesn't pass to what takes its cell's place" {
+  tab = stepped_to_40()
+  tab.click(cell_at(1, 1))
+  tab.type("Pump name", "Noord")
+  tab.type("Power of reading 1", "18")
+  give_drive(tab, "P2")
+  expect (title(tab), hertz(tab)) == ("Noord at Stop", "40 Hz")
+  if each(false, true) {
+    tab.click("Edit Noord")
+    tab.click("Remove Noord")
+    expect (title(tab), hertz(tab)) == ("P2 at Stop", "50 Hz")
+  } else {
+    tab.click("Levels")
+    tab.click("Remove level 1")
+    expect (title(tab), hertz(tab)) == ("Noord at Start", "48 Hz")
+  }
 }

@@ -3,6 +3,7 @@ import ../figures
 import ../rules/duty { Cell, Speed }
 import ../rules/duty_table { Row }
 import ../rules/station { Station }
+import ../rules/units { Hertz }
 import ../wording
 import ./scenery { Scenery }
 
@@ -16,8 +17,8 @@ const main_y = 104.0
 // More pipes than this leave no room for their labels.
 const max_labeled_pipes = 5
 
-pub view Sketch(station: Station, row: Row, level: Size) {
-  cell = row.cells[level]
+pub view Sketch(station: Station, row: Row, level: Size, hertz: Hertz) {
+  cell = row.cell_at(level, hertz) else return
 
   <svg
     class="sketch"
