@@ -1,6 +1,10 @@
 // The example's figures were worked out apart from this program, in floating point, with the
 // quadratic formula on each stretch of each curve.
+import json
 import test_tabs { BrowserTab, css, open_blank_tab, open_tab }
+import ./reading_back { give_drive }
+import ./sheet/example { example }
+import ./sheet/sheet { TypedLevel, TypedPump }
 
 with test_tabs
 
@@ -57,6 +61,25 @@ test "random use never breaks the page" {
   tab = open_tab("/")
   tab.click(each("Copy P1", "Remove P1", "Pipes", "Levels"))
   tab.run_random_steps(40)
+}
+
+test "random use never breaks a page that has drives" {
+  set_time_limit(5m)
+  tab = open_tab("/")
+  give_drive(tab, "P1")
+  tab.click(each("Copy P1", "Edit P1", "Levels"))
+  tab.run_random_steps(40)
+}
+
+test "with six drives and twelve levels, each level has its pick" {
+  set_time_limit(3m)
+  var sheet = example()
+  sheet.pumps = List.filled(6, TypedPump { ..sheet.pumps[0], name: "", lowest_frequency: "30" })
+  for tenths in 2..10 { sheet.levels.push(TypedLevel { height: "-0.{tenths}" }) }
+  tab = open_tab("/")
+  tab.store(:unsent, "worksheet", json.encode(sheet))
+  expect tab.count(css(".duty")) == 63 * 12 and tab.count(css(".pick")) == 12
+  expect tab.texts(css(".headline")) == ["Run P1 at 49 Hz", "Still covered"]
 }
 
 test "the largest worksheet fills all its cells as it's typed in" {

@@ -102,7 +102,13 @@ test "the most extreme numbers that can be typed still make a table" {
     TypedReading { flow: "0", head: "500", power: "10000" },
     TypedReading { flow: each("0.01", "50000"), head: "0", power: "0.01" },
   ]
-  sheet.pumps = List.filled(2, TypedPump { name: "", readings, branch: [pipe] })
+  sheet.pumps = List.filled(2, TypedPump {
+    name: "",
+    readings,
+    branch: [pipe],
+    lowest_frequency: each("", "30"),
+  })
+
   sheet.main = [pipe]
   sheet.levels = [TypedLevel { height: "-500" }, TypedLevel { height: "500" }]
   sheet.discharge = each("-500", "500")

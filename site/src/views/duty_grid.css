@@ -34,16 +34,18 @@
 .best { background: var(--good-tint); }
 .duty:has(.slow) { background: var(--silt-tint); }
 
+/* A warning's tint is about the 50 Hz figures, so this has a ground of its own. */
 .added {
   display: grid;
   margin: 0.15rem -0.2rem 0;
   padding: 0.15rem 0.2rem;
   color: var(--foreground);
+  background: var(--background);
   border-top: 1px solid var(--border);
   white-space: normal;
 }
 
-.added.best { border-color: transparent; border-radius: 4px; }
+.added.best { background: var(--good-tint); border-color: transparent; border-radius: 4px; }
 .setting span { display: inline-block; }
 
 .blank {
