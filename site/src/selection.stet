@@ -96,7 +96,9 @@ task keep_step {
 
 pub live hertz: Hertz = @step?.hertz else added_hertz() else full_speed
 
-pub fn step_to(wanted: Hertz) { @last_step = shown_cell().map(cell => Step { cell, hertz: wanted }) }
+pub fn step_to(wanted: Hertz) {
+  @last_step = shown_cell().map(cell => Step { cell, hertz: wanted })
+}
 
 fn lasting_step() -> Step? {
   last = try @last_step

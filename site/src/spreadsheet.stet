@@ -68,4 +68,6 @@ fn added_figures(added: Choice?) -> List<Text> {
   ["{choice.hertz}", figures.flow(duty.flow), figures.energy(duty.energy), source_of(duty)]
 }
 
-fn source_of(duty: Duty) -> Text { if duty.is_estimate() { "estimated" } else { "measured" } }
+fn source_of(duty: Duty) -> Text {
+  if duty.is_estimate() { "estimated" } else { "measured" }
+}

@@ -71,9 +71,10 @@ pub spec fn Station.is_setting(self, combination: Combination, hertz: Hertz) -> 
   hertz == 50
     or (any at in combination.positions() {
       at < @slots.size and @slots[at].lowest_hertz is not none
-    } and every at in combination.positions() {
-      if at < @slots.size and @slots[at].lowest_hertz is some(lowest) { lowest <= hertz }
-    })
+    }
+      and every at in combination.positions() {
+        if at < @slots.size and @slots[at].lowest_hertz is some(lowest) { lowest <= hertz }
+      })
 }
 
 // The station with its drives at this frequency. A pump that can't go so slowly has no curve there.

@@ -13,7 +13,10 @@ pub view PumpTags(station: Station, pumps: Combination, hertz: Hertz? = none) {
     for i, position in pumps.positions() key position {
       if i > 0 { <span class="sr-only">" + "</span> }
       slot = station.slots[position]
-      <PumpTag position={position} name={hertz.map(it => wording.pump_at(slot, it)) else slot.name}/>
+      <PumpTag
+        position={position}
+        name={hertz.map(it => wording.pump_at(slot, it)) else slot.name}
+      />
     }
   </span>
 }
