@@ -79,14 +79,36 @@ fn meeting_head(pumps: [Pump], system: System) -> Int {
   var low: Int = system.lift
   var high = system.head_needed(total_flow(pumps, low)) + 1
   proof need_falls(pumps, system, low, high)
+  var spare = F64(high - low), lack = F64(-surplus(pumps, system, high)), did_hold: Bool? = none
   while high - low > 1 {
     invariant can_hold(pumps, system, low) and not can_hold(pumps, system, high)
 
-    middle = low + (high - low) / 2
-    if can_hold(pumps, system, middle) { low = middle } else { high = middle }
+    // It tries where a line between the two ends' surpluses is zero. An end that stays put counts
+    // for half as much each time, so neither can hold the search up.
+    part = F64(high - low) * spare / (spare + lack)
+    middle = low + part.to_int_clamped(1, high - low - 1)
+    found = surplus(pumps, system, middle)
+    if found >= 0 {
+      if did_hold == true { lack /= 2.0 }
+      low = middle
+      spare = F64(found + 1)
+    } else {
+      if did_hold == false { spare /= 2.0 }
+      high = middle
+      lack = F64(-found)
+    }
+
+    did_hold = found >= 0
   }
 
   low
+}
+
+// How much more than this head the pipes would need, for what the pumps give against it.
+fn surplus(pumps: [Pump], system: System, head: Int) -> Int {
+  require pumps.size <= max_pumps
+
+  system.head_needed(total_flow(pumps, head)) - head
 }
 
 fn overruns_at(pumps: [Pump], head: Int) -> List<Overrun> {
