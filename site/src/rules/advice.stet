@@ -2,7 +2,7 @@
 // table, and `inflow` is in liters an hour.
 import ./balance { balance }
 import ./combination { Combination, Position }
-import ./duty { Duty }
+import ./duty { Duty, cell_for }
 import ./duty_table { Row, duty_table }
 import ./station { Level, Station }
 import ./units { Hertz, full_speed }
@@ -77,10 +77,16 @@ pub fn pick_for(rows: [Row], level: Size, inflow: Int?) -> Combination? {
 
 // What a cell adds to its 50 Hz figures: its cheapest qualifying setting, if that's a slower one.
 pub fn added_setting(row: Row, level: Size, inflow: Int?) -> Choice? {
-  claim if inflow is some(flow) and advise([row], level, flow) is :met(best) and best.hertz < 50 {
-    identical(result, some(best))
-  } else {
-    result is none
+  claim if result is some(added) {
+    inflow is some(flow)
+      and added.hertz < 50
+      and is_in_table(added, [row], level)
+      and qualifies(added, flow)
+      and has_no_better(row, level, flow, added)
+  }
+
+  claim if result is none and inflow is some(flow) {
+    has_no_better(row, level, flow, offer(row, level, 50, flow))
   }
 
   if row.slowed.is_empty() { return none }
@@ -202,7 +208,7 @@ fn choice_at(row: Row, level: Size, hertz: Hertz) -> Choice? {
   Choice { pumps: row.pumps, hertz, duty }
 }
 
-spec fn is_in_table(choice: Choice, rows: [Row], level: Size) -> Bool {
+pub spec fn is_in_table(choice: Choice, rows: [Row], level: Size) -> Bool {
   any row in rows {
     row.pumps == choice.pumps
       and row.cell_at(level, choice.hertz) is some(:running(duty))
@@ -211,12 +217,12 @@ spec fn is_in_table(choice: Choice, rows: [Row], level: Size) -> Bool {
 }
 
 // It meets the inflow, and only at 50 Hz may it settle.
-spec fn qualifies(choice: Choice, inflow: Int) -> Bool {
+pub spec fn qualifies(choice: Choice, inflow: Int) -> Bool {
   choice.duty.flow >= inflow and (choice.hertz == 50 or not choice.duty.settles())
 }
 
 // The row's setting at this frequency, if it has figures and qualifies.
-spec fn offer(row: Row, level: Size, hertz: Hertz, inflow: Int) -> Choice? {
+pub spec fn offer(row: Row, level: Size, hertz: Hertz, inflow: Int) -> Choice? {
   some(:running(duty)) = row.cell_at(level, hertz) else return none
   choice = Choice { pumps: row.pumps, hertz, duty }
   if qualifies(choice, inflow) { choice } else { none }
@@ -262,6 +268,32 @@ pub proof fn advice_never_floods(station: Station, level: Size, inflow: Int) {
   require level < station.levels.size
   claim if advise(duty_table(station), level, inflow) is :met(choice) {
     keeps_up(station, choice, station.levels[level], inflow)
+  }
+
+  if advise(duty_table(station), level, inflow) is :met(choice) {
+    choice_is_real(station, level, choice)
+  }
+}
+
+// What's in the table is a setting of available pumps, with that setting's own figures.
+pub proof fn choice_is_real(station: Station, level: Size, choice: Choice) {
+  require level < station.levels.size and is_in_table(choice, duty_table(station), level)
+  claim choice.pumps.is_part_of(station.available())
+    and station.is_setting(choice.pumps, choice.hertz)
+  claim cell_for(station.at(choice.hertz), choice.pumps, station.levels[level]) is :running(duty)
+    and identical(duty, choice.duty)
+  claim keeps_up(station, choice, station.levels[level], choice.duty.flow)
+
+  slow = station.at(choice.hertz)
+  prove identical(slow.system_at(station.levels[level]), station.system_at(station.levels[level]))
+  flow_is_balanced(slow, choice.pumps, station.levels[level])
+}
+
+proof fn flow_is_balanced(station: Station, running: Combination, level: Level) {
+  claim if cell_for(station, running, level) is :running(duty) {
+    station.pumps_in(running) is some(pumps)
+      and balance(pumps, station.system_at(level)) is :found(point)
+      and point.flow == duty.flow
   }
 }
 

@@ -82,6 +82,7 @@ fn meeting_head(pumps: [Pump], system: System) -> Int {
   var spare = F64(high - low), lack = F64(-surplus(pumps, system, high)), did_hold: Bool? = none
   while high - low > 1 {
     invariant can_hold(pumps, system, low) and not can_hold(pumps, system, high)
+    invariant system.lift <= low and high <= 2_000_000_000_000
 
     // It tries where a line between the two ends' surpluses is zero. An end that stays put counts
     // for half as much each time, so neither can hold the search up.

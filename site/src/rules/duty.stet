@@ -24,10 +24,16 @@ pub fn Duty.is_estimate(self) -> Bool { @shares.any(share => share.power.is_esti
 
 // The main's pipes in order, and then each pump's own.
 pub fn Duty.speeds(self, station: Station) -> List<Speed> {
+  // Every pipe that carries a flow has its speed listed, and one is marked just if one is slow.
+  claim result == all_speeds(station, @shares, @flow)
+  claim result.any(speed => speed.is_too_slow) == has_slow_pipe(station, @shares, @flow)
+  claim every speed in result { speed.is_too_slow == (speed.cm_a_second < station.min_speed) }
+
   var speeds = station.main.pipes.map(pipe => speed_in(pipe, @flow, station.min_speed))
   for share in @shares {
-    pump = station.slots[share.pump].pump else panic("a pump that runs has its data")
-    speeds.append(pump.branch.pipes.map(pipe => speed_in(pipe, share.flow, station.min_speed)))
+    speeds.append(
+      branch_of(station, share).pipes.map(pipe => speed_in(pipe, share.flow, station.min_speed))
+    )
   }
 
   speeds
@@ -41,6 +47,8 @@ pub fn Duty.kwh_a_day(self, inflow: Int) -> F64 {
 }
 
 pub fn cell_for(station: Station, combination: Combination, level: Level) -> Cell {
+  claim never panics
+
   // A flow is only ever shown if it's the balance of all these pumps together.
   claim if result is :running(duty) {
     station.pumps_in(combination) is some(pumps)
@@ -57,16 +65,9 @@ pub fn cell_for(station: Station, combination: Combination, level: Level) -> Cel
       and duty.shares.sum(share => Int(share.flow)) == duty.flow
   }
 
-  // Every pipe that carries a flow has its speed listed, and there's a warning just if one is slow.
-  claim if result is :running(duty) and station.pumps_in(combination) is some(pumps) {
-    duty.shares.size == pumps.size
-      and duty.speeds(station) == all_speeds(station, pumps, duty.shares, duty.flow)
-      and duty.settles() == has_slow_pipe(station, pumps, duty.shares, duty.flow)
-  }
-
-  // The table only looks at the slowest pipe, and that's enough.
+  // The table only looks at the slowest pipe, and so it warns just if any pipe is slow.
   claim if result is :running(duty) {
-    duty.settles() == duty.speeds(station).any(speed => speed.is_too_slow)
+    duty.settles() == has_slow_pipe(station, duty.shares, duty.flow)
   }
 
   // A remark takes the place of the figures only if it's true, and it names the right pumps.
@@ -105,7 +106,7 @@ pub fn cell_for(station: Station, combination: Combination, level: Level) -> Cel
     flow: point.flow,
     head: point.head,
     energy: energy_of(shares, point),
-    slowest: slowest_of(station, pumps, shares, point.flow),
+    slowest: slowest_of(station, shares, point.flow),
     shares,
   })
 }
@@ -146,31 +147,46 @@ fn energy_of(shares: [Share], point: Point) -> Int {
 }
 
 // The main carries the whole flow, and each branch only its own pump's.
-spec fn all_speeds(station: Station, pumps: [Pump], shares: [Share], flow: Int) -> [Speed] {
-  require shares.size == pumps.size
-
-  station.main.pipes.map(pipe => speed_in(pipe, flow, station.min_speed))
-    + range_list(0, pumps.size).flat_map(
-      i => pumps[i].branch.pipes.map(pipe => speed_in(pipe, shares[i].flow, station.min_speed))
-    )
+spec fn all_speeds(station: Station, shares: [Share], flow: Int) -> [Speed] {
+  station.main.pipes.map(pipe => speed_in(pipe, flow, station.min_speed)) + shares.flat_map(
+    share => own_pipes(station, share).map(pipe => speed_in(pipe, share.flow, station.min_speed))
+  )
 }
 
-spec fn has_slow_pipe(station: Station, pumps: [Pump], shares: [Share], flow: Int) -> Bool {
-  require shares.size == pumps.size
-
-  any pipe in station.main.pipes { pipe.cm_a_second(flow) < station.min_speed }
-    or any i, pump in pumps {
-      any pipe in pump.branch.pipes { pipe.cm_a_second(shares[i].flow) < station.min_speed }
-    }
+pub spec fn has_slow_pipe(station: Station, shares: [Share], flow: Int) -> Bool {
+  is_slow_in(station.main.pipes, flow, station.min_speed) or any share in shares {
+    is_slow_in(own_pipes(station, share), share.flow, station.min_speed)
+  }
 }
 
-fn slowest_of(station: Station, pumps: [Pump], shares: [Share], flow: Int) -> Speed? {
-  proved require shares.size == pumps.size
-  claim (result is some(speed) and speed.is_too_slow) == has_slow_pipe(station, pumps, shares, flow)
+spec fn is_slow_in(pipes: [Pipe], flow: Int, min_speed: Int) -> Bool {
+  any pipe in pipes { pipe.cm_a_second(flow) < min_speed }
+}
+
+spec fn own_pipes(station: Station, share: Share) -> [Pipe] {
+  if share.pump < station.slots.size and station.slots[share.pump].pump is some(pump) {
+    pump.branch.pipes
+  } else {
+    []
+  }
+}
+
+fn branch_of(station: Station, share: Share) -> read Pipeline {
+  claim identical(result.pipes[..], own_pipes(station, share))
+
+  some(pump) = station.slots[share.pump].pump else panic("a pump that runs has its data")
+  pump.branch
+}
+
+fn slowest_of(station: Station, shares: [Share], flow: Int) -> Speed? {
+  claim (result is some(speed) and speed.is_too_slow) == has_slow_pipe(station, shares, flow)
 
   var slowest = slowest_in(station.main, flow, station.min_speed)
-  for i, pump in pumps {
-    own = slowest_in(pump.branch, shares[i].flow, station.min_speed) else continue
+  for i, share in shares {
+    invariant if slowest is some(it) { it.is_too_slow == (it.cm_a_second < station.min_speed) }
+    invariant (slowest is some(it) and it.is_too_slow) == has_slow_pipe(station, shares[..i], flow)
+
+    own = slowest_in(branch_of(station, share), share.flow, station.min_speed) else continue
     if slowest is some(other) and other.cm_a_second <= own.cm_a_second { continue }
     slowest = own
   }
@@ -179,6 +195,9 @@ fn slowest_of(station: Station, pumps: [Pump], shares: [Share], flow: Int) -> Sp
 }
 
 fn slowest_in(line: Pipeline, flow: Int, min_speed: Int) -> Speed? {
+  claim (result is some(speed) and speed.is_too_slow) == is_slow_in(line.pipes, flow, min_speed)
+  claim if result is some(speed) { speed.is_too_slow == (speed.cm_a_second < min_speed) }
+
   speed_in(try line.pipes.min_by(pipe => pipe.cm_a_second(flow)), flow, min_speed)
 }
 

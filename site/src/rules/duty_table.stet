@@ -12,6 +12,8 @@ pub data Row { pumps: Combination, cells: List<Cell>, slowed: List<List<Cell>> =
 pub fn Row.lowest_hertz(self) -> Hertz { full_speed - @slowed.size }
 
 pub fn Row.cell_at(self, level: Size, hertz: Hertz) -> read Cell? {
+  claim if hertz < @lowest_hertz() { result is none }
+
   if hertz == full_speed { return @cells.get(level) }
   (try @slowed.get(full_speed - 1 - hertz)).get(level)
 }

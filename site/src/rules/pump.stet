@@ -53,6 +53,8 @@ pub fn Pump.end_passed(self, head: Int) -> CurveEnd? {
 // The pump's flow against this head. Past an end of its readings, it's the flow at that end, which
 // is only good for steering a search.
 pub fn Pump.nearest_flow(self, head: Int) -> Flow {
+  claim never panics
+  claim terminates
   claim @curve.covers(result)
   claim result == @curve.first().flow or @outlet_head(result) >= head
   claim result == @curve.last().flow or @outlet_head(result + 1) < head
@@ -62,6 +64,7 @@ pub fn Pump.nearest_flow(self, head: Int) -> Flow {
   var probe = max(@likely_flow(head), low + 1), stride = 1
   while high - low > 1 {
     invariant @curve.first().flow <= low < high <= @curve.last().flow + 1
+    invariant 1 <= stride <= 50_000_001 and -50_000_001 <= probe <= 100_000_002
 
     // The pump can hold the head at `low`, unless that's its first reading.
     invariant low == @curve.first().flow or @outlet_head(low) >= head
@@ -79,7 +82,7 @@ pub fn Pump.nearest_flow(self, head: Int) -> Flow {
       probe -= stride
     }
 
-    stride *= 2
+    stride = min(2 * stride, high - low)
   }
 
   low
@@ -89,13 +92,14 @@ pub fn Pump.nearest_flow(self, head: Int) -> Flow {
 fn Pump.likely_flow(self, head: Int) -> Flow {
   readings = @curve.readings
   bend = @branch.loss_per_flow_squared()
-  next = readings.partition_point(it => F64(it.head - head) >= bend * F64(it.flow) * F64(it.flow))
+  next =
+    readings.partition_point(it => F64(it.head) - F64(head) >= bend * F64(it.flow) * F64(it.flow))
   if next == 0 { return @curve.first().flow }
   if next == readings.size { return @curve.last().flow }
 
   (left, right) = (readings[next - 1], readings[next])
   slope = F64(left.head - right.head) / F64(right.flow - left.flow)
-  spare = F64(left.head - head) + slope * F64(left.flow)
+  spare = F64(left.head) - F64(head) + slope * F64(left.flow)
   flow = 2.0 * spare / (slope + (slope * slope + 4.0 * bend * spare).sqrt())
   flow.to_int_clamped(left.flow, right.flow)
 }

@@ -1,5 +1,5 @@
 // The test of losing one pump. `level` is a column of the table, and `inflow` is in liters an hour.
-import ./advice { Verdict, advise_without, falls_short, has_offer, keeps_up }
+import ./advice { Verdict, advise_without, choice_is_real, falls_short, has_offer, keeps_up }
 import ./combination { Position }
 import ./duty_table { Row, duty_table }
 import ./station { Station }
@@ -86,5 +86,9 @@ pub proof fn fallback_keeps_up(station: Station, level: Size, inflow: Int, lost:
   require level < station.levels.size
   claim if advise_without(lost, duty_table(station), level, inflow) is :met(fallback) {
     keeps_up(station, fallback, station.levels[level], inflow)
+  }
+
+  if advise_without(lost, duty_table(station), level, inflow) is :met(fallback) {
+    choice_is_real(station, level, fallback)
   }
 }
