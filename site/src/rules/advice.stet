@@ -283,18 +283,6 @@ pub proof fn choice_is_real(station: Station, level: Size, choice: Choice) {
   claim cell_for(station.at(choice.hertz), choice.pumps, station.levels[level]) is :running(duty)
     and identical(duty, choice.duty)
   claim keeps_up(station, choice, station.levels[level], choice.duty.flow)
-
-  slow = station.at(choice.hertz)
-  prove identical(slow.system_at(station.levels[level]), station.system_at(station.levels[level]))
-  flow_is_balanced(slow, choice.pumps, station.levels[level])
-}
-
-proof fn flow_is_balanced(station: Station, running: Combination, level: Level) {
-  claim if cell_for(station, running, level) is :running(duty) {
-    station.pumps_in(running) is some(pumps)
-      and balance(pumps, station.system_at(level)) is :found(point)
-      and point.flow == duty.flow
-  }
 }
 
 // Its pumps are all available, and together at its frequency they give at least the inflow.

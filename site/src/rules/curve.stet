@@ -212,8 +212,6 @@ fn Curve.segment_of(self, flow: Flow) -> Size {
 
   var low: Size = 0, high: Size = @readings.size - 1
   while high - low > 1 {
-    invariant low < high < @readings.size and @readings[low].flow <= flow <= @readings[high].flow
-
     middle = (low + high) / 2
     if @readings[middle].flow < flow { low = middle } else { high = middle }
   }

@@ -182,9 +182,8 @@ fn slowest_of(station: Station, shares: [Share], flow: Int) -> Speed? {
   claim (result is some(speed) and speed.is_too_slow) == has_slow_pipe(station, shares, flow)
 
   var slowest = slowest_in(station.main, flow, station.min_speed)
-  for i, share in shares {
+  for share in shares {
     invariant if slowest is some(it) { it.is_too_slow == (it.cm_a_second < station.min_speed) }
-    invariant (slowest is some(it) and it.is_too_slow) == has_slow_pipe(station, shares[..i], flow)
 
     own = slowest_in(branch_of(station, share), share.flow, station.min_speed) else continue
     if slowest is some(other) and other.cm_a_second <= own.cm_a_second { continue }

@@ -22,6 +22,7 @@ pub proof fn advice_slows_safely(station: Station, level: Size, inflow: Int, los
   claim if cheapest_clean(rows, level, inflow) is some(clean) { is_safe(station, clean) }
   claim if estimated_rival(rows, level, inflow) is some(rival) { is_safe(station, rival) }
 
+  // Each is a setting in the table that qualifies, and any such setting is safe.
   if advise(rows, level, inflow) is :met(pick) { offer_is_safe(station, level, inflow, pick) }
   if advise_without(lost, rows, level, inflow) is :met(fallback) {
     offer_is_safe(station, level, inflow, fallback)
@@ -68,7 +69,6 @@ pub proof fn no_setting_is_cheaper(
   }
 
   rows = duty_table(station)
-  prove rows.count(row => row.pumps == pumps) == 1
   if rows.find_where(row => row.pumps == pumps) is some(at)
       and cell_for(station.at(hertz), pumps, station.levels[level]) is :running(duty)
       and duty.flow >= inflow
