@@ -4,6 +4,7 @@ h3 .note { font-weight: 400; }
 ul { display: grid; gap: 0.25rem; margin: 0; padding: 0; list-style: none; }
 
 .stepper { display: flex; align-items: center; gap: 0.5rem; max-width: 36rem; white-space: nowrap; }
+.stepped { font-weight: 650; }
 .stepper input { flex: 1; min-width: 0; }
 
 .speeds { grid-template-columns: fit-content(45%) 1fr auto; column-gap: 0.6rem; }

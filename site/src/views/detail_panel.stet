@@ -24,6 +24,13 @@ pub view DetailPanel(
     <h2><PumpTags station={station} pumps={row.pumps}/>" at {station.levels[level].name}"</h2>
     if station.has_drive(row.pumps) {
       <Stepper hertz={hertz} lowest={row.lowest_hertz()} on.change={selection.step_to(value)}/>
+      <p class="stepped">
+        if cell is :running(duty) {
+          "{figures.flow(duty.flow)} m³/h, {wording.energy(duty)} kWh/m³"
+        } else {
+          {wording.remark(station, row.pumps, cell)}
+        }
+      </p>
     }
     <Chart station={station} row={row} level={level} hertz={hertz} inflow={inflow}/>
     for sentence in wording.warnings(station, cell, hertz: hertz) {

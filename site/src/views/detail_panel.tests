@@ -113,6 +113,17 @@ test "the detail steps through the frequencies, and the advice and the table sta
   expect tab.texts(css(".advice, .duties")) == before
 }
 
+test "stepping shows why a slower setting wasn't picked" {
+  tab = open_tab("/")
+  give_drive(tab, "P1")
+  tab.type("Expected inflow", "280")
+  tab.type("Frequency", "40")
+  expect tab.texts(css(".stepped")) == ["281.0 m³/h, 0.0445 kWh/m³"]
+  expect cautions(tab) == ["Sewage may settle in Polder main, where it moves at 0.62 m/s."]
+  tab.type("Frequency", "32")
+  expect tab.texts(css(".stepped"))[0].ends_with(", 0.0452 kWh/m³")
+}
+
 test "stepping needs no inflow, and goes from the lowest frequency to 50 Hz" {
   tab = open_tab("/")
   give_drive(tab, "P1", lowest: "48")
@@ -145,6 +156,7 @@ test "a setting without figures gives its own remark, from the moved readings" {
   tab.type("Frequency", "48")
   expect outcome(tab) == "429.8 m³/h"
   tab.click("1 Hz faster")
+  expect tab.texts(css(".stepped")) == ["Beyond readings"]
   expect outcome(tab) == "Beyond readings" and tab.count(css(".meeting, .shares")) == 0
   expect cautions(tab)[0].starts_with("P2 at 49 Hz would run past its last reading, at 441.0 m³/h.")
   tab.click(cell_at(4, 1))
