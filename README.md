@@ -35,7 +35,7 @@ The worksheet is saved in the browser as you type. It can be undone, saved to a 
 - **The advice names a pump that has a drive with its frequency,** even at 50 Hz. A slowed pick is compared with the cheapest 50 Hz cell that's enough, if there is one, even if that settles. The saving is marked ≈ if either is.
 - **"Left out for lack of data" counts the 50 Hz cells.** It adds "at 50 Hz" when one of those qualifies at a lower frequency.
 - **A cell keeps its 50 Hz figures or remark, and adds its cheapest qualifying setting if that's slower.** "Most economical" stands under the figures that earned it. When an available pump has a drive, the CSV has four last columns for the added setting. Without an inflow, nothing is added.
-- **The detail starts at the added setting, or else 50 Hz.** It starts over when it shows another cell, when the inflow changes, or when the drives no longer allow its frequency. Through other edits it stays where it was stepped to. Stepping changes neither the advice nor the table.
+- **The detail starts at the added setting, or else 50 Hz.** It starts over when it shows another cell, when the inflow changes, or when the drives no longer allow its frequency. Through other edits it stays where it was stepped to. It gives that setting's flow and energy, or its remark, and a warning quotes the moved readings. Stepping changes neither the advice nor the table.
 
 ## What the brief left open
 
@@ -57,33 +57,39 @@ The worksheet is saved in the browser as you type. It can be undone, saved to a 
 
 ## The rules, and how they're checked
 
-The proofs count in whole liters an hour and micrometers of head. They say what an answer is if one is returned, and not that the code never panics.
+The proofs count in whole liters an hour and micrometers of head. They say what an answer is if one is returned, and not that the code never panics. What they say of a cell holds at each of its frequencies, with the moved readings in place of the typed ones.
 
 | Rule | What's proved |
 |-|-|
-| The station is the one that was typed | A pump's curve has all of its own typed readings and no others, and a mistyped power costs only that power. Every pipe that isn't blank is counted, and every valid level has a column, from the lowest up. Flows, heads, powers, levels and the inflow lose nothing to rounding. The table is held back only if something that it needs is missing or wrong, and a pump only if its readings, own pipes or efficiency are. The efficiency is required even where every power was measured. |
+| The station is the one that was typed | A pump's curve has all of its own typed readings and no others, and a mistyped power costs only that power. Every pipe that isn't blank is counted, and every valid level has a column, from the lowest up. A pump has a drive just when its lowest frequency is valid, and that's the one that was typed. Flows, heads, powers, levels and the inflow lose nothing to rounding as they're read. The table is held back only if something that it needs is missing or wrong, and a pump only if its readings, own pipes or efficiency are. The efficiency is required even where every power was measured. |
 | Curves are never extended | In every cell with figures, each pump works within its own typed flows, and never has more head than it was typed to have at that flow or a lower one. A curve is only ever asked for its head or power from its first reading to its last. It passes through each reading, and is straight between them. A power that's given as measured is never less than what the sewage receives, and it's an estimate just where the readings give no such power. |
+| Slowing moves the readings | Only a pump with a drive changes, and only its readings do. Each moves by f/50, its square and its cube, to within a liter an hour, a micrometer and a watt. A slowed pump works between its moved flows, and never has more head than a moved reading at that flow or a lower one. A typed curve can be slowed to any frequency. |
 | Pumps share one outlet pressure | A cell's flow is the sum of what its pumps give against one head, which is where their joint curve crosses the main's. Each pump's part is its flow there, with the head and power of its own curve. Where both cells have figures, no pump gives more in company than it does alone. |
-| Every combination appears exactly once | The table has one row for each nonempty set of available pumps, and no other rows. Each cell is worked out for its own pumps and level. |
+| Every combination appears exactly once | The table has one row for each nonempty set of available pumps, and no other rows. Each cell is worked out for its own pumps and level, at 50 Hz and at each lower frequency that its drives allow, and at no other. Without a drive, that's 50 Hz alone. |
 | A cell has figures or a true remark | It has figures just when its pumps have their data, the curves cross within their readings, and every pump moves some sewage. Otherwise it says which of those fails, and just which pumps are shut out. That a pump which is named as beyond its readings really would be is only tested. |
 | Slow sewage gets a warning | A cell with figures has a speed for each pipe of the main at the whole flow, and for each running pump's own pipes at that pump's flow. It warns just when one is below the limit. A cell without figures has no speeds and no such warning. |
-| A recommendation meets the inflow | It has only available pumps, and together they give at least the inflow at that level. If any cell with figures is enough, one is recommended. None that's enough uses less energy per cubic meter, or the same with fewer pumps. The alternative that doesn't settle is the cheapest such cell that's enough. |
-| An estimate that lost is named | A rival is named just when the pick's energy is wholly measured and a cell with estimated energy is enough too. No such cell is cheaper than the one that's named, or as cheap with fewer pumps. That one estimated pump makes its whole cell an estimate is only tested. |
-| Without a pick, it says what's known | It's "Nothing is enough" just when every cell falls short or has a pump shut out, and otherwise "Nothing is known to be enough". Either way, it names the cell with the greatest flow. |
-| Losing a pump | Each available pump is lost in turn, and the same choice is made among the rows without it. It's "Still covered" just when each loss leaves other available pumps that meet the inflow. It's "Not covered" just when, after some loss, every remaining cell falls short or has a pump shut out. Otherwise it's "Not known to be covered". |
+| A recommendation meets the inflow | It has only available pumps, and together they give at least the inflow at that level and frequency. If any setting qualifies, one is recommended. None that qualifies uses less energy per cubic meter, or the same with fewer pumps, or with as many at a higher frequency. The alternative that doesn't settle is the cheapest such setting that qualifies. |
+| Slowing is safe | The pick, the alternative, the rival and the fallbacks run no pump below its lowest frequency. Below 50 Hz, none of them has a pipe that's slower than the limit. |
+| A saving is against the best 50 Hz cell | There's a cell to compare with just when the pick is slowed and a 50 Hz cell is enough. It's the cheapest of those, and no cheaper than the pick. The kWh a day and their ≈ are only tested. |
+| A cell adds its cheapest setting | What it adds is below 50 Hz and qualifies, and none of its other qualifying settings is better. If it adds nothing for an inflow, none qualifies or 50 Hz is the best. Where the "Most economical" mark stands is only tested. |
+| An estimate that lost is named | A rival is named just when the pick's energy is wholly measured and a setting with estimated energy qualifies too. No such setting is cheaper than the one that's named, or wins a tie with it. That one estimated pump makes its whole cell an estimate is only tested. |
+| Without a pick, it says what's known | It's "Nothing is enough" just when every 50 Hz cell falls short or has a pump shut out, and otherwise "Nothing is known to be enough". Either way, it names the 50 Hz cell with the greatest flow. |
+| Losing a pump | Each available pump is lost in turn, and the same choice is made among the rows without it. It's "Still covered" just when each loss leaves a qualifying setting of other available pumps. It's "Not covered" just when, after some loss, no setting qualifies and every remaining 50 Hz cell falls short or has a pump shut out. Otherwise it's "Not known to be covered". |
 | Unfinished levels are found | Just the unfinished levels are listed. When none is, every level that isn't blank has its column. That the page holds the advice back for that list is only tested. |
 | A likely slip in a power is found | A pump's powers are suspect just when one is more than five times another, among those that are valid and not known to be impossibly low. The two that are given are the lowest and the highest of those. Which pumps are warned of beside the results is only tested. |
 
 **The proofs start at the numbers in the fields.** Reading a number from text, telling that a row is blank, and the names of pumps, pipes and levels are only tested.
 
-**They take the formulas as given.** Pipe loss and its place in the heads, speed, estimated power and energy are only tested. So is the reason for writing off a cell that has a pump shut out, which is that fewer pumps give as much. For these, model.tests compares every cell of generated worksheets with a separate calculation in floating point. The figures for a day and the sum of solo flows are tested on examples.
+**They take the formulas as given.** Pipe loss and its place in the heads, speed, estimated power and energy are only tested. So is the reason for writing off a cell that has a pump shut out, which is that fewer pumps give as much. For these, model.tests compares every cell of generated worksheets, at each of its frequencies, with a separate calculation in floating point. The figures for a day and the sum of solo flows are tested on examples.
 
-**They stop before the screen.** Passing the chosen level and inflow to the rules, showing their answers, the wording and rounding, the notices of what's left out, and everything that's drawn, saved or exported are only tested. The page tests read back the table, the advice, the chart and the sketch, and compare them with figures that were worked out apart from this program. Tests measure the print layout at A4's width. Its page breaks, and dark mode, have only been looked at.
+**They stop before the screen.** Passing the chosen level and inflow to the rules, showing their answers, stepping through the frequencies, the wording and rounding, the notices of what's left out, and everything that's drawn, saved or exported are only tested. The page tests read back the table, the advice, the chart and the sketch, and compare them with figures that were worked out apart from this program. Tests measure the print layout at A4's width. Its page breaks, and dark mode, have only been looked at.
 
 The limits of 6 pumps and 12 levels, and any range or index that the compiler can't prove safe, are checked at run time.
 
+Speed is measured by hand, on an optimized build in Chromium. With six drives and twelve levels, a keystroke takes about 0.5 s, or under 0.1 s in the inflow. With 200 rows in every list, or the largest flows that can be typed, it takes about 1 s.
+
 ## The code
 
-In site/src, rules/ has the hydraulics and their claims, sheet/ has what's typed and how it's read, and views/ draws the page. sheet/meaning.stet and sheet/never_flattered.stet are only for proofs. The state is in worksheet.stet and selection.stet.
+In site/src, rules/ has the hydraulics and their claims, sheet/ has what's typed and how it's read, and views/ draws the page. rules/safe_slowing.stet, sheet/meaning.stet and sheet/never_flattered.stet are only for proofs. The state is in worksheet.stet and selection.stet.
 
-The page uses Stet's look, data table, tabs, menus, dialog, toasts, tooltips, shortcuts, undo, file button and icons. It leaves out the data table's spreadsheet grid, which keeps an edit only once it's finished and can't add rows for a paste. Plain fields in the table's cells update the results at each key, and can hold a half-typed number. It also leaves out resizable panes, since the page scrolls as one sheet and stacks on a phone. Stet has no part for charts, so the chart and the sketch are SVG.
+The page uses Stet's look, data table, tabs, menus, dialog, toasts, tooltips, shortcuts, undo, file button and icons. It leaves out the data table's spreadsheet grid, which keeps an edit only once it's finished and can't add rows for a paste. Plain fields in the table's cells update the results at each key, and can hold a half-typed number. It also leaves out resizable panes, since the page scrolls as one sheet and stacks on a phone. The frequency has the browser's own slider, since Stet's is for two thumbs. Stet has no part for charts, so the chart and the sketch are SVG.
