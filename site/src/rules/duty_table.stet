@@ -31,11 +31,15 @@ pub fn duty_table(station: Station) -> List<Row> {
   parts = station.available().parts()
   lowest = parts.map(pumps => station.lowest_hertz(pumps)).min() else full_speed
   slowed = List.filled_by(full_speed - lowest, i => station.at(full_speed - 1 - i))
-  parts.map(pumps => row_for(station, slowed, pumps))
+  rows = parts.map(pumps => row_for(station, slowed, pumps))
+
+  // There's a row for each part, in order. Without this step, the proof needs a long search.
+  prove rows.map(row => row.pumps) == parts
+  rows
 }
 
 // It has a cell at each frequency that's a setting of its pumps, and at no other.
-pub spec fn is_row_of(station: Station, row: Row) -> Bool {
+spec fn is_row_of(station: Station, row: Row) -> Bool {
   row.cells.size == station.levels.size and every i, level in station.levels {
     identical(row.cells[i], cell_for(station, row.pumps, level)) and every hertz: Hertz {
       match row.cell_at(i, hertz) {
