@@ -19,11 +19,21 @@ It opens on a made-up station. Change that, or choose **New station** from the �
 | A cell that says | Means |
 |-|-|
 | Settles | Sewage is slower than your limit (0.70 m/s at first) in the main or in a running pump's own pipes. |
-| Beyond readings | A pump would work outside the flows at which it was tested, so no figure is given. If the cell's detail names several, that's true of at least one. |
+| Beyond readings | A pump would work outside the flows at which it was tested, so its flow and energy aren't known. If the cell's detail names several, that's true of at least one. |
+| At least | The cell is beyond its readings, but they show that it gives this much or more at 50 Hz. |
 | Shut out, or Can't lift | A pump's measured head at no flow can't open its check valve. This is never recommended. |
 | Needs data | A pump's readings, own pipes or efficiency are missing or wrong. |
 
 The worksheet is saved in the browser as you type. It can be undone, saved to a file and opened again, and the results can be exported as CSV or printed. Numbers may have a decimal point or a comma, but no thousands separator.
+
+## Beyond the last readings
+
+- **"At least" takes a pump that runs past its last reading to give just that reading's flow.** Any others give what their curves say, and all share one outlet pressure. No curve is extended. It assumes only that a pump gives no less against a lower pressure. The figure is for 50 Hz, is rounded down, and has no energy, speeds or mark.
+- **A cell has no such figure if a pump may be pushed back before its first reading,** even if another runs past its last. Nothing that was measured says how little that pump gives.
+- **The figure is for the whole cell.** If one pump proves stronger than its last reading, another gives less and may be shut out, but the total holds. A pump that's shut out already adds nothing, so the earlier row without it is the one that the advice names.
+- **Where no setting qualifies, the advice takes the greatest figure,** to the liter an hour, and a tie goes to the earlier row. If that meets the inflow, it says that those pumps are enough. That isn't a pick: it has no costs or mark, and the detail doesn't follow it. Otherwise these figures play no part in the verdict, nor in "The most in the table".
+- **The loss test does the same among the rows that are left,** and counts that loss as covered.
+- **The detail and the CSV don't give the figure,** and its cell still counts as "Left out for lack of data".
 
 ## Variable-speed drives
 
@@ -32,7 +42,7 @@ The worksheet is saved in the browser as you type. It can be undone, saved to a 
 - **This ignores the extra losses in the motor and the drive,** so a real saving will be somewhat smaller.
 - **A setting is a combination at one whole frequency,** up to 50 Hz. Its pumps with drives all run at that frequency, none below its own lowest, and the others stay at 50 Hz.
 - **A setting qualifies if it has figures and meets the inflow.** Below 50 Hz it must also not settle. The pick, the alternative that doesn't settle, the estimated rival and each fallback are chosen among all that qualify. Where none does, the verdict comes from the 50 Hz cells.
-- **The advice names a pump that has a drive with its frequency,** even at 50 Hz. A slowed pick is compared with the cheapest 50 Hz cell that's enough, if there is one, even if that settles. The saving is marked ≈ if either is.
+- **The advice names a pump that has a drive with its frequency,** even at 50 Hz. A slowed pick is compared with the cheapest 50 Hz cell that's enough, if there is one, even if that settles. The saving is marked ≈ if either is, and left out if it rounds to 0 kWh a day.
 - **"Left out for lack of data" counts the 50 Hz cells.** It adds "at 50 Hz" when one of those qualifies at a lower frequency.
 - **A cell keeps its 50 Hz figures or remark, and adds its cheapest qualifying setting if that's slower.** "Most economical" stands under the figures that earned it. When an available pump has a drive, the CSV has four last columns for the added setting. Without an inflow, nothing is added.
 - **The detail starts at the added setting, or else 50 Hz.** It starts over when it shows another cell, when the inflow changes, or when the drives no longer allow its frequency. Through other edits it stays where it was stepped to. It gives that setting's flow and energy, or its remark, and a warning quotes the moved readings. Stepping changes neither the advice nor the table.
@@ -52,6 +62,7 @@ The worksheet is saved in the browser as you type. It can be undone, saved to a 
 - **Flows and speeds are rounded down,** so that one that falls short never looks enough. The pumps' parts may therefore add up to a little less than their total.
 - **Pipes run full, at a steady flow,** with Darcy-Weisbach losses and a fixed friction factor. Air pockets, high points in the main, cavitation and surge aren't modeled.
 - **No two rows share a label.** A blank or repeated name gets a number, and a + by itself in a pump's name is shown as "plus".
+- **On the chart, the operating point's flow moves aside** where the inflow's line would cross it.
 - **The printout has every column on upright A4,** the whole station name, and the whole name and height of the advice's level. Names wrap, also within a word.
 - A worksheet holds up to 6 pumps and 12 levels, and a list of readings or pipes takes up to 200 rows.
 
