@@ -20,7 +20,7 @@ test "the table has each combination's flow and energy at each level" {
     == ["Pumps", "Stop −4.20 m", "Start −3.40 m", "High −2.40 m", "Overflow −1.20 m"]
   expect List.filled_by(7, i => figures_in(tab, i + 1)) == [
     "427.4 0.0600 440.2 0.0587 455.2 0.0573 471.5 0.0557",
-    "406.7 0.0640 419.7 0.0626 435.6 0.0609 Beyond readings",
+    "406.7 0.0640 419.7 0.0626 435.6 0.0609 Beyond readings At least 450.0 m³/h",
     "278.6 0.0457 291.7 0.0442 306.7 0.0425 323.2 0.0408",
     "534.9 0.0868 550.2 0.0849 568.5 0.0828 589.9 0.0805",
     "476.8 0.0731 492.7 0.0713 512.0 0.0692 534.4 0.0670",

@@ -194,7 +194,11 @@ fn check_cell(model: Model, station: Station, rows: [Row], row: Row, level: Size
   }
 
   if pumps.any(it => head < it.lowest() or (head > it.highest() and it.readings[0].flow > 0.0)) {
-    expect cell is :off_curve(_)
+    :off_curve(_, at_least) = cell else panic("this cell should be beyond its readings")
+    expect (at_least is none) == pumps.any(it => head > it.highest() and it.readings[0].flow > 0.0)
+    if at_least is some(liters) {
+      expect (F64(liters) / 1000.0 - pumps.sum(pump => pump.against(head).flow)).abs() < flow_slack
+    }
   } else if pumps.any(it => head > it.highest()) {
     expect cell == :shut_out(positions.filter(at => head > model.pumps[at].at(hertz).highest()))
 
@@ -376,7 +380,7 @@ test "what's said of a pump beyond its readings is borne out by the rest of the 
   for row in duty_table(station) {
     positions = row.pumps.positions()
     for level, cell in row.cells {
-      if cell is not :off_curve(_) { continue }
+      if cell is not :off_curve(_, _) { continue }
       head = real.shared_head(positions.map(at => real.pumps[at]), real.levels[level])
       warnings = wording.warnings(station, cell)
       untrue = warnings.filter(
@@ -386,6 +390,21 @@ test "what's said of a pump beyond its readings is borne out by the rest of the 
       )
       expect untrue.size < warnings.size
       for warning in untrue { expect warning.contains(" may ") }
+    }
+  }
+}
+
+test "a cell gives at least its figure once the rest of the curves are known" (seed: u32) {
+  real = draw_model(seed)
+  var rng = random.new(seed)
+  tested = Model { ..real, pumps: real.pumps.map(pump => pump.partly_tested(edit rng)) }
+  :ready(station) = interpret(tested.typed()) else panic("the sheet should be complete")
+  for row in duty_table(station) {
+    pumps = row.pumps.positions().map(at => real.pumps[at])
+    for level, height in real.levels {
+      liters = row.at_least(level) else continue
+      head = real.shared_head(pumps, height)
+      expect F64(liters) / 1000.0 < pumps.sum(pump => pump.against(head).flow) + flow_slack
     }
   }
 }

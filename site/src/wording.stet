@@ -28,7 +28,7 @@ pub fn remark(station: Station, pumps: Combination, cell: Cell) -> Text {
     :running(duty) => if duty.settles() { "Settles" } else { "" }
     :shut_out(shut) if shut == pumps.positions() => "Can't lift"
     :shut_out(shut) => "{names(station, shut.map(pump => Int(pump)))} shut out"
-    :off_curve(_) => "Beyond readings"
+    :off_curve(_, _) => "Beyond readings"
     :needs_data => "Needs data"
   }
 }
@@ -48,7 +48,7 @@ pub fn warnings(station: Station, cell: Cell, hertz: Hertz = full_speed) -> List
   match cell {
     :running(duty) => duty.speeds(station).filter(speed => speed.is_too_slow).map(settling_warning)
     :shut_out(shut) => shut.map(pump => shut_warning(slots[pump]))
-    :off_curve(overruns) =>
+    :off_curve(overruns, _) =>
       overruns.map(it => overrun_warning(slots[it.pump], it, overruns.size == 1))
     :needs_data => ["A pump's readings, own pipes or efficiency are missing or wrong. See Pumps."]
   }

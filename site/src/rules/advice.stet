@@ -165,7 +165,7 @@ pub fn baseline(rows: [Row], level: Size, inflow: Int) -> Choice? {
 
 // How many combinations the readings say nothing about at full speed.
 pub fn unanswered(rows: [Row], level: Size) -> Int {
-  rows.count(row => row.cells.get(level) is some(:off_curve(_) | :needs_data))
+  rows.count(row => row.cells.get(level) is some(:off_curve(_, _) | :needs_data))
 }
 
 fn best_of(choices: [Choice]) -> Choice? {
@@ -245,7 +245,7 @@ spec fn has_no_better(row: Row, level: Size, inflow: Int, pick: Choice?) -> Bool
 pub spec fn falls_short(row: Row, level: Size, inflow: Int) -> Bool {
   not has_offer(row, level, inflow) and match row.cells.get(level) {
     some(:running(duty)) => duty.flow < inflow
-    some(:off_curve(_) | :needs_data) => false
+    some(:off_curve(_, _) | :needs_data) => false
     some(:shut_out(_)) | none => true
   }
 }

@@ -21,7 +21,8 @@ pub data Point { head: Int, flow: TotalFlow, flows: List<Flow> }
 // The pump at this position is past an end of its readings, at the head where the search ended.
 pub data Overrun { pump: Size, end: CurveEnd }
 
-pub type Balance = found(Point) | off_curve(List<Overrun>)
+// Beyond the readings, all that may be known is a flow that the pumps give at least.
+pub type Balance = found(Point) | off_curve(overruns: List<Overrun>, at_least: TotalFlow?)
 
 pub fn balance(pumps: [Pump], system: System) -> Balance {
   require pumps.size <= max_pumps
@@ -37,15 +38,31 @@ pub fn balance(pumps: [Pump], system: System) -> Balance {
 
   // Otherwise it names those that are past an end of their readings, with each held at that end's
   // flow. That isn't the real head, which is unknown, so of several, not all need really be.
-  claim if result is :off_curve(overruns) {
+  claim if result is :off_curve(overruns, _) {
     not overruns.is_empty() and any head: Int {
       meet_at(pumps, system, head) and are_overruns(overruns, pumps, head)
     }
   }
 
+  // If those are all past their last readings, it gives the flow at that head, and otherwise none.
+  claim if result is :off_curve(overruns, at_least) {
+    (at_least is none) == any it in overruns { it.end is :first }
+  }
+
+  claim if result is :off_curve(_, some(at_least)) {
+    any head: Int {
+      meet_at(pumps, system, head) and at_least == total_flow(pumps, head + 1)
+    }
+  }
+
   head = meeting_head(pumps, system)
   overruns = overruns_at(pumps, head)
-  if not overruns.is_empty() { return :off_curve(overruns) }
+
+  // A pump that's held at its first reading's flow is flattered, and one at its last isn't.
+  if overruns.any(it => it.end is :first) { return :off_curve(overruns, none) }
+
+  // The curves cross below the next micrometer, so the flow there errs on the low side.
+  if not overruns.is_empty() { return :off_curve(overruns, total_flow(pumps, head + 1)) }
   flows = pumps.map(pump => pump.nearest_flow(head))
   :found(Point { head, flow: total_flow(pumps, head), flows })
 }

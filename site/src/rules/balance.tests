@@ -41,11 +41,43 @@ test "there's no answer beyond either end of the readings" {
   stops_early = pump_through([(0, 30), (90, 21)])
   starts_late = pump_through([(80, 22), (250, 5)])
   system = system_lifting(10)
-  expect balance([stops_early], system) == :off_curve([Overrun { pump: 0, end: :last }])
+  expect balance([stops_early], system) == :off_curve([Overrun { pump: 0, end: :last }], 90_000)
   expect solved([big_pump(), stops_early], 10) == "59.3 + 59.3 at 24.07 m"
   expect solved([starts_late], 10) == "100.0 at 20.00 m"
   expect balance([big_pump(), starts_late], system)
-    == :off_curve([Overrun { pump: 1, end: :first }])
+    == :off_curve([Overrun { pump: 1, end: :first }], none)
+}
+
+fn at_least(pumps: [Pump]) -> Int? {
+  :off_curve(_, flow) = balance(pumps, system_lifting(10)) else panic("this should be off curve")
+  try flow
+}
+
+// Its readings stop at 40 m³/h and 26 m.
+fn barely_tested() -> Pump { pump_through([(0, 30), (40, 26)]) }
+
+// 80 m³/h needs only 16.4 m.
+test "pumps that are all past their last readings give at least those flows" {
+  expect at_least([barely_tested(), barely_tested()]) == 80_000
+}
+
+// Q = 40 + (300 - 10H) and H = 10 + Q²/1000, so Q is 112.788. The big pump gives 100 alone.
+test "a pump that's within its readings adds only what it gives against the shared head" {
+  expect at_least([barely_tested(), big_pump()]) is some(112_787 | 112_788)
+}
+
+// Their 220 m³/h would need 58.4 m. Q = 40 + 2(300 - 10H) is 125.416, at 25.73 m.
+test "last readings aren't added up if the main can't take their sum" {
+  stops_early = pump_through([(0, 30), (90, 21)])
+  expect at_least([barely_tested(), stops_early, stops_early]) is some(125_414..=125_416)
+}
+
+test "nothing is promised while a pump may be pushed back before its first reading" {
+  expect at_least([barely_tested(), pump_through([(50, 15), (100, 5)])]) is none
+}
+
+test "a pump that's shut out adds nothing" {
+  expect at_least([barely_tested(), pump_through([(0, 11), (100, 5)])]) == 40_000
 }
 
 type Count = Int where 1 <= it <= max_pumps

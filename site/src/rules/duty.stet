@@ -1,14 +1,18 @@
 // What one combination of pumps does at one water level.
 import ./balance { Overrun, Point, balance }
 import ./combination { Combination, Position }
-import ./pipe { Pipe, Pipeline }
+import ./pipe { Pipe, Pipeline, TotalFlow }
 import ./pump { Power, Pump }
 import ./station { Level, Station }
 import ./units { Flow, Head }
 
 // `shut_out` lists the pumps that can't open their check valves, and would only churn. There and in
 // `off_curve`, a pump is known by its position in the station.
-pub type Cell = running(Duty) | shut_out(List<Position>) | off_curve(List<Overrun>) | needs_data
+pub type Cell =
+  | running(Duty)
+  | shut_out(List<Position>)
+  | off_curve(overruns: List<Overrun>, at_least: TotalFlow?)
+  | needs_data
 
 // `head` is the shared one, at the outlet. `energy` is in millionths of a kWh per cubic meter.
 // It keeps only its slowest speed, since the table can have 16,000 settings of 1,400 pipes each.
@@ -72,9 +76,10 @@ pub fn cell_for(station: Station, combination: Combination, level: Level) -> Cel
 
   // A remark takes the place of the figures only if it's true, and it names the right pumps.
   claim (result is :needs_data) == (station.pumps_in(combination) is none)
-  claim if result is :off_curve(named) {
+  claim if result is :off_curve(named, at_least) {
     station.pumps_in(combination) is some(pumps)
-      and balance(pumps, station.system_at(level)) is :off_curve(overruns)
+      and balance(pumps, station.system_at(level)) is :off_curve(overruns, least)
+      and at_least == least
       and named.size == overruns.size
       and every i, it in overruns {
         named[i].pump == combination.positions()[it.pump] and named[i].end == it.end
@@ -95,8 +100,8 @@ pub fn cell_for(station: Station, combination: Combination, level: Level) -> Cel
   pumps = station.pumps_in(combination) else return :needs_data
   point = match balance(pumps, station.system_at(level)) {
     :found(found) => found
-    :off_curve(overruns) =>
-      return :off_curve(overruns.map(it => Overrun { ..it, pump: positions[it.pump] }))
+    :off_curve(overruns, at_least) =>
+      return :off_curve(overruns.map(it => Overrun { ..it, pump: positions[it.pump] }), at_least)
   }
 
   shares = List.filled_by(pumps.size, i => share_of(pumps[i], positions[i], point.flows[i]))

@@ -37,7 +37,7 @@ test "a pump in trouble is known by its position in the station" {
   station.slots[0].is_available = false
   expect all_running(station) == :shut_out([2])
   station.slots[2].pump = pump_through([(10, 15), (100, 5)])
-  expect all_running(station) == :off_curve([Overrun { pump: 2, end: :first }])
+  expect all_running(station) == :off_curve([Overrun { pump: 2, end: :first }], none)
   station.slots[2].pump = none
   expect all_running(station) == :needs_data
 }

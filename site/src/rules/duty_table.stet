@@ -18,6 +18,12 @@ pub fn Row.cell_at(self, level: Size, hertz: Hertz) -> read Cell? {
   (try @slowed.get(full_speed - 1 - hertz)).get(level)
 }
 
+// What a cell that's beyond its readings is known to give at full speed.
+pub fn Row.at_least(self, level: Size) -> Int? {
+  :off_curve(_, at_least) = try @cells.get(level) else return none
+  try at_least
+}
+
 pub fn duty_table(station: Station) -> List<Row> {
   // Every combination of available pumps appears exactly once, and no other appears at all.
   claim every wanted: Combination {

@@ -28,7 +28,7 @@
 .duty[aria-pressed="true"] { box-shadow: inset 0 0 0 2px var(--primary-text); }
 
 .rate { color: var(--foreground); font-size: 1rem; font-weight: 650; }
-.energy { color: var(--foreground); }
+.energy, .at-least { color: var(--foreground); }
 .slow { color: var(--silt); font-weight: 600; }
 .pick { color: var(--good); font-weight: 600; }
 .best { background: var(--good-tint); }

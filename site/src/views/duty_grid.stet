@@ -86,6 +86,9 @@ view DutyCell(station: Station, row: Row, level: Size, added: Choice?, is_best: 
       if is_best_at_full_speed { <span class="pick">"Most economical"</span> }
     } else {
       <span>{wording.remark(station, row.pumps, cell)}</span>
+      if row.at_least(level) is some(flow) {
+        <span class="at-least">"At least {figures.flow(flow)} m³/h"</span>
+      }
     }
     if added is some(choice) { <AddedSetting choice={choice} is_best={is_best}/> }
   </button>

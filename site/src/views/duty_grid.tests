@@ -7,6 +7,24 @@ fn cell_text(tab: BrowserTab, row: Int, level: Int) -> Text {
   tab.texts(cell_at(row, level)).join("")
 }
 
+test "a cell that's past a last reading gives its least flow, and no energy or mark" {
+  tab = open_tab("/")
+  expect cell_text(tab, 2, 4) == "Beyond readings At least 450.0 m³/h"
+  expect tab.count(css(".at-least")) == 1
+  expect tab.texts(css(".best .rate")) == ["427.4", "440.2", "455.2", "471.5"]
+  tab.type("Expected inflow", "")
+  tab.click("Edit P2")
+  tab.type("Flow of reading 4", "449.99")
+  expect cell_text(tab, 2, 4) == "Beyond readings At least 449.9 m³/h"
+}
+
+test "a cell that's before a first reading has no least flow" {
+  tab = open_tab("/")
+  tab.click("Edit P3")
+  tab.click("Remove reading 1")
+  expect cell_text(tab, 7, 1) == "Beyond readings"
+}
+
 test "a cell keeps its 50 Hz figures, and adds its cheapest setting if that's slower" {
   tab = open_tab("/")
   before = tab.texts(css(".duties :is(.rate, .energy, .slow)"))
@@ -48,10 +66,10 @@ test "a cell that's beyond its readings adds a setting that's within them" {
   tab.type("At water level", "Overflow, −1.20 m")
   give_drive(tab, "P2")
   expect cell_text(tab, 2, 4)
-    == "Beyond readings At 46 Hz: 405.0 m³/h, 0.0512 kWh/m³ Most economical"
+    == "Beyond readings At least 450.0 m³/h At 46 Hz: 405.0 m³/h, 0.0512 kWh/m³ Most economical"
   expect tab.is_visible("Left out for lack of data: 1 combination at 50 Hz.")
   tab.type("Expected inflow", "440")
-  expect cell_text(tab, 2, 4) == "Beyond readings"
+  expect cell_text(tab, 2, 4) == "Beyond readings At least 450.0 m³/h"
   expect tab.is_visible("Left out for lack of data: 1 combination.")
 }
 

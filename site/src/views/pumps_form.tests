@@ -13,7 +13,8 @@ test "a pump that's switched off leaves the table" {
 test "without its last reading, a pump has no flow beyond the one before" {
   tab = open_tab("/")
   tab.click("Remove reading 5")
-  expect flows_in(tab, 1) == ["427.4", "440.2", "Beyond readings", "Beyond readings"]
+  beyond = "Beyond readings At least 450.0 m³/h"
+  expect flows_in(tab, 1) == ["427.4", "440.2", beyond, beyond]
 }
 
 test "a mistyped reading is explained, and the other pumps keep their figures" {
