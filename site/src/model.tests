@@ -2,7 +2,9 @@
 // reading of numbers, and the formulas. It must share no code with the rules.
 import math
 import random
-import ./rules/advice { Choice, advise, advise_without, baseline, cheapest_clean, estimated_rival }
+import ./rules/advice {
+  Choice, Verdict, advise, advise_without, baseline, cheapest_clean, estimated_rival,
+}
 import ./rules/duty { Duty }
 import ./rules/duty_table { Row, duty_table }
 import ./rules/station { Station }
@@ -360,6 +362,47 @@ fn ModelPump.partly_tested(self, edit rng: random.Rng) -> ModelPump {
   count = 2 + rng.below(@readings.size - 1)
   first = rng.below(@readings.size - count + 1)
   ModelPump { ..self, readings: @readings[first..first + count] }
+}
+
+fn check_minimum(model: Model, verdict: Verdict, rows: [Row], level: Size, inflow: Int) {
+  var enough = List<(Int, Size)>()
+  for at, row in rows {
+    if row.at_least(level) is some(flow) and flow >= inflow { enough.push((-flow, at)) }
+  }
+
+  (negated, first) = enough.min() else {
+    expect verdict is :short(_) | :unknown(_)
+    return
+  }
+
+  expect verdict is :assured(named) and named.pumps == rows[first].pumps and named.flow == -negated
+
+  // None of those pumps is known to be shut out.
+  pumps = rows[first].pumps.positions().map(at => model.pumps[at])
+  head = model.shared_head(pumps, model.levels[level])
+  expect pumps.all(pump => head < pump.highest() + head_slack)
+}
+
+test "where no setting qualifies, the greatest least flow is named if it's enough" (seed: u32) {
+  real = draw_model_with_drives(seed)
+  var rng = random.new(seed)
+  model = Model { ..real, pumps: real.pumps.map(pump => pump.partly_tested(edit rng)) }
+  :ready(station) = interpret(model.typed()) else panic("the sheet should be complete")
+  rows = duty_table(station)
+  for level in 0..model.levels.size {
+    for inflow in rows.filter_map(row => row.at_least(level)).flat_map(flow => [flow, flow + 1]) {
+      offers = offers_in(station, rows, level, inflow)
+      if offers.is_empty() {
+        check_minimum(model, advise(rows, level, inflow), rows, level, inflow)
+      }
+
+      for lost in station.available().positions() {
+        if offers.any(it => not rows[it.row].pumps.has(lost)) { continue }
+        left = rows.filter(row => not row.pumps.has(lost))
+        check_minimum(model, advise_without(lost, rows, level, inflow), left, level, inflow)
+      }
+    }
+  }
 }
 
 fn is_true_of(pump: ModelPump, head: F64, warning: Str) -> Bool {

@@ -18,8 +18,12 @@ pub fn pump_at(slot: Slot, hertz: Hertz) -> Text {
   if slot.lowest_hertz is none { slot.name } else { "{slot.name} at {hertz} Hz" }
 }
 
+pub fn pumps_at(station: Station, pumps: Combination, hertz: Hertz) -> Text {
+  pumps.positions().map(at => pump_at(station.slots[at], hertz)).join(" + ")
+}
+
 pub fn setting(station: Station, choice: Choice) -> Text {
-  choice.pumps.positions().map(at => pump_at(station.slots[at], choice.hertz)).join(" + ")
+  pumps_at(station, choice.pumps, choice.hertz)
 }
 
 // Says in a few words what's wrong, and is empty if nothing is.

@@ -10,9 +10,13 @@ import ./units { Hertz, full_speed }
 // A setting, and what it does. Those of its pumps that have drives run at `hertz`.
 pub data Choice { pumps: Combination, hertz: Hertz, duty: Duty }
 
-// If no setting qualifies, the verdict has the strongest choice that is known at full speed. It's
-// `unknown` if some combination has no answer there, since that one might be enough.
-pub type Verdict = met(Choice) | short(Choice?) | unknown(Choice?)
+// Pumps that are beyond their readings at full speed, and the flow that they give at least.
+pub data Minimum { pumps: Combination, flow: Int }
+
+// If no setting qualifies, it's `assured` where a minimum meets the inflow. Failing that, the
+// verdict has the strongest choice that is known at full speed. It's `unknown` if some combination
+// has no answer there, since that one might be enough.
+pub type Verdict = met(Choice) | assured(Minimum) | short(Choice?) | unknown(Choice?)
 
 pub fn Verdict.pick(self) -> Choice? {
   if self is :met(choice) { choice } else { none }
@@ -27,6 +31,15 @@ pub fn advise(rows: [Row], level: Size, inflow: Int) -> Verdict {
   // If any setting qualifies, something is recommended, and none is better.
   claim every row in rows { has_no_better(row, level, inflow, result.pick()) }
 
+  // Otherwise the greatest minimum in the table is named, just when one meets the inflow.
+  claim if result is :assured(minimum) {
+    minimum.flow >= inflow and is_first_greatest(minimum, rows, level)
+  }
+
+  claim if result is :short(_) | :unknown(_) {
+    every row in rows { not is_assured(row, level, inflow) }
+  }
+
   // It says that nothing is enough just when every combination is known to fall short.
   claim (result is :short(_)) == every row in rows { falls_short(row, level, inflow) }
 
@@ -37,6 +50,10 @@ pub fn advise(rows: [Row], level: Size, inflow: Int) -> Verdict {
   }
 
   if best_of(qualifying(rows, level, inflow)) is some(cheapest) { return :met(cheapest) }
+  if greatest_minimum(rows, level) is some(minimum) and minimum.flow >= inflow {
+    return :assured(minimum)
+  }
+
   choices = rows.filter_map(row => choice_at(row, level, full_speed))
   strongest = copy choices.max_by(choice => choice.duty.flow)
   if unanswered(rows, level) > 0 { :unknown(strongest) } else { :short(strongest) }
@@ -50,6 +67,17 @@ pub fn advise_without(lost: Position, rows: [Row], level: Size, inflow: Int) -> 
 
   claim every row in rows {
     row.pumps.has(lost) or has_no_better(row, level, inflow, result.pick())
+  }
+
+  claim if result is :assured(minimum) {
+    minimum.flow >= inflow
+      and is_first_greatest(minimum, rows.filter(row => not row.pumps.has(lost)), level)
+      and is_listed(minimum, rows, level)
+      and not minimum.pumps.has(lost)
+  }
+
+  claim if result is :short(_) | :unknown(_) {
+    every row in rows { row.pumps.has(lost) or not is_assured(row, level, inflow) }
   }
 
   claim (result is :short(_))
@@ -178,6 +206,22 @@ fn best_of(choices: [Choice]) -> Choice? {
   choices.min_by(choice => (choice.duty.energy, choice.pumps.size(), -choice.hertz))
 }
 
+fn greatest_minimum(rows: [Row], level: Size) -> Minimum? {
+  claim match result {
+    some(minimum) => is_first_greatest(minimum, rows, level)
+    none => every row in rows { row.at_least(level) is none }
+  }
+
+  var greatest: Minimum? = none
+  for row in rows {
+    flow = row.at_least(level) else continue
+    if greatest is some(earlier) and earlier.flow >= flow { continue }
+    greatest = Minimum { pumps: row.pumps, flow }
+  }
+
+  greatest
+}
+
 fn qualifying(rows: [Row], level: Size, inflow: Int) -> List<Choice> {
   claim every choice in result {
     is_in_table(choice, rows, level) and qualifies(choice, inflow)
@@ -214,6 +258,27 @@ pub spec fn is_in_table(choice: Choice, rows: [Row], level: Size) -> Bool {
       and row.cell_at(level, choice.hertz) is some(:running(duty))
       and identical(duty, choice.duty)
   }
+}
+
+pub spec fn is_listed(minimum: Minimum, rows: [Row], level: Size) -> Bool {
+  any row in rows {
+    row.pumps == minimum.pumps and row.at_least(level) == minimum.flow
+  }
+}
+
+// It's the figure of its own row. No row has a greater one, and no earlier row has the same.
+spec fn is_first_greatest(minimum: Minimum, rows: [Row], level: Size) -> Bool {
+  any at, row in rows {
+    row.pumps == minimum.pumps and row.at_least(level) == minimum.flow and every i, other in rows {
+      if other.at_least(level) is some(flow) {
+        flow < minimum.flow or (flow == minimum.flow and at <= i)
+      }
+    }
+  }
+}
+
+pub spec fn is_assured(row: Row, level: Size, inflow: Int) -> Bool {
+  row.at_least(level) is some(flow) and flow >= inflow
 }
 
 // It meets the inflow, and only at 50 Hz may it settle.

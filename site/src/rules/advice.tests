@@ -75,9 +75,45 @@ test "losing a pump leaves only the others" {
   expect advise_without(1, two_pumps(), high, 101_000) is :short(some(_))
 }
 
-test "a combination beyond its readings is neither counted on nor written off" {
+test "above its last reading, a pump is neither counted on nor written off" {
   rows = duty_table(station_with([pump_through([(0, 30), (90, 21)])]))
+  expect advise(rows, high, each(50_000, 90_000)) is :assured(minimum) and minimum.flow == 90_000
+  expect advise(rows, high, 90_001) is :unknown(none)
+}
+
+test "a pump that's pushed back before its first reading is neither counted on nor written off" {
+  rows = duty_table(station_with([pump_through([(110, 19), (250, 5)])]))
   expect advise(rows, high, 50_000) is :unknown(none)
+}
+
+fn assured(verdict: Verdict) -> (List<Position>, Int)? {
+  :assured(minimum) = verdict else return none
+  (minimum.pumps.positions(), minimum.flow)
+}
+
+test "the greatest minimum is named though a lesser is enough, and a tie goes to the earlier row" {
+  rows = duty_table(station_with(List.filled(3, pump_through([(0, 30), (20, 28)]))))
+  expect assured(advise(rows, high, 1000)) == some(([0, 1, 2], 60_000))
+  expect assured(advise_without(0, rows, high, 1000)) == some(([1, 2], 40_000))
+  expect assured(advise(rows[..6], high, 1000)) == some(([0, 1], 40_000))
+  expect assured(advise_without(0, rows[..3], high, 1000)) == some(([1], 20_000))
+}
+
+// The weak pump can't lift even alone, so both rows with the other one give at least 40 m³/h.
+test "a minimum doesn't bring along a pump that's shut out" {
+  pumps = [pump_through([(0, 9), (100, 5)]), pump_through([(0, 30), (40, 26)])]
+  rows = duty_table(station_with(pumps))
+  expect rows[2].at_least(high) == 40_000
+  expect assured(advise(rows, high, 1000)) == some(([1], 40_000))
+}
+
+// Together they give at least 112.7 m³/h, and the big one gives 100 alone.
+test "a setting that qualifies comes before a greater minimum" {
+  rows = duty_table(station_with([pump_through([(0, 30), (40, 26)]), big_pump()]))
+  expect picked(advise(rows, high, 99_000)) == [1]
+  expect assured(advise(rows, high, 101_000)) is some((pumps, _)) and pumps == [0, 1]
+  expect pick_for(rows, high, 101_000) is none
+  expect advise(rows, high, 113_000) is :unknown(some(most)) and most.pumps.positions() == [1]
 }
 
 test "while a combination lacks data, the strongest that's known is named" {

@@ -1,5 +1,7 @@
 // The test of losing one pump. `level` is a column of the table, and `inflow` is in liters an hour.
-import ./advice { Verdict, advise_without, choice_is_real, falls_short, has_offer, keeps_up }
+import ./advice {
+  Verdict, advise_without, choice_is_real, falls_short, has_offer, is_assured, keeps_up,
+}
 import ./combination { Position }
 import ./duty_table { Row, duty_table }
 import ./station { Station }
@@ -24,7 +26,8 @@ pub fn standby_for(station: Station, rows: [Row], level: Size, inflow: Int) -> S
     }
   }
 
-  // It's covered just when, whichever pump is lost, some setting without it qualifies.
+  // It's covered just when, whichever pump is lost, a row without it has a setting that
+  // qualifies or a minimum that's enough.
   claim if result is some(standby) {
     (standby.coverage is :covered)
       == every lost in pumps { has_fallback(lost, rows, level, inflow) }
@@ -42,7 +45,7 @@ pub fn standby_for(station: Station, rows: [Row], level: Size, inflow: Int) -> S
 }
 
 fn loss_of(pump: Position, rows: [Row], level: Size, inflow: Int) -> Loss {
-  claim (result.verdict is :met(_)) == has_fallback(pump, rows, level, inflow)
+  claim (result.verdict is :met(_) | :assured(_)) == has_fallback(pump, rows, level, inflow)
   claim (result.verdict is :short(_)) == is_essential(pump, rows, level, inflow)
 
   Loss { pump, verdict: advise_without(pump, rows, level, inflow) }
@@ -54,7 +57,9 @@ fn worst_of(losses: [Loss]) -> Coverage {
 }
 
 spec fn has_fallback(lost: Position, rows: [Row], level: Size, inflow: Int) -> Bool {
-  any row in rows { not row.pumps.has(lost) and has_offer(row, level, inflow) }
+  any row in rows {
+    not row.pumps.has(lost) and (has_offer(row, level, inflow) or is_assured(row, level, inflow))
+  }
 }
 
 spec fn is_essential(lost: Position, rows: [Row], level: Size, inflow: Int) -> Bool {

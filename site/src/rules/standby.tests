@@ -1,4 +1,4 @@
-import ./samples { big_pump, station_with }
+import ./samples { big_pump, pump_through, station_with }
 
 // At the high level one pump gives 100 m³/h, and two give 118.6.
 fn coverage_of(station: Station, inflow: Int) -> Coverage? {
@@ -25,6 +25,12 @@ test "one loss that's known to fall short outweighs any that are in doubt" {
   var station = station_with([big_pump(), big_pump()])
   station.slots[each(0, 1)].pump = none
   expect coverage_of(station, 101_000) == :uncovered
+}
+
+test "a standby pump that's past its last reading covers that reading's flow, and no more" {
+  station = station_with([big_pump(), pump_through([(0, 30), (90, 21)])])
+  expect coverage_of(station, 90_000) == :covered
+  expect coverage_of(station, 90_001) == :uncertain
 }
 
 test "a lone pump is never covered, and with none there's nothing to test" {

@@ -2,7 +2,8 @@
 import icons { Icon }
 import ../figures
 import ../rules/advice {
-  Choice, Verdict, added_setting, advise, baseline, cheapest_clean, estimated_rival, unanswered,
+  Choice, Minimum, Verdict, added_setting, advise, baseline, cheapest_clean, estimated_rival,
+  unanswered,
 }
 import ../rules/duty_table { Row }
 import ../rules/standby { Coverage, standby_for }
@@ -96,6 +97,12 @@ view Recommendation(station: Station, rows: List<Row>, level: Size, inflow: Int)
           </p>
         }
       }
+      :assured(minimum) => {
+        <p class="headline">
+          <PumpTags station={station} pumps={minimum.pumps} hertz={full_speed}/>" is enough."
+        </p>
+        <p>"It {gives_at_least(minimum)}, and its energy isn't known."</p>
+      }
       :short(most) => <NoPick headline="Nothing is enough" station={station} most={most}/>
       :unknown(most) => <NoPick
         headline="Nothing is known to be enough"
@@ -131,6 +138,10 @@ view NoPick(headline: Str, station: Station, most: Choice?) {
       "The most in the table is {figures.flow(choice.duty.flow)} m³/h, from {wording.setting(station, choice)}."
     </p>
   }
+}
+
+fn gives_at_least(minimum: Minimum) -> Text {
+  "gives at least {figures.flow(minimum.flow)} m³/h, beyond its readings"
 }
 
 fn saving(station: Station, pick: Choice, other: Choice, inflow: Int) -> Text {
@@ -185,6 +196,8 @@ fn fallback(station: Station, verdict: Verdict, inflow: Int) -> Text {
       warning = if choice.duty.settles() { ", but may settle" } else { "" }
       "{wording.setting(station, choice)} gives {figures.flow(choice.duty.flow)} m³/h{warning}"
     }
+    :assured(minimum) =>
+      "{wording.pumps_at(station, minimum.pumps, full_speed)} {gives_at_least(minimum)}"
     :short(some(most)) =>
       "{wording.setting(station, most)} is {figures.shortfall(inflow - most.duty.flow)} m³/h short"
     :short(none) => "nothing is pumped"

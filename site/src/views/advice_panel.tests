@@ -88,16 +88,70 @@ test "a loss is told by its own pump's name when an earlier pump is off" {
   expect losses(tab) == ["Without P2: P3 is 121.4 m³/h short", "Without P3: P2 gives 406.7 m³/h"]
 }
 
-test "a standby pump that's beyond its readings isn't counted on" {
+test "a standby pump that's beyond its readings is counted on for its least flow, and no more" {
   tab = open_tab("/")
   tab.click("P3 available")
   tab.type("At water level", "Overflow, −1.20 m")
+  for inflow in ["400", "450"] {
+    tab.type("Expected inflow", inflow)
+    expect headlines(tab) == ["Run P1", "Still covered"] and costs(tab)[0] == "471.5"
+    expect losses(tab) == [
+      "Without P1: P2 gives at least 450.0 m³/h, beyond its readings",
+      "Without P2: P1 gives 471.5 m³/h",
+    ]
+    expect tab.is_visible("Left out for lack of data: 1 combination.")
+  }
+
+  tab.type("Expected inflow", "450.1")
   expect headlines(tab) == ["Run P1", "Not known to be covered"]
   expect tab.texts(css(".loss-test .doubt")) == ["Not known to be covered"]
   expect losses(tab) == ["Without P1: the readings can't tell", "Without P2: P1 gives 471.5 m³/h"]
   expect tab.is_visible("Left out for lack of data: 1 combination.")
   tab.click("P2 available")
   expect losses(tab) == ["Without P1: nothing is pumped"]
+}
+
+test "where no setting qualifies, a least flow may be enough, but it has no costs or mark" {
+  tab = open_tab("/")
+  for pump in ["P1", "P3"] { tab.click("{pump} available") }
+  tab.type("At water level", "Overflow, −1.20 m")
+  expect tab.texts(css(".recommendation p")) == [
+    "P2 is enough.",
+    "It gives at least 450.0 m³/h, beyond its readings, and its energy isn't known.",
+    "Left out for lack of data: 1 combination.",
+  ]
+  expect costs(tab).is_empty() and best_flows(tab) == ["406.7", "419.7", "435.6"]
+  expect tab.count(css(".pick")) == 3
+  expect headlines(tab)[1] == "Not covered" and losses(tab) == ["Without P2: nothing is pumped"]
+  tab.type("Expected inflow", "460")
+  expect headlines(tab) == ["Nothing is known to be enough", "Not covered"]
+  tab.type("Expected inflow", "440")
+  give_drive(tab, "P2")
+  expect headlines(tab)[0] == "P2 at 50 Hz is enough."
+}
+
+test "a pick or a fallback that qualifies comes before a least flow" {
+  tab = open_tab("/")
+  tab.click("Remove reading 5")
+  tab.type("At water level", "High, −2.40 m")
+  tab.type("Expected inflow", "440")
+  expect headlines(tab) == ["Run P1 + P3", "Still covered"] and costs(tab)[0] == "512.0"
+  expect losses(tab)[2] == "Without P3: P1 + P2 gives 568.5 m³/h"
+}
+
+// P1 is held at 300 m³/h, and P3 gives 174.96 against the 14.68 m that their flow needs.
+test "the table, the advice and the loss test give the same least flow for two pumps" {
+  tab = open_tab("/")
+  for reading in [5, 4] { tab.click("Remove reading {reading}") }
+  tab.type("At water level", "High, −2.40 m")
+  tab.type("Expected inflow", "440")
+  expect tab.texts(cell_at(5, 3)) == ["Beyond readings At least 474.9 m³/h"]
+  expect losses(tab)[1] == "Without P2: P1 + P3 gives at least 474.9 m³/h, beyond its readings"
+  tab.click("P2 available")
+  expect headlines(tab)[0] == "P1 + P3 is enough."
+  expect tab.is_visible(
+    "It gives at least 474.9 m³/h, beyond its readings, and its energy isn't known."
+  )
 }
 
 test "there's no advice without a valid inflow" {
@@ -299,7 +353,11 @@ test "a pump that's beyond its readings at 50 Hz is counted on where it's within
   expect headlines(tab) == ["Run P2 at 46 Hz", "Still covered"]
   expect costs(tab)[..2] == ["405.0", "0.0512"]
   expect savings(tab) == ["Saves 43 kWh a day against P1."]
+  expect losses(tab)[0] == "Without P1: P2 at 46 Hz gives 405.0 m³/h"
   tab.type("Expected inflow", "440")
+  expect headlines(tab) == ["Run P1", "Still covered"]
+  expect losses(tab)[0] == "Without P1: P2 at 50 Hz gives at least 450.0 m³/h, beyond its readings"
+  tab.type("Expected inflow", "450.1")
   expect headlines(tab) == ["Run P1", "Not known to be covered"]
 }
 
