@@ -82,8 +82,9 @@ view Recommendation(station: Station, rows: List<Row>, level: Size, inflow: Int)
           "Run " <PumpTags station={station} pumps={choice.pumps} hertz={choice.hertz}/>
         </p>
         <Costs choice={choice} inflow={inflow}/>
-        if baseline(rows, level, inflow) is some(other) {
-          <p class="saving">{saving(station, choice, other, inflow)}</p>
+        if baseline(rows, level, inflow) is some(other)
+            and saving(station, choice, other, inflow) is some(sentence) {
+          <p class="saving">{sentence}</p>
         }
         if choice.duty.settles() {
           <p class="caution">
@@ -144,9 +145,10 @@ fn gives_at_least(minimum: Minimum) -> Text {
   "gives at least {figures.flow(minimum.flow)} m³/h, beyond its readings"
 }
 
-fn saving(station: Station, pick: Choice, other: Choice, inflow: Int) -> Text {
-  kwh = other.duty.kwh_a_day(inflow) - pick.duty.kwh_a_day(inflow)
-  figure = wording.marked(kwh.to_fixed(0), pick.duty.is_estimate() or other.duty.is_estimate())
+fn saving(station: Station, pick: Choice, other: Choice, inflow: Int) -> Text? {
+  kwh = (other.duty.kwh_a_day(inflow) - pick.duty.kwh_a_day(inflow)).to_fixed(0)
+  if kwh == "0" { return none }
+  figure = wording.marked(kwh, pick.duty.is_estimate() or other.duty.is_estimate())
   "Saves {figure} kWh a day against {wording.setting(station, other)}."
 }
 

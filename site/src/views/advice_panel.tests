@@ -317,6 +317,19 @@ test "the pick is the cheapest frequency, not the slowest, and never below the l
   expect headlines(tab)[0] == "Run P1 at 40 Hz" and costs(tab)[..2] == ["281.0", "0.0445"]
 }
 
+test "a saving that rounds to nothing is left out" {
+  tab = open_tab("/")
+  give_drive(tab, "P1", lowest: "40")
+  tab.click("Pipes")
+  tab.type("Settles below", "0")
+  tab.type("Expected inflow", "10")
+  expect headlines(tab)[0] == "Run P1 at 40 Hz" and savings(tab).is_empty()
+
+  // At 20 m³/h it's under 1 kWh, but rounds up.
+  tab.type("Expected inflow", each("20", "30"))
+  expect savings(tab) == ["Saves 1 kWh a day against P3."]
+}
+
 test "a slowed pump runs with one that has no drive, and so does a fallback" {
   tab = open_tab("/")
   give_drive(tab, "P1")
