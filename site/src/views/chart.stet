@@ -15,6 +15,10 @@ const right = 384.0
 const top = 24.0
 const bottom = 246.0
 
+// Room for a label's bold digit in a wide font, and for its halo.
+const digit_width = 9.0
+const label_margin = 3.0
+
 data Frame { flows: Axis, heads: Axis }
 
 fn Frame.around(spots: [Spot], lift: Int) -> Frame {
@@ -27,6 +31,11 @@ fn Frame.around(spots: [Spot], lift: Int) -> Frame {
 
 fn Frame.x(self, flow: Int) -> F64 { @flows.place(flow, left, right) }
 fn Frame.y(self, head: Int) -> F64 { @heads.place(head, bottom, top) }
+
+fn Frame.inflow_line(self, inflow: Int?) -> F64? {
+  flow = try inflow
+  if flow <= @flows.high { @x(flow) } else { none }
+}
 
 fn Frame.points(self, spots: [Spot]) -> Text {
   spots.map(spot => "{@x(spot.flow).to_fixed(1)},{@y(spot.head).to_fixed(1)}").join(" ")
@@ -56,11 +65,9 @@ pub view Chart(station: Station, row: Row, level: Size, hertz: Hertz, inflow: In
         <rect x={left} y={top} width={right - left} height={bottom - top}/>
       </clipPath>
       <Axes frame={frame}/>
-      if inflow is some(flow) and flow <= frame.flows.high {
-        <line class="inflow" x1={frame.x(flow)} x2={frame.x(flow)} y1={top} y2={bottom}/>
-        <text class="inflow-label" x={frame.x(flow)} y={top + 12.0} text-anchor="middle">
-          "inflow"
-        </text>
+      if frame.inflow_line(inflow) is some(x) {
+        <line class="inflow" x1={x} x2={x} y1={top} y2={bottom}/>
+        <text class="inflow-label" x={x} y={top + 12.0} text-anchor="middle">"inflow"</text>
       }
       <g clip-path="url(#plot)">
         for i, position in row.pumps.positions() key position {
@@ -78,7 +85,7 @@ pub view Chart(station: Station, row: Row, level: Size, hertz: Hertz, inflow: In
         <PumpCurve frame={frame} pump={pumps[i]} position={position}/>
       }
       if row.cell_at(level, hertz) is some(:running(duty)) {
-        <DutyPoint frame={frame} duty={duty}/>
+        <DutyPoint frame={frame} duty={duty} inflow={inflow}/>
       }
     </svg>
     <Legend station={station} row={row} hertz={hertz}/>
@@ -113,17 +120,26 @@ view PumpCurve(frame: Frame, pump: Pump, position: Int) {
 }
 
 // The level line through the point shows that every pump works against the same head.
-view DutyPoint(frame: Frame, duty: Duty) {
+view DutyPoint(frame: Frame, duty: Duty, inflow: Int?) {
   (x, y) = (frame.x(duty.flow), frame.y(duty.head))
+  label = figures.flow(duty.flow)
+  label_x = frame.inflow_line(inflow).map(line => clear_of(line, x, label)) else x
 
   <polyline class="guide" points="{left},{y} {x},{y} {x},{bottom}"/>
   for share in duty.shares key share.pump {
     <circle class="share pump-{share.pump}" cx={frame.x(share.flow)} cy={y} r="4"/>
   }
   <circle class="meeting" cx={x} cy={y} r="6"/>
-  <text class="meeting-label" x={x} y={bottom - 7.0} text-anchor="middle">
-    {figures.flow(duty.flow)}
-  </text>
+  <text class="meeting-label" x={label_x} y={bottom - 7.0} text-anchor="middle">{label}</text>
+}
+
+// Where to center a label that belongs at `x`, so that an upright line doesn't cross it. It keeps
+// to its own side of the line, unless the plot has no room there.
+fn clear_of(line: F64, x: F64, label: Str) -> F64 {
+  half = F64(label.size) * digit_width / 2.0 + label_margin
+  if (x - line).abs() >= half { return x }
+  is_on_right = if x >= line { line + 2.0 * half <= right } else { line - 2.0 * half < left }
+  if is_on_right { line + half } else { line - half }
 }
 
 view Legend(station: Station, row: Row, hertz: Hertz) {

@@ -72,3 +72,40 @@ test "beside a slowed pump, one without a drive keeps its curve" {
   expect ends_of(tab, ".faint.key-joint", 1000.0) == ["934 at 12.9", "0 at 24.0"]
   expect tab.count(css(".faint")) == 2 and tab.count(css(".faint.pump-0")) == 1
 }
+
+fn expect_clear_figure(tab: BrowserTab, figure: Str) {
+  expect tab.texts(css(".meeting-label")) == [figure]
+  (label, line) = (tab.bounding_box(css(".meeting-label")), tab.bounding_box(css(".chart .inflow")))
+  expect line.x + line.width < label.x or label.x + label.width < line.x
+}
+
+test "the inflow's line doesn't cross a slowed pick's flow" {
+  set_time_limit(2m)
+  tab = open_tab("/")
+  give_drive(tab, "P1")
+  tab.type("Expected inflow", "440")
+  expect_clear_figure(tab, "442.2")
+}
+
+test "nor does it cross a flow that's just above it, the same or just below" {
+  set_time_limit(2m)
+  tab = open_tab("/")
+  for inflow in ["380", "400", "427.4", "430", "460", "480"] {
+    tab.type("Expected inflow", inflow)
+    tab.click(cell_at(1, 1))
+    expect_clear_figure(tab, "427.4")
+  }
+}
+
+test "a flow that the inflow's line doesn't reach stays under its point" {
+  tab = open_tab("/")
+  tab.type("Expected inflow", each("", "300", "550", "700"))
+  tab.click(cell_at(1, 1))
+  expect number_in(tab, ".meeting-label", "x") == number_in(tab, ".meeting", "cx")
+}
+
+// The label takes 25.5 to each side of its center.
+test "a flow keeps to its own side of the line, unless that's off the plot" {
+  expect [199.0, 200.0, 201.0].map(x => clear_of(200.0, x, "442.2")) == [174.5, 225.5, 225.5]
+  expect clear_of(380.0, 381.0, "442.2") == 354.5 and clear_of(40.0, 39.0, "442.2") == 65.5
+}
