@@ -91,13 +91,30 @@ test "nor is anything lost with drives, whose settings the cells add" {
   expect_nothing_lost(each(1, 3, 4, 5, 11, max_levels), has_drives: true)
 }
 
-fn expect_nothing_lost(levels: Int, has_drives: Bool = false) {
+test "nor with least flows, in the table, the advice and the loss test" {
+  set_time_limit(3m)
+  expect_nothing_lost(each(1, 3, 4, 5, max_levels), is_barely_tested: true)
+}
+
+// Every pump runs past its last reading at every level, alone or in company.
+fn cut_short(edit sheet: Sheet) {
+  for edit pump in sheet.pumps {
+    pump.readings.truncate(2)
+    pump.readings[1].flow = if pump.branch.is_empty() { "50000" } else { "100" }
+    pump.readings[1].head = if pump.branch.is_empty() { "400" } else { "16.8" }
+  }
+
+  sheet.inflow = "150"
+}
+
+fn expect_nothing_lost(levels: Int, has_drives: Bool = false, is_barely_tested: Bool = false) {
   var rng = random.new(levels), sheet = kortenoord(levels)
   sheet.name = draw_name(edit rng)
   for edit level in sheet.levels { level.name = draw_name(edit rng) }
   for edit pump in sheet.pumps { pump.name = draw_name(edit rng) }
   for edit pipe in sheet.main { pipe.name = draw_name(edit rng) }
   if levels % 4 == 0 { enlarge(edit sheet) }
+  if is_barely_tested { cut_short(edit sheet) }
   if has_drives {
     for edit pump in sheet.pumps { pump.lowest_frequency = "30" }
   }
@@ -105,6 +122,12 @@ fn expect_nothing_lost(levels: Int, has_drives: Bool = false) {
   // These are for margins of 2 cm, 1 cm and none.
   tab = printed(sheet, a4_width)
   expect (tab.count(css(".added")) > 0) == has_drives
+  if is_barely_tested {
+    expect tab.count(css(".at-least")) == 7 * levels
+    expect tab.texts(css(".headline"))[0].ends_with(" is enough.")
+    expect tab.texts(css(".losses li")).count(it => it.ends_with("beyond its readings")) == 3
+  }
+
   for width in [642, a4_width, 794] {
     tab.resize(width, 1047)
     expect_columns(tab, levels)

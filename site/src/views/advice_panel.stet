@@ -99,7 +99,7 @@ view Recommendation(station: Station, rows: List<Row>, level: Size, inflow: Int)
         }
       }
       :assured(minimum) => {
-        <p class="headline">
+        <p class="headline assured">
           <PumpTags station={station} pumps={minimum.pumps} hertz={full_speed}/>" is enough."
         </p>
         <p>"It {gives_at_least(minimum)}, and its energy isn't known."</p>

@@ -46,7 +46,7 @@
 }
 
 .added.best { background: var(--good-tint); border-color: transparent; border-radius: 4px; }
-.setting span { display: inline-block; }
+.setting span, .at-least span { display: inline-block; }
 
 .blank {
   justify-content: center;

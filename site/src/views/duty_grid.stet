@@ -87,7 +87,7 @@ view DutyCell(station: Station, row: Row, level: Size, added: Choice?, is_best: 
     } else {
       <span>{wording.remark(station, row.pumps, cell)}</span>
       if row.at_least(level) is some(flow) {
-        <span class="at-least">"At least {figures.flow(flow)} m³/h"</span>
+        <span class="at-least">"At least " <span>"{figures.flow(flow)} m³/h"</span></span>
       }
     }
     if added is some(choice) { <AddedSetting choice={choice} is_best={is_best}/> }
