@@ -1,6 +1,6 @@
 // Which pumps to run for an inflow, and what's left if one is lost. `level` is a column of the
 // table, and `inflow` is in liters an hour.
-import ./balance { balance }
+import ./balance { Point, balance, could_be, least_flow_holds }
 import ./combination { Combination, Position }
 import ./duty { Duty, cell_for }
 import ./duty_table { Row, duty_table }
@@ -356,4 +356,39 @@ pub spec fn keeps_up(station: Station, choice: Choice, level: Level, inflow: Int
     and station.at(choice.hertz).pumps_in(choice.pumps) is some(pumps)
     and balance(pumps, station.system_at(level)) is :found(point)
     and point.flow >= inflow
+}
+
+// The same goes for pumps that are called enough beyond their readings, wherever they really work.
+pub proof fn assurance_never_floods(station: Station, level: Size, inflow: Int, real: Point) {
+  require level < station.levels.size
+  claim if advise(duty_table(station), level, inflow) is :assured(minimum) {
+    is_sure(station, minimum, station.levels[level], inflow, real)
+  }
+
+  if advise(duty_table(station), level, inflow) is :assured(minimum) {
+    minimum_is_real(station, level, minimum, real)
+  }
+}
+
+pub proof fn minimum_is_real(station: Station, level: Size, minimum: Minimum, real: Point) {
+  require level < station.levels.size and is_listed(minimum, duty_table(station), level)
+  claim is_sure(station, minimum, station.levels[level], minimum.flow, real)
+
+  system = station.system_at(station.levels[level])
+  if station.pumps_in(minimum.pumps) is some(pumps) and could_be(real, pumps, system) {
+    least_flow_holds(pumps, system, real)
+  }
+}
+
+// Its pumps are all available, and if they could work at this point, that meets the inflow.
+pub spec fn is_sure(
+  station: Station,
+  minimum: Minimum,
+  level: Level,
+  inflow: Int,
+  real: Point,
+) -> Bool {
+  minimum.pumps.is_part_of(station.available())
+    and station.pumps_in(minimum.pumps) is some(pumps)
+    and if could_be(real, pumps, station.system_at(level)) { real.flow >= inflow }
 }

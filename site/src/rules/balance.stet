@@ -1,7 +1,7 @@
 // Where pumping strength meets pipe resistance. Pumps that run together push against one outlet
 // pressure, so the search is for that pressure, and each pump's flow follows from it.
 import ./pipe { Pipeline, TotalFlow, loss_rises }
-import ./pump { CurveEnd, Pump, flow_falls }
+import ./pump { CurveEnd, Pump, flow_falls, outlet_head_falls }
 import ./units { Flow }
 
 // Six pumps make 63 combinations, and a longer table would be of no use to read.
@@ -166,6 +166,78 @@ pub proof fn company_never_helps(pumps: [Pump], system: System, i: Size) {
   }
 
   flow_falls(pumps[i], solo, shared)
+}
+
+// However their curves go on beyond the readings, the pumps give no less than they're said to.
+pub proof fn least_flow_holds(pumps: [Pump], system: System, real: Point) {
+  require pumps.size <= max_pumps, could_be(real, pumps, system)
+  claim if balance(pumps, system) is :off_curve(_, some(at_least)) { real.flow >= at_least }
+
+  if balance(pumps, system) is :off_curve(_, some(at_least)) {
+    held = meeting_head(pumps, system)
+    prove at_least == total_flow(pumps, held + 1)
+    if real.head <= held {
+      // Against this head or a lower one, each pump gives at least its part.
+      prove every pump in pumps { pump.end_passed(held) is not some(:first) }
+      prove every i, pump in pumps { pump.nearest_flow(held + 1) <= real.flows[i] }
+      parts_add_up(pumps, held + 1, real.flows)
+    } else if real.flow < at_least {
+      // A higher head would drive more than that through the main.
+      loss_rises(system.main, real.flow, at_least)
+    }
+  }
+}
+
+// Nothing that's known rules this point out. The outlet pressure is no more than the main needs,
+// and no pump gives less than its readings show against that pressure or a higher one.
+pub spec fn could_be(point: Point, pumps: [Pump], system: System) -> Bool {
+  point.flows.size == pumps.size
+    and point.flow >= point.flows.sum(flow => Int(flow))
+    and point.head <= system.head_needed(point.flow)
+    and every i, pump in pumps {
+      every tested: Flow {
+        if pump.curve.covers(tested) and pump.outlet_head(tested) >= point.head {
+          point.flows[i] >= tested
+        }
+      }
+    }
+}
+
+// That assumes nothing more than the cells with figures do.
+pub proof fn found_point_could_be(pumps: [Pump], system: System) {
+  require pumps.size <= max_pumps
+  claim if balance(pumps, system) is :found(point) { could_be(point, pumps, system) }
+
+  held = meeting_head(pumps, system)
+  prove every pump in pumps {
+    every tested: Flow {
+      if pump.curve.covers(tested) and tested > pump.nearest_flow(held) {
+        pump.outlet_head(tested) < held
+      }
+    }
+  } by {
+    outlet_head_falls(pump, pump.nearest_flow(held) + 1, tested)
+  }
+}
+
+proof fn parts_add_up(pumps: [Pump], head: Int, flows: [Flow]) {
+  require flows.size == pumps.size <= max_pumps
+  require every i, pump in pumps { pump.nearest_flow(head) <= flows[i] }
+  claim total_flow(pumps, head) <= flows.sum(flow => Int(flow))
+
+  if pumps.size > 0 { parts_add_up(pumps[1..], head, flows[1..]) }
+}
+
+// A pump that runs alone is credited with its last reading, and no more.
+pub proof fn alone_gives_last_reading(pump: Pump, system: System) {
+  claim if balance([pump], system) is :off_curve(_, some(at_least)) {
+    at_least == pump.curve.last().flow
+  }
+
+  held = meeting_head([pump], system)
+  if pump.end_passed(held) is some(:last) and pump.nearest_flow(held + 1) < pump.curve.last().flow {
+    outlet_head_falls(pump, pump.nearest_flow(held + 1) + 1, pump.curve.last().flow)
+  }
 }
 
 // If the curves cross within every pump's readings, that's the point that is found.

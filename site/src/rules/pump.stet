@@ -125,7 +125,7 @@ pub proof fn flow_falls(pump: Pump, lower: Int, higher: Int) {
   if easy < hard { outlet_head_falls(pump, easy + 1, hard) }
 }
 
-proof fn outlet_head_falls(pump: Pump, less: Flow, more: Flow) {
+pub proof fn outlet_head_falls(pump: Pump, less: Flow, more: Flow) {
   require pump.curve.covers(less), pump.curve.covers(more), less <= more
   claim pump.outlet_head(less) >= pump.outlet_head(more)
 
