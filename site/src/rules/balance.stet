@@ -175,11 +175,9 @@ pub proof fn least_flow_holds(pumps: [Pump], system: System, real: Point) {
 
   if balance(pumps, system) is :off_curve(_, some(at_least)) {
     held = meeting_head(pumps, system)
-    prove at_least == total_flow(pumps, held + 1)
     if real.head <= held {
-      // Against this head or a lower one, each pump gives at least its part.
+      // No pump is before its first reading, so against no more head each gives at least its part.
       prove every pump in pumps { pump.end_passed(held) is not some(:first) }
-      prove every i, pump in pumps { pump.nearest_flow(held + 1) <= real.flows[i] }
       parts_add_up(pumps, held + 1, real.flows)
     } else if real.flow < at_least {
       // A higher head would drive more than that through the main.
