@@ -68,7 +68,7 @@ The worksheet is saved in the browser as you type. It can be undone, saved to a 
 
 ## The rules, and how they're checked
 
-The proofs count in whole liters an hour and micrometers of head. They say what an answer is if one is returned, and not that the code never panics. What they say of a cell holds at each of its frequencies, with the moved readings in place of the typed ones.
+The proofs count in whole liters an hour and micrometers of head. They say what an answer is if one is returned, and not that the code never panics. What they say of a cell holds at each of its frequencies, with the moved readings in place of the typed ones. A cell "with figures" has a flow and an energy, and "at least" doesn't count as one.
 
 | Rule | What's proved |
 |-|-|
@@ -78,20 +78,21 @@ The proofs count in whole liters an hour and micrometers of head. They say what 
 | Pumps share one outlet pressure | A cell's flow is the sum of what its pumps give against one head, which is where their joint curve crosses the main's. Each pump's part is its flow there, with the head and power of its own curve. Where both cells have figures, no pump gives more in company than it does alone. |
 | Every combination appears exactly once | The table has one row for each nonempty set of available pumps, and no other rows. Each cell is worked out for its own pumps and level, at 50 Hz and at each lower frequency that its drives allow, and at no other. Without a drive, that's 50 Hz alone. |
 | A cell has figures or a true remark | It has figures just when its pumps have their data, the curves cross within their readings, and every pump moves some sewage. Otherwise it says which of those fails, and just which pumps are shut out. That a pump which is named as beyond its readings really would be is only tested. |
+| "At least" never flatters | A cell that's beyond its readings has the figure just when no pump is before its first reading. It's the pumps' flow a micrometer above the shared head, with each held at its last reading, and for one pump it's that reading's flow. However the curves go on, the real flow is no less, so long as no pump gives less than its readings show against the same pressure or a higher one. |
 | Slow sewage gets a warning | A cell with figures has a speed for each pipe of the main at the whole flow, and for each running pump's own pipes at that pump's flow. It warns just when one is below the limit. A cell without figures has no speeds and no such warning. |
 | A recommendation meets the inflow | It has only available pumps, and together they give at least the inflow at that level and frequency. If any setting qualifies, one is recommended. None that qualifies uses less energy per cubic meter, or the same with fewer pumps, or with as many at a higher frequency. The alternative that doesn't settle is the cheapest such setting that qualifies. |
 | Slowing is safe | The pick, the alternative, the rival and the fallbacks run no pump below its lowest frequency. Below 50 Hz, none of them has a pipe that's slower than the limit. |
-| A saving is against the best 50 Hz cell | There's a cell to compare with just when the pick is slowed and a 50 Hz cell is enough. It's the cheapest of those, and no cheaper than the pick. The kWh a day and their ≈ are only tested. |
+| A saving is against the best 50 Hz cell | There's a cell to compare with just when the pick is slowed and a 50 Hz cell is enough. It's the cheapest of those, and no cheaper than the pick. The kWh a day, their ≈ and leaving out a 0 are only tested. |
 | A cell adds its cheapest setting | What it adds is below 50 Hz and qualifies, and none of its other qualifying settings is better. If it adds nothing for an inflow, none qualifies or 50 Hz is the best. Where the "Most economical" mark stands is only tested. |
 | An estimate that lost is named | A rival is named just when the pick's energy is wholly measured and a setting with estimated energy qualifies too. No such setting is cheaper than the one that's named, or wins a tie with it. That one estimated pump makes its whole cell an estimate is only tested. |
-| Without a pick, it says what's known | It's "Nothing is enough" just when every 50 Hz cell falls short or has a pump shut out, and otherwise "Nothing is known to be enough". Either way, it names the 50 Hz cell with the greatest flow. |
-| Losing a pump | Each available pump is lost in turn, and the same choice is made among the rows without it. It's "Still covered" just when each loss leaves a qualifying setting of other available pumps. It's "Not covered" just when, after some loss, no setting qualifies and every remaining 50 Hz cell falls short or has a pump shut out. Otherwise it's "Not known to be covered". |
+| Without a pick, it says what's known | Pumps are called enough just when no setting qualifies and an "at least" figure meets the inflow. They're all available, and the figure is their own 50 Hz cell's, the greatest, and the earliest of any that tie. That none of them is known to be shut out is only tested. It's "Nothing is enough" just when every 50 Hz cell falls short or has a pump shut out, and in the remaining cases "Nothing is known to be enough". With either of those, it names the 50 Hz cell with the greatest flow. |
+| Losing a pump | Each available pump is lost in turn, and the same choice is made among the rows without it. It's "Still covered" just when each loss leaves other available pumps with a qualifying setting, or with an "at least" figure that meets the inflow. It's "Not covered" just when, after some loss, no setting qualifies and every remaining 50 Hz cell falls short or has a pump shut out. Otherwise it's "Not known to be covered". |
 | Unfinished levels are found | Just the unfinished levels are listed. When none is, every level that isn't blank has its column. That the page holds the advice back for that list is only tested. |
 | A likely slip in a power is found | A pump's powers are suspect just when one is more than five times another, among those that are valid and not known to be impossibly low. The two that are given are the lowest and the highest of those. Which pumps are warned of beside the results is only tested. |
 
 **The proofs start at the numbers in the fields.** Reading a number from text, telling that a row is blank, and the names of pumps, pipes and levels are only tested.
 
-**They take the formulas as given.** Pipe loss and its place in the heads, speed, estimated power and energy are only tested. So is the reason for writing off a cell that has a pump shut out, which is that fewer pumps give as much. For these, model.tests compares every cell of generated worksheets, at each of its frequencies, with a separate calculation in floating point. The figures for a day and the sum of solo flows are tested on examples.
+**They take the formulas as given.** Pipe loss and its place in the heads, speed, estimated power and energy are only tested. So is the reason for writing off a cell that has a pump shut out, which is that fewer pumps give as much. For these, model.tests compares every cell of generated worksheets, at each of its frequencies, with a separate calculation in floating point. It also cuts curves short, and checks each "at least" figure against the whole curves. The figures for a day and the sum of solo flows are tested on examples.
 
 **They stop before the screen.** Passing the chosen level and inflow to the rules, showing their answers, stepping through the frequencies, the wording and rounding, the notices of what's left out, and everything that's drawn, saved or exported are only tested. The page tests read back the table, the advice, the chart and the sketch, and compare them with figures that were worked out apart from this program. Tests measure the print layout at A4's width. Its page breaks, and dark mode, have only been looked at.
 
