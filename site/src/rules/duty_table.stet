@@ -20,6 +20,12 @@ pub fn Row.cell_at(self, level: Size, hertz: Hertz) -> read Cell? {
 
 // What a cell that's beyond its readings is known to give at full speed.
 pub fn Row.at_least(self, level: Size) -> Int? {
+  claim if @cell_at(level, 50) is some(:off_curve(_, some(flow))) {
+    result == Int(flow)
+  } else {
+    result is none
+  }
+
   :off_curve(_, at_least) = try @cells.get(level) else return none
   try at_least
 }
