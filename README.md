@@ -29,8 +29,8 @@ The worksheet is saved in the browser as you type. It can be undone, saved to a 
 ## Beyond the last readings
 
 - **"At least" takes a pump that runs past its last reading to give just that reading's flow.** Any others give what their curves say, and all share one outlet pressure. No curve is extended. It assumes only that a pump gives no less against a lower pressure. The figure is for 50 Hz, is rounded down, and has no energy, speeds or mark.
-- **A cell has no such figure if a pump may be pushed back before its first reading,** even if another runs past its last. Nothing that was measured says how little that pump gives.
-- **The figure is for the whole cell.** If one pump proves stronger than its last reading, another gives less and may be shut out, but the total holds. A pump that's shut out already adds nothing, so the earlier row without it is the one that the advice names.
+- **A cell has no such figure if that pressure pushes a pump back before its first reading,** even if another runs past its last. Nothing that was measured says how little that pump gives.
+- **The figure is for the whole cell.** If one pump proves stronger than its last reading, another gives less, and may fall before its first reading or be shut out, but the total holds. A pump that's shut out already adds nothing, so the earlier row without it is the one that the advice names.
 - **Where no setting qualifies, the advice takes the greatest figure,** to the liter an hour, and a tie goes to the earlier row. If that meets the inflow, it says that those pumps are enough. That isn't a pick: it has no costs or mark, and the detail doesn't follow it. Otherwise these figures play no part in the verdict, nor in "The most in the table".
 - **The loss test does the same among the rows that are left,** and counts that loss as covered.
 - **The detail and the CSV don't give the figure,** and its cell still counts as "Left out for lack of data".
@@ -68,25 +68,25 @@ The worksheet is saved in the browser as you type. It can be undone, saved to a 
 
 ## The rules, and how they're checked
 
-The proofs count in whole liters an hour and micrometers of head. They say what an answer is if one is returned, and not that the code never panics. What they say of a cell holds at each of its frequencies, with the moved readings in place of the typed ones. A cell "with figures" has a flow and an energy, and "at least" doesn't count as one.
+The proofs count in whole liters an hour and micrometers of head. They say what an answer is if one is returned, and not that the code never panics. What they say of a cell holds at each of its frequencies, with the moved readings in place of the typed ones. A cell "with figures" has a flow and an energy, so one that says "At least" isn't among them. What they say of the advice and the loss test holds at the chosen level alone.
 
 | Rule | What's proved |
 |-|-|
-| The station is the one that was typed | A pump's curve has all of its own typed readings and no others, and a mistyped power costs only that power. Every pipe that isn't blank is counted, and every valid level has a column, from the lowest up. A pump has a drive just when its lowest frequency is valid, and that's the one that was typed. Flows, heads, powers, levels and the inflow lose nothing to rounding as they're read. The table is held back only if something that it needs is missing or wrong, and a pump only if its readings, own pipes or efficiency are. The efficiency is required even where every power was measured. |
+| The station is the one that was typed | A pump's curve has all of its own typed readings and no others, and a mistyped power costs only that power. Every pipe that isn't blank is kept with its typed numbers, and every valid level has a column, from the lowest up. A pump has a drive just when its lowest frequency is valid, and that's the one that was typed. Flows, heads, powers, levels and the inflow lose nothing to rounding as they're read. The table is held back only if something that it needs is missing or wrong, and a pump only if its readings, own pipes or efficiency are. The efficiency is required even where every power was measured. |
 | Curves are never extended | In every cell with figures, each pump works within its own typed flows, and never has more head than it was typed to have at that flow or a lower one. A curve is only ever asked for its head or power from its first reading to its last. It passes through each reading, and is straight between them. A power that's given as measured is never less than what the sewage receives, and it's an estimate just where the readings give no such power. |
 | Slowing moves the readings | Only a pump with a drive changes, and only its readings do. Each moves by f/50, its square and its cube, to within a liter an hour, a micrometer and a watt. A slowed pump works between its moved flows, and never has more head than a moved reading at that flow or a lower one. A typed curve can be slowed to any frequency. |
 | Pumps share one outlet pressure | A cell's flow is the sum of what its pumps give against one head, which is where their joint curve crosses the main's. Each pump's part is its flow there, with the head and power of its own curve. Where both cells have figures, no pump gives more in company than it does alone. |
 | Every combination appears exactly once | The table has one row for each nonempty set of available pumps, and no other rows. Each cell is worked out for its own pumps and level, at 50 Hz and at each lower frequency that its drives allow, and at no other. Without a drive, that's 50 Hz alone. |
-| A cell has figures or a true remark | It has figures just when its pumps have their data, the curves cross within their readings, and every pump moves some sewage. Otherwise it says which of those fails, and just which pumps are shut out. That a pump which is named as beyond its readings really would be is only tested. |
-| "At least" never flatters | A cell that's beyond its readings has the figure just when no pump is before its first reading. It's the pumps' flow a micrometer above the shared head, with each held at its last reading, and for one pump it's that reading's flow. However the curves go on, the real flow is no less, so long as no pump gives less than its readings show against the same pressure or a higher one. |
-| Slow sewage gets a warning | A cell with figures has a speed for each pipe of the main at the whole flow, and for each running pump's own pipes at that pump's flow. It warns just when one is below the limit. A cell without figures has no speeds and no such warning. |
+| A cell has figures or a true remark | It has figures just when its pumps have their data, the curves cross within their readings, and every pump moves some sewage. Otherwise it gives the first of those that fails. If that's "Shut out", it names just the pumps that are. That a pump which is named as beyond its readings really would be is only tested. |
+| "At least" never flatters | However the curves go on, the real total is no less than the figure, so long as a pump gives no less against a lower pressure. The figure is the pumps' flow against one shared pressure, with any that's past its last reading held at that flow. A cell that's beyond its readings has one unless that pressure puts a pump before its first reading. For one pump, it's the last reading's flow. Only the total is promised: a pump may still be shut out, or a pipe too slow, with no warning. |
+| Slow sewage gets a warning | A cell with figures has a speed for each pipe of the main at the whole flow, and for each running pump's own pipes at that pump's flow. It warns just when one is below the limit. That the table and the CSV quote the slowest is only tested. A cell without figures has no speeds and no such warning. |
 | A recommendation meets the inflow | It has only available pumps, and together they give at least the inflow at that level and frequency. If any setting qualifies, one is recommended. None that qualifies uses less energy per cubic meter, or the same with fewer pumps, or with as many at a higher frequency. The alternative that doesn't settle is the cheapest such setting that qualifies. |
 | Slowing is safe | The pick, the alternative, the rival and the fallbacks run no pump below its lowest frequency. Below 50 Hz, none of them has a pipe that's slower than the limit. |
 | A saving is against the best 50 Hz cell | There's a cell to compare with just when the pick is slowed and a 50 Hz cell is enough. It's the cheapest of those, and no cheaper than the pick. The kWh a day, their ≈ and leaving out a 0 are only tested. |
 | A cell adds its cheapest setting | What it adds is below 50 Hz and qualifies, and none of its other qualifying settings is better. If it adds nothing for an inflow, none qualifies or 50 Hz is the best. Where the "Most economical" mark stands is only tested. |
 | An estimate that lost is named | A rival is named just when the pick's energy is wholly measured and a setting with estimated energy qualifies too. No such setting is cheaper than the one that's named, or wins a tie with it. That one estimated pump makes its whole cell an estimate is only tested. |
-| Without a pick, it says what's known | Pumps are called enough just when no setting qualifies and an "at least" figure meets the inflow. They're all available, and the figure is their own 50 Hz cell's, the greatest, and the earliest of any that tie. That none of them is known to be shut out is only tested. It's "Nothing is enough" just when every 50 Hz cell falls short or has a pump shut out, and in the remaining cases "Nothing is known to be enough". With either of those, it names the 50 Hz cell with the greatest flow. |
-| Losing a pump | Each available pump is lost in turn, and the same choice is made among the rows without it. It's "Still covered" just when each loss leaves other available pumps with a qualifying setting, or with an "at least" figure that meets the inflow. It's "Not covered" just when, after some loss, no setting qualifies and every remaining 50 Hz cell falls short or has a pump shut out. Otherwise it's "Not known to be covered". |
+| Without a pick, it says what's known | Pumps are called enough just when no setting qualifies and an "at least" figure meets the inflow. They're all available, and the figure is their own 50 Hz cell's, the greatest, and the earliest of any that tie. That none of them is known to be shut out is only tested. Failing that, it's "Nothing is enough" if every 50 Hz cell falls short or says that a pump is shut out, and otherwise "Nothing is known to be enough". "The most in the table" is then the greatest flow among the 50 Hz cells with figures, so an "at least" figure may be higher. |
+| Losing a pump | Each available pump is lost in turn, and the same choice is made among the rows without it. It's "Still covered" just when each loss leaves other available pumps with a qualifying setting, or with an "at least" figure that meets the inflow. It's "Not covered" just when, after some loss, no setting qualifies and every remaining 50 Hz cell falls short or says that a pump is shut out. Otherwise it's "Not known to be covered". |
 | Unfinished levels are found | Just the unfinished levels are listed. When none is, every level that isn't blank has its column. That the page holds the advice back for that list is only tested. |
 | A likely slip in a power is found | A pump's powers are suspect just when one is more than five times another, among those that are valid and not known to be impossibly low. The two that are given are the lowest and the highest of those. Which pumps are warned of beside the results is only tested. |
 
