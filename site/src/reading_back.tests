@@ -21,3 +21,8 @@ pub fn give_drive(tab: BrowserTab, pump: Str, lowest: Str = "30") {
   if not tab.is_visible("Remove {pump}") { tab.click("Edit {pump}") }
   tab.type("Lowest frequency", lowest)
 }
+
+pub fn keep_first_readings(tab: BrowserTab, pump: Str, count: Int) {
+  if not tab.is_visible("Remove {pump}") { tab.click("Edit {pump}") }
+  while tab.is_visible("Remove reading {count + 1}") { tab.click("Remove reading {count + 1}") }
+}

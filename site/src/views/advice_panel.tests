@@ -1,10 +1,11 @@
 import random
 import test_tabs { BrowserTab, css, open_tab, role }
-import ../reading_back { cell_at, give_drive, problems_on }
+import ../reading_back { cell_at, give_drive, keep_first_readings, problems_on }
 
 with test_tabs
 
 fn headlines(tab: BrowserTab) -> List<Text> { tab.texts(css(".headline")) }
+fn advice(tab: BrowserTab) -> List<Text> { tab.texts(css(".recommendation :is(h2, p):not(.note)")) }
 fn losses(tab: BrowserTab) -> List<Text> { tab.texts(css(".losses li")) }
 fn rivals(tab: BrowserTab) -> List<Text> { tab.texts(css(".advice .rival")) }
 fn costs(tab: BrowserTab) -> List<Text> { tab.texts(css(".costs b")) }
@@ -152,6 +153,62 @@ test "the table, the advice and the loss test give the same least flow for two p
   expect tab.is_visible(
     "It gives at least 474.9 m³/h, beyond its readings, and its energy isn't known."
   )
+}
+
+fn known_to_be_enough(pumps: Str, flow: Str, caution: Str) -> List<Text> {
+  [
+    "Known to be enough",
+    "{pumps} is enough.",
+    "It gives at least {flow} m³/h, beyond its readings, and its energy isn't known.",
+    caution,
+  ]
+}
+
+const for_one_pump = "Settling isn't checked."
+const for_several = "Settling isn't checked, and a pump may be shut out."
+
+test "a second pump isn't run while one is known to be enough" {
+  tab = open_tab("/")
+  tab.click("P2 available")
+  keep_first_readings(tab, "P1", 3)
+  tab.click("Levels")
+  tab.type("Discharge level", "9.5")
+  for inflow in ["250", "300"] {
+    tab.type("Expected inflow", inflow)
+    expect advice(tab) == known_to_be_enough("P1", "300.0", for_one_pump)
+  }
+
+  tab.type("Expected inflow", "300.1")
+  expect advice(tab) == known_to_be_enough("P1 + P3", "332.7", for_several)
+}
+
+test "the fewest pumps that are known to be enough are named, and then the earlier row" {
+  tab = open_tab("/")
+  for pump in ["P1", "P2"] { keep_first_readings(tab, pump, 2) }
+  expect advice(tab) == known_to_be_enough("P1 + P2 + P3", "445.9", for_several)
+  tab.type("At water level", "Overflow, −1.20 m")
+  expect tab.texts(cell_at(6, 4)) == ["Beyond readings At least 414.7 m³/h"]
+  expect advice(tab) == known_to_be_enough("P1 + P3", "414.7", for_several)
+  tab.type("At water level", "Stop, −4.20 m")
+  tab.type("Expected inflow", "140")
+  expect advice(tab)[..2] == ["Most economical", "Run P3"]
+  expect losses(tab)[2] == "Without P3: P1 gives at least 150.0 m³/h, beyond its readings"
+}
+
+// Both pumps run past their last readings, alone and together.
+fn with_short_main() -> BrowserTab {
+  tab = open_tab("/")
+  tab.click("P3 available")
+  tab.click("Pipes")
+  tab.click("Remove pipe 3")
+  tab.type("Length of pipe 2", "200")
+  tab
+}
+
+test "of two single pumps that are known to be enough, the greater is named" {
+  tab = with_short_main()
+  expect advice(tab) == known_to_be_enough("P1", "550.0", for_one_pump)
+  expect headlines(tab)[1] == "Still covered"
 }
 
 test "there's no advice without a valid inflow" {
