@@ -365,12 +365,14 @@ fn ModelPump.partly_tested(self, edit rng: random.Rng) -> ModelPump {
 }
 
 fn check_minimum(model: Model, verdict: Verdict, rows: [Row], level: Size, inflow: Int) {
-  var enough = List<(Int, Size)>()
+  var enough = List<(Int, Int, Size)>()
   for at, row in rows {
-    if row.at_least(level) is some(flow) and flow >= inflow { enough.push((-flow, at)) }
+    if row.at_least(level) is some(flow) and flow >= inflow {
+      enough.push((row.pumps.positions().size, -flow, at))
+    }
   }
 
-  (negated, first) = enough.min() else {
+  (_, negated, first) = enough.min() else {
     expect verdict is :short(_) | :unknown(_)
     return
   }
@@ -383,7 +385,7 @@ fn check_minimum(model: Model, verdict: Verdict, rows: [Row], level: Size, inflo
   expect pumps.all(pump => head < pump.highest() + head_slack)
 }
 
-test "where no setting qualifies, the greatest least flow is named if it's enough" (seed: u32) {
+test "where no setting qualifies, the fewest pumps known to be enough are named" (seed: u32) {
   real = draw_model_with_drives(seed)
   var rng = random.new(seed)
   model = Model { ..real, pumps: real.pumps.map(pump => pump.partly_tested(edit rng)) }

@@ -31,9 +31,14 @@ pub fn advise(rows: [Row], level: Size, inflow: Int) -> Verdict {
   // If any setting qualifies, something is recommended, and none is better.
   claim every row in rows { has_no_better(row, level, inflow, result.pick()) }
 
-  // Otherwise the greatest minimum in the table is named, just when one meets the inflow.
+  // Otherwise a minimum is named, just when one meets the inflow.
   claim if result is :assured(minimum) {
-    minimum.flow >= inflow and is_first_greatest(minimum, rows, level)
+    minimum.flow >= inflow and is_leanest(minimum, rows, level, inflow)
+  }
+
+  // Nobody is told to run more pumps than are known to be enough.
+  claim if result is :assured(minimum) {
+    every row in rows { not does_with_fewer(row, level, inflow, minimum) }
   }
 
   claim if result is :short(_) | :unknown(_) {
@@ -71,9 +76,15 @@ pub fn advise_without(lost: Position, rows: [Row], level: Size, inflow: Int) -> 
 
   claim if result is :assured(minimum) {
     minimum.flow >= inflow
-      and is_first_greatest(minimum, rows.filter(row => not row.pumps.has(lost)), level)
+      and is_leanest(minimum, rows.filter(row => not row.pumps.has(lost)), level, inflow)
       and is_listed(minimum, rows, level)
       and not minimum.pumps.has(lost)
+  }
+
+  claim if result is :assured(minimum) {
+    every row in rows {
+      row.pumps.has(lost) or not does_with_fewer(row, level, inflow, minimum)
+    }
   }
 
   claim if result is :short(_) | :unknown(_) {
@@ -275,6 +286,26 @@ spec fn is_first_greatest(minimum: Minimum, rows: [Row], level: Size) -> Bool {
       }
     }
   }
+}
+
+// It's the figure of its own row. Any other that meets the inflow has more pumps, or as many and a
+// lesser figure, or else ties with it and comes later.
+spec fn is_leanest(minimum: Minimum, rows: [Row], level: Size, inflow: Int) -> Bool {
+  any at, row in rows {
+    row.pumps == minimum.pumps and row.at_least(level) == minimum.flow and every i, other in rows {
+      if other.at_least(level) is some(flow) and flow >= inflow {
+        if other.pumps.size() != row.pumps.size() {
+          other.pumps.size() > row.pumps.size()
+        } else {
+          flow < minimum.flow or (flow == minimum.flow and at <= i)
+        }
+      }
+    }
+  }
+}
+
+spec fn does_with_fewer(row: Row, level: Size, inflow: Int, minimum: Minimum) -> Bool {
+  row.pumps.size() < minimum.pumps.size() and is_assured(row, level, inflow)
 }
 
 pub spec fn is_assured(row: Row, level: Size, inflow: Int) -> Bool {

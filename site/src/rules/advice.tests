@@ -91,12 +91,15 @@ fn assured(verdict: Verdict) -> (List<Position>, Int)? {
   (minimum.pumps.positions(), minimum.flow)
 }
 
-test "the greatest minimum is named though a lesser is enough, and a tie goes to the earlier row" {
-  rows = duty_table(station_with(List.filled(3, pump_through([(0, 30), (20, 28)]))))
-  expect assured(advise(rows, high, 1000)) == some(([0, 1, 2], 60_000))
-  expect assured(advise_without(0, rows, high, 1000)) == some(([1, 2], 40_000))
-  expect assured(advise(rows[..6], high, 1000)) == some(([0, 1], 40_000))
-  expect assured(advise_without(0, rows[..3], high, 1000)) == some(([1], 20_000))
+test "minimums go by the fewest pumps, then the greatest figure, and then the earlier row" {
+  pumps = [10, 20, 20].map(flow => pump_through([(0, 30), (flow, 28)]))
+  rows = duty_table(station_with(pumps))
+  expect assured(advise(rows, high, each(1000, 20_000))) == some(([1], 20_000))
+  expect assured(advise(rows.reversed(), high, 1000)) == some(([2], 20_000))
+  expect assured(advise(rows, high, 20_001)) == some(([1, 2], 40_000))
+  expect assured(advise(rows, high, 40_001)) == some(([0, 1, 2], 50_000))
+  expect assured(advise_without(1, rows, high, 1000)) == some(([2], 20_000))
+  expect assured(advise_without(1, rows, high, 20_001)) == some(([0, 2], 30_000))
 }
 
 // The weak pump can't lift even alone, so both rows with the other one give at least 40 m³/h.
