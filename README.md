@@ -30,9 +30,9 @@ The worksheet is saved in the browser as you type. It can be undone, saved to a 
 
 - **"At least" takes a pump that runs past its last reading to give just that reading's flow.** Any others give what their curves say, and all share one outlet pressure. No curve is extended. It assumes only that a pump gives no less against a lower pressure. The figure is for 50 Hz, is rounded down, and has no energy, speeds or mark.
 - **A cell has no such figure if that pressure pushes a pump back before its first reading,** even if another runs past its last. Nothing that was measured says how little that pump gives.
-- **The figure is for the whole cell.** If one pump proves stronger than its last reading, another gives less, and may fall before its first reading or be shut out, but the total holds. A pump that's shut out already adds nothing, so the earlier row without it is the one that the advice names.
-- **Where no setting qualifies, the advice takes the greatest figure,** to the liter an hour, and a tie goes to the earlier row. If that meets the inflow, it says that those pumps are enough. That isn't a pick: it has no costs or mark, and the detail doesn't follow it. Otherwise these figures play no part in the verdict, nor in "The most in the table".
-- **The loss test does the same among the rows that are left,** and counts that loss as covered.
+- **The figure is for the whole cell.** If one pump proves stronger than its last reading, another gives less, and may fall before its first reading or be shut out, but the total holds. A pump that's shut out already adds nothing, so the row without it is the one that the advice names.
+- **Where no setting qualifies, the advice takes the fewest pumps whose figure meets the inflow,** then the greatest figure, to the liter an hour, and then the earlier row. It's headed "Known to be enough", and says that settling isn't checked, and for several pumps that one may be shut out. That isn't a pick: it has no costs or mark, and the detail doesn't follow it. Otherwise these figures play no part in the verdict, nor in "The most in the table".
+- **The loss test does the same among the rows that are left,** and counts that loss as covered. It doesn't repeat those cautions.
 - **The detail and the CSV don't give the figure,** and its cell still counts as "Left out for lack of data".
 
 ## Variable-speed drives
@@ -85,7 +85,7 @@ The proofs count in whole liters an hour and micrometers of head. They say what 
 | A saving is against the best 50 Hz cell | There's a cell to compare with just when the pick is slowed and a 50 Hz cell is enough. It's the cheapest of those, and no cheaper than the pick. The kWh a day, their ≈ and leaving out a 0 are only tested. |
 | A cell adds its cheapest setting | What it adds is below 50 Hz and qualifies, and none of its other qualifying settings is better. If it adds nothing for an inflow, none qualifies or 50 Hz is the best. Where the "Most economical" mark stands is only tested. |
 | An estimate that lost is named | A rival is named just when the pick's energy is wholly measured and a setting with estimated energy qualifies too. No such setting is cheaper than the one that's named, or wins a tie with it. That one estimated pump makes its whole cell an estimate is only tested. |
-| Without a pick, it says what's known | Pumps are called enough just when no setting qualifies and an "at least" figure meets the inflow. They're all available, and the figure is their own 50 Hz cell's, the greatest, and the earliest of any that tie. That none of them is known to be shut out is only tested. Failing that, it's "Nothing is enough" if every 50 Hz cell falls short or says that a pump is shut out, and otherwise "Nothing is known to be enough". "The most in the table" is then the greatest flow among the 50 Hz cells with figures, so an "at least" figure may be higher. |
+| Without a pick, it says what's known | Pumps are called enough just when no setting qualifies and an "at least" figure meets the inflow. They're all available, and the figure is their own 50 Hz cell's and meets the inflow. No row of fewer pumps has a figure that does. Among rows of as many it's the greatest, and the earliest of any that tie. That none of them is known to be shut out is only tested. Failing that, it's "Nothing is enough" if every 50 Hz cell falls short or says that a pump is shut out, and otherwise "Nothing is known to be enough". "The most in the table" is then the greatest flow among the 50 Hz cells with figures, so an "at least" figure may be higher. |
 | Losing a pump | Each available pump is lost in turn, and the same choice is made among the rows without it. It's "Still covered" just when each loss leaves other available pumps with a qualifying setting, or with an "at least" figure that meets the inflow. It's "Not covered" just when, after some loss, no setting qualifies and every remaining 50 Hz cell falls short or says that a pump is shut out. Otherwise it's "Not known to be covered". |
 | Unfinished levels are found | Just the unfinished levels are listed. When none is, every level that isn't blank has its column. That the page holds the advice back for that list is only tested. |
 | A likely slip in a power is found | A pump's powers are suspect just when one is more than five times another, among those that are valid and not known to be impossibly low. The two that are given are the lowest and the highest of those. Which pumps are warned of beside the results is only tested. |

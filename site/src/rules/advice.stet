@@ -55,9 +55,7 @@ pub fn advise(rows: [Row], level: Size, inflow: Int) -> Verdict {
   }
 
   if best_of(qualifying(rows, level, inflow)) is some(cheapest) { return :met(cheapest) }
-  if greatest_minimum(rows, level) is some(minimum) and minimum.flow >= inflow {
-    return :assured(minimum)
-  }
+  if leanest_minimum(rows, level, inflow) is some(minimum) { return :assured(minimum) }
 
   choices = rows.filter_map(row => choice_at(row, level, full_speed))
   strongest = copy choices.max_by(choice => choice.duty.flow)
@@ -217,20 +215,22 @@ fn best_of(choices: [Choice]) -> Choice? {
   choices.min_by(choice => (choice.duty.energy, choice.pumps.size(), -choice.hertz))
 }
 
-fn greatest_minimum(rows: [Row], level: Size) -> Minimum? {
+// Of the minimums that meet the inflow, the one with the fewest pumps, and then the greatest.
+fn leanest_minimum(rows: [Row], level: Size, inflow: Int) -> Minimum? {
   claim match result {
-    some(minimum) => is_first_greatest(minimum, rows, level)
-    none => every row in rows { row.at_least(level) is none }
+    some(minimum) => minimum.flow >= inflow and is_leanest(minimum, rows, level, inflow)
+    none => every row in rows { not is_assured(row, level, inflow) }
   }
 
-  var greatest: Minimum? = none
+  var leanest: Minimum? = none
   for row in rows {
     flow = row.at_least(level) else continue
-    if greatest is some(earlier) and earlier.flow >= flow { continue }
-    greatest = Minimum { pumps: row.pumps, flow }
+    if flow < inflow { continue }
+    if leanest is some(it) and (it.pumps.size(), -it.flow) <= (row.pumps.size(), -flow) { continue }
+    leanest = Minimum { pumps: row.pumps, flow }
   }
 
-  greatest
+  leanest
 }
 
 fn qualifying(rows: [Row], level: Size, inflow: Int) -> List<Choice> {
@@ -274,17 +274,6 @@ pub spec fn is_in_table(choice: Choice, rows: [Row], level: Size) -> Bool {
 pub spec fn is_listed(minimum: Minimum, rows: [Row], level: Size) -> Bool {
   any row in rows {
     row.pumps == minimum.pumps and row.at_least(level) == minimum.flow
-  }
-}
-
-// It's the figure of its own row. No row has a greater one, and no earlier row has the same.
-spec fn is_first_greatest(minimum: Minimum, rows: [Row], level: Size) -> Bool {
-  any at, row in rows {
-    row.pumps == minimum.pumps and row.at_least(level) == minimum.flow and every i, other in rows {
-      if other.at_least(level) is some(flow) {
-        flow < minimum.flow or (flow == minimum.flow and at <= i)
-      }
-    }
   }
 }
 

@@ -69,14 +69,17 @@ pub view WantedHeights() {
 }
 
 view Recommendation(station: Station, rows: List<Row>, level: Size, inflow: Int) {
+  verdict = advise(rows, level, inflow)
   left_out = unanswered(rows, level)
   is_answered_slowed =
     rows.any(row => unanswered([row], level) > 0 and added_setting(row, level, inflow) is not none)
   scope = if is_answered_slowed { " at {full_speed} Hz" } else { "" }
 
   <div class="recommendation">
-    <h2>"Most economical"</h2>
-    match advise(rows, level, inflow) {
+    <h2>
+      if verdict is :assured(_) { "Known to be enough" } else { "Most economical" }
+    </h2>
+    match verdict {
       :met(choice) => {
         <p class="headline">
           "Run " <PumpTags station={station} pumps={choice.pumps} hertz={choice.hertz}/>
@@ -103,6 +106,13 @@ view Recommendation(station: Station, rows: List<Row>, level: Size, inflow: Int)
           <PumpTags station={station} pumps={minimum.pumps} hertz={full_speed}/>" is enough."
         </p>
         <p>"It {gives_at_least(minimum)}, and its energy isn't known."</p>
+        <p class="caution">
+          if minimum.pumps.size() == 1 {
+            "Settling isn't checked."
+          } else {
+            "Settling isn't checked, and a pump may be shut out."
+          }
+        </p>
       }
       :short(most) => <NoPick headline="Nothing is enough" station={station} most={most}/>
       :unknown(most) => <NoPick

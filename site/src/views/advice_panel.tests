@@ -119,6 +119,7 @@ test "where no setting qualifies, a least flow may be enough, but it has no cost
   expect tab.texts(css(".recommendation p")) == [
     "P2 is enough.",
     "It gives at least 450.0 m³/h, beyond its readings, and its energy isn't known.",
+    "Settling isn't checked.",
     "Left out for lack of data: 1 combination.",
   ]
   expect costs(tab).is_empty() and best_flows(tab) == ["406.7", "419.7", "435.6"]
