@@ -57,6 +57,7 @@ The worksheet is saved in the browser as you type. It can be undone, saved to a 
 - **A curve is straight between readings, and its head must fall** as the flow rises. For a curve with a hump, start at the peak.
 - **An unfinished reading or pipe stops the figures that depend on it,** since leaving it out could flatter them. A wholly blank row is skipped.
 - **While a level is unfinished, the advice gives no pick and no loss test,** whichever level is chosen. It names each such level and asks for its height. A level is unfinished if its height is missing or invalid, unless its row is wholly blank. It has no column, and the other columns, their marks, the detail and the CSV are still given. Once it's put right, the advice returns at the chosen level, or else the lowest.
+- **A level above the discharge level gets a warning to check its sign,** under Levels, beside the results and on the printout, whichever level is chosen. The figures and the advice are still given. There's none while the discharge level is missing or invalid. A slip that stays at or below the discharge level isn't noticed.
 - **A mistyped power is left out,** and the results say so. That reading's flow and head still count. A power that would make the pump over 100% efficient counts as mistyped, and where the line between two readings would, the energy is estimated.
 - **A pump whose highest power is more than five times its lowest gets a warning,** under its readings, and beside the results if it's available. The powers are still used. One that's left out as mistyped doesn't count, but one whose flow or head is unfinished does. A smaller slip that leaves the power possible isn't noticed.
 - **Flows and speeds are rounded down,** so that one that falls short never looks enough. The pumps' parts may therefore add up to a little less than their total.
@@ -88,6 +89,7 @@ The proofs count in whole liters an hour and micrometers of head. They say what 
 | Without a pick, it says what's known | Pumps are called enough just when no setting qualifies and an "at least" figure meets the inflow. They're all available, and the figure is their own 50 Hz cell's and meets the inflow. No row of fewer pumps has a figure that does. Among rows of as many it's the greatest, and the earliest of any that tie. That none of them is known to be shut out is only tested. Failing that, it's "Nothing is enough" if every 50 Hz cell falls short or says that a pump is shut out, and otherwise "Nothing is known to be enough". "The most in the table" is then the greatest flow among the 50 Hz cells with figures, so an "at least" figure may be higher. |
 | Losing a pump | Each available pump is lost in turn, and the same choice is made among the rows without it. It's "Still covered" just when each loss leaves other available pumps with a qualifying setting, or with an "at least" figure that meets the inflow. It's "Not covered" just when, after some loss, no setting qualifies and every remaining 50 Hz cell falls short or says that a pump is shut out. Otherwise it's "Not known to be covered". |
 | Unfinished levels are found | Just the unfinished levels are listed. When none is, every level that isn't blank has its column. That the page holds the advice back for that list is only tested. |
+| A level above the discharge is found | Just the valid levels that are higher than a valid discharge level are listed, each with its own name and height. That the page and the printout warn of them is only tested. |
 | A likely slip in a power is found | A pump's powers are suspect just when one is more than five times another, among those that are valid and not known to be impossibly low. The two that are given are the lowest and the highest of those. Which pumps are warned of beside the results is only tested. |
 
 **The proofs start at the numbers in the fields.** Reading a number from text, telling that a row is blank, and the names of pumps, pipes and levels are only tested.

@@ -5,6 +5,7 @@ import widgets/tooltips
 import ./rules/station { Station }
 import ./selection
 import ./sheet/entries { left_out }
+import ./sheet/level_slip { level_warnings }
 import ./sheet/power_slip { slips_in_results }
 import ./views/advice_panel { AdvicePanel }
 import ./views/detail_panel { DetailPanel }
@@ -63,7 +64,7 @@ view Page() {
 
 view Results(station: Station) {
   live unfinished = left_out(worksheet.typed)
-  live slips = slips_in_results(worksheet.typed)
+  live slips = level_warnings(worksheet.typed) + slips_in_results(worksheet.typed)
 
   <AdvicePanel station={station} rows={worksheet.rows}/>
   if not @unfinished.is_empty() {

@@ -3,7 +3,6 @@ import random
 import test_tabs { BrowserTab, css, open_tab }
 import ../reading_back { cell_at }
 import ./example { example }
-import ./sheet { TypedLevel }
 
 with test_tabs
 

@@ -1,4 +1,5 @@
 import ../sheet/entries { level_entries, level_from }
+import ../sheet/level_slip { level_warnings }
 import ../sheet/sheet { max_levels }
 import ../worksheet
 import ./entry_table { EntryTable }
@@ -14,6 +15,7 @@ pub view LevelsForm() {
     max_rows={max_levels}
     on.change={worksheet.change(it => it.levels = value.map(level_from))}
   />
+  for warning in level_warnings(worksheet.typed) { <p class="caution">{warning}</p> }
   <hr/>
   <NumberField
     kind={:discharge}
