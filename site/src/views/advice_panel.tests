@@ -212,6 +212,53 @@ test "of two single pumps that are known to be enough, the greater is named" {
   expect headlines(tab)[1] == "Still covered"
 }
 
+test "the most in the table may be a least flow" {
+  tab = open_tab("/")
+  tab.click("P2 available")
+  keep_first_readings(tab, "P1", 3)
+  tab.type("Expected inflow", "450")
+  expect advice(tab)[1..] == [
+    "Nothing is known to be enough",
+    "The most in the table is at least 445.9 m³/h, from P1 + P3.",
+  ]
+  give_drive(tab, "P1")
+  expect advice(tab)[2] == "The most in the table is at least 445.9 m³/h, from P1 at 50 Hz + P3."
+}
+
+test "the most in the table is given where no cell has figures, and not where a known flow wins" {
+  tab = with_short_main()
+  tab.type("Expected inflow", "1000")
+  expect advice(tab)[1..] == [
+    "Nothing is known to be enough",
+    "The most in the table is at least 938.5 m³/h, from P1 + P2.",
+  ]
+  other = open_tab("/", browser: "other")
+  other.type("At water level", "Overflow, −1.20 m")
+  other.type("Expected inflow", "600")
+  expect advice(other)[2] == "The most in the table is 592.5 m³/h, from P1 + P2 + P3."
+}
+
+test "a clean way isn't ruled out while a cell is beyond its readings" {
+  tab = open_tab("/")
+  tab.click("P1 available")
+  tab.click("Edit P3")
+  for _ in 0..2 { tab.click("Remove reading 1") }
+  tab.click("Pipes")
+  tab.type("Settles below", "0.75")
+  tab.type("Expected inflow", "300")
+  tab.type("At water level", "Overflow, −1.20 m")
+  expect headlines(tab)[0] == "Run P3" and costs(tab)[0] == "323.2"
+  expect tab.is_visible("Sewage may settle. Nothing is known to meet the inflow without that risk.")
+}
+
+test "a clean way is ruled out where every cell at that level is known" {
+  tab = open_tab("/")
+  tab.click("Pipes")
+  tab.type("Settles below", "1.5")
+  expect advice(tab)[2]
+    == "Sewage may settle. Nothing in the table meets the inflow without that risk."
+}
+
 test "there's no advice without a valid inflow" {
   tab = open_tab("/")
   tab.type("Expected inflow", "")
