@@ -336,8 +336,11 @@ pub spec fn falls_short(row: Row, level: Size, inflow: Int) -> Bool {
 }
 
 spec fn gives_no_more(row: Row, level: Size, most: Choice?) -> Bool {
-  some(:running(duty)) = row.cells.get(level) else return true
-  most is some(choice) and duty.flow <= choice.duty.flow
+  match row.cells.get(level) {
+    some(:running(duty)) => most is some(choice) and duty.flow <= choice.duty.flow
+    some(:off_curve(_, some(flow))) => most is some(choice) and flow <= choice.duty.flow
+    else => true
+  }
 }
 
 // A tie in energy goes to fewer pumps, and then to the higher frequency.

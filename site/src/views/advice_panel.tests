@@ -1,6 +1,8 @@
+import json
 import random
 import test_tabs { BrowserTab, css, open_tab, role }
 import ../reading_back { cell_at, give_drive, keep_first_readings, problems_on }
+import ../sheet/example { example }
 
 with test_tabs
 
@@ -257,6 +259,54 @@ test "a clean way is ruled out where every cell at that level is known" {
   tab.type("Settles below", "1.5")
   expect advice(tab)[2]
     == "Sewage may settle. Nothing in the table meets the inflow without that risk."
+}
+
+// A cell's flow or least flow, as it's shown and as the advice would quote it.
+fn quoted_flow(cell: Str) -> (F64, Text)? {
+  least = cell.strip_prefix("Beyond readings At least ")
+  (figure, _) = (least else cell).cut(' ')
+  (try figure.to_float(), "{if least is none { "" } else { "at least " }}{figure} m³/h")
+}
+
+test "whatever readings are missing, what's said of the table is borne out by its cells" {
+  set_time_limit(2m)
+  var rng = random.new(each(0..12)), sheet = example()
+  for edit pump in sheet.pumps {
+    match rng.below(6) {
+      0 => pump.efficiency = ""
+      1 => pump.readings.remove_range(0, 2)
+      2 | 3 => pump.readings.truncate(2 + rng.below(2))
+      else => {}
+    }
+  }
+
+  // Everything settles.
+  sheet.min_speed = "5"
+  tab = open_tab("/")
+  tab.store(:unsent, "worksheet", json.encode(sheet))
+  names = tab.texts(css(".duties .tags"))
+  for level in [1, 4] {
+    tab.click(cell_at(1, level))
+    cells = List.filled_by(7, i => tab.texts(cell_at(i + 1, level)).join(""))
+    flows = cells.map(cell => quoted_flow(cell))
+    greatest = flows.filter_map(flow => flow?.0).max()
+    var true_sentences = List<Text>()
+    for i, flow in flows {
+      if flow is some((number, quoted)) and number == greatest {
+        true_sentences.push("The most in the table is {quoted}, from {names[i]}.")
+      }
+    }
+
+    tab.type("Expected inflow", "900")
+    said = advice(tab)[2..]
+    expect said.size == min(true_sentences.size, 1) and said.all(it => true_sentences.has(it))
+
+    tab.type("Expected inflow", "1")
+    if not headlines(tab)[0].starts_with("Run ") { continue }
+    is_open = cells.any(cell => cell.starts_with("Beyond readings") or cell == "Needs data")
+    nothing = if is_open { "Nothing is known to meet" } else { "Nothing in the table meets" }
+    expect advice(tab)[2] == "Sewage may settle. {nothing} the inflow without that risk."
+  }
 }
 
 test "there's no advice without a valid inflow" {
