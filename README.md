@@ -31,8 +31,9 @@ The worksheet is saved in the browser as you type. It can be undone, saved to a 
 - **"At least" takes a pump that runs past its last reading to give just that reading's flow.** Any others give what their curves say, and all share one outlet pressure. No curve is extended. It assumes only that a pump gives no less against a lower pressure. The figure is for 50 Hz, is rounded down, and has no energy, speeds or mark.
 - **A cell has no such figure if that pressure pushes a pump back before its first reading,** even if another runs past its last. Nothing that was measured says how little that pump gives.
 - **The figure is for the whole cell.** If one pump proves stronger than its last reading, another gives less, and may fall before its first reading or be shut out, but the total holds. A pump that's shut out already adds nothing, so the row without it is the one that the advice names.
-- **Where no setting qualifies, the advice takes the fewest pumps whose figure meets the inflow,** then the greatest figure, to the liter an hour, and then the earlier row. It's headed "Known to be enough", and says that settling isn't checked, and for several pumps that one may be shut out. That isn't a pick: it has no costs or mark, and the detail doesn't follow it. Otherwise these figures play no part in the verdict, nor in "The most in the table".
+- **Where no setting qualifies, the advice takes the fewest pumps whose figure meets the inflow,** then the greatest figure, to the liter an hour, and then the earlier row. It's headed "Known to be enough", and says that settling isn't checked, and for several pumps that one may be shut out. That isn't a pick: it has no costs or mark, and the detail doesn't follow it.
 - **The loss test does the same among the rows that are left,** and counts that loss as covered. It doesn't repeat those cautions.
+- **"The most in the table" counts these figures too,** and then says "at least". A tie, to the liter an hour, goes to a known flow, and then to the earlier row.
 - **The detail and the CSV don't give the figure,** and its cell still counts as "Left out for lack of data".
 
 ## Variable-speed drives
@@ -50,7 +51,7 @@ The worksheet is saved in the browser as you type. It can be undone, saved to a 
 ## What the brief left open
 
 - **Energy needs more than flow and head.** It uses measured power where the readings on both sides have it. Elsewhere it uses the pump's overall efficiency (65% until you change it), and is marked ≈.
-- **"Most economical" is the least kWh/m³** among the settings that qualify. A tie, to a millionth of a kWh/m³, goes to fewer pumps, and then to the higher frequency. A pick that settles is still the pick, but says so, and names the cheapest one that doesn't.
+- **"Most economical" is the least kWh/m³** among the settings that qualify. A tie, to a millionth of a kWh/m³, goes to fewer pumps, and then to the higher frequency. A pick that settles is still the pick, but says so, and names the cheapest one that doesn't. If there's none, it says that nothing in the table meets the inflow without that risk, or that nothing is known to, where a 50 Hz cell at that level is beyond its readings or needs data.
 - **A pick has no margin.** If you want one, add it to the inflow.
 - **Estimated energy competes with measured.** When the pick's energy is wholly measured, and a setting with estimated energy also qualifies, the advice names the cheapest such rival, with ties settled as for the pick. It may be the pick's own pumps at another frequency. A pick that's marked ≈ gets no such note, nor does the loss test.
 - **The advice starts at the lowest level,** which is the hardest to pump from. It goes back there when the chosen level is gone, or another worksheet is opened.
@@ -81,12 +82,12 @@ The proofs count in whole liters an hour and micrometers of head. They say what 
 | A cell has figures or a true remark | It has figures just when its pumps have their data, the curves cross within their readings, and every pump moves some sewage. Otherwise it gives the first of those that fails. If that's "Shut out", it names just the pumps that are. That a pump which is named as beyond its readings really would be is only tested. |
 | "At least" never flatters | However the curves go on, the real total is no less than the figure, so long as a pump gives no less against a lower pressure. The figure is the pumps' flow against one shared pressure, with any that's past its last reading held at that flow. A cell that's beyond its readings has one unless that pressure puts a pump before its first reading. For one pump, it's the last reading's flow. Only the total is promised: a pump may still be shut out, or a pipe too slow, with no warning. |
 | Slow sewage gets a warning | A cell with figures has a speed for each pipe of the main at the whole flow, and for each running pump's own pipes at that pump's flow. It warns just when one is below the limit. That the table and the CSV quote the slowest is only tested. A cell without figures has no speeds and no such warning. |
-| A recommendation meets the inflow | It has only available pumps, and together they give at least the inflow at that level and frequency. If any setting qualifies, one is recommended. None that qualifies uses less energy per cubic meter, or the same with fewer pumps, or with as many at a higher frequency. The alternative that doesn't settle is the cheapest such setting that qualifies. |
+| A recommendation meets the inflow | It has only available pumps, and together they give at least the inflow at that level and frequency. If any setting qualifies, one is recommended. None that qualifies uses less energy per cubic meter, or the same with fewer pumps, or with as many at a higher frequency. The alternative that doesn't settle is the cheapest such setting that qualifies. What's said where there's none is only tested. |
 | Slowing is safe | The pick, the alternative, the rival and the fallbacks run no pump below its lowest frequency. Below 50 Hz, none of them has a pipe that's slower than the limit. |
 | A saving is against the best 50 Hz cell | There's a cell to compare with just when the pick is slowed and a 50 Hz cell is enough. It's the cheapest of those, and no cheaper than the pick. The kWh a day, their ≈ and leaving out a 0 are only tested. |
 | A cell adds its cheapest setting | What it adds is below 50 Hz and qualifies, and none of its other qualifying settings is better. If it adds nothing for an inflow, none qualifies or 50 Hz is the best. Where the "Most economical" mark stands is only tested. |
 | An estimate that lost is named | A rival is named just when the pick's energy is wholly measured and a setting with estimated energy qualifies too. No such setting is cheaper than the one that's named, or wins a tie with it. That one estimated pump makes its whole cell an estimate is only tested. |
-| Without a pick, it says what's known | Pumps are called enough just when no setting qualifies and an "at least" figure meets the inflow. They're all available, and the figure is their own 50 Hz cell's and meets the inflow. No row of fewer pumps has a figure that does. Among rows of as many it's the greatest, and the earliest of any that tie. That none of them is known to be shut out is only tested. Failing that, it's "Nothing is enough" if every 50 Hz cell falls short or says that a pump is shut out, and otherwise "Nothing is known to be enough". "The most in the table" is then the greatest flow among the 50 Hz cells with figures, so an "at least" figure may be higher. |
+| Without a pick, it says what's known | Pumps are called enough just when no setting qualifies and an "at least" figure meets the inflow. They're all available, and the figure is their own 50 Hz cell's and meets the inflow. No row of fewer pumps has a figure that does. Among rows of as many it's the greatest, and the earliest of any that tie. That none of them is known to be shut out is only tested. Failing that, it's "Nothing is enough" if every 50 Hz cell falls short or says that a pump is shut out, and otherwise "Nothing is known to be enough". "The most in the table" is then a 50 Hz cell's own flow or "at least" figure, and no such cell has a greater one. A tie goes to a known flow, and then to the earlier row. |
 | Losing a pump | Each available pump is lost in turn, and the same choice is made among the rows without it. It's "Still covered" just when each loss leaves other available pumps with a qualifying setting, or with an "at least" figure that meets the inflow. It's "Not covered" just when, after some loss, no setting qualifies and every remaining 50 Hz cell falls short or says that a pump is shut out. Otherwise it's "Not known to be covered". |
 | Unfinished levels are found | Just the unfinished levels are listed. When none is, every level that isn't blank has its column. That the page holds the advice back for that list is only tested. |
 | A level above the discharge is found | Just the valid levels that are higher than a valid discharge level are listed, each with its own name and height. That the page and the printout warn of them is only tested. |

@@ -13,10 +13,13 @@ pub data Choice { pumps: Combination, hertz: Hertz, duty: Duty }
 // Pumps that are beyond their readings at full speed, and the flow that they give at least.
 pub data Minimum { pumps: Combination, flow: Int }
 
+// The flow that a cell shows at full speed, which is either known or a minimum.
+pub data Figure { pumps: Combination, flow: Int, is_minimum: Bool }
+
 // If no setting qualifies, it's `assured` where a minimum meets the inflow. Failing that, the
-// verdict has the strongest choice that is known at full speed. It's `unknown` if some combination
-// has no answer there, since that one might be enough.
-pub type Verdict = met(Choice) | assured(Minimum) | short(Choice?) | unknown(Choice?)
+// verdict has the greatest figure at full speed. It's `unknown` if some combination has no answer
+// there, since that one might be enough.
+pub type Verdict = met(Choice) | assured(Minimum) | short(Figure?) | unknown(Figure?)
 
 pub fn Verdict.pick(self) -> Choice? {
   if self is :met(choice) { choice } else { none }
@@ -48,18 +51,20 @@ pub fn advise(rows: [Row], level: Size, inflow: Int) -> Verdict {
   // It says that nothing is enough just when every combination is known to fall short.
   claim (result is :short(_)) == every row in rows { falls_short(row, level, inflow) }
 
-  // Without a pick, the choice that's named is a 50 Hz cell, and none of those gives more.
+  // Without a pick, the figure that's named is a 50 Hz cell's, and none of those shows more.
   claim if result is :short(most) | :unknown(most) {
-    (if most is some(choice) { is_in_table(choice, rows, level) and choice.hertz == 50 })
+    (if most is some(figure) { is_first_greatest(figure, rows, level) })
       and every row in rows { gives_no_more(row, level, most) }
   }
+
+  // A shortfall is only ever worked out from a known flow.
+  claim if result is :short(some(most)) { not most.is_minimum }
 
   if best_of(qualifying(rows, level, inflow)) is some(cheapest) { return :met(cheapest) }
   if leanest_minimum(rows, level, inflow) is some(minimum) { return :assured(minimum) }
 
-  choices = rows.filter_map(row => choice_at(row, level, full_speed))
-  strongest = copy choices.max_by(choice => choice.duty.flow)
-  if unanswered(rows, level) > 0 { :unknown(strongest) } else { :short(strongest) }
+  most = greatest_figure(rows, level)
+  if unanswered(rows, level) > 0 { :unknown(most) } else { :short(most) }
 }
 
 pub fn advise_without(lost: Position, rows: [Row], level: Size, inflow: Int) -> Verdict {
@@ -93,8 +98,8 @@ pub fn advise_without(lost: Position, rows: [Row], level: Size, inflow: Int) -> 
     == every row in rows { row.pumps.has(lost) or falls_short(row, level, inflow) }
 
   claim if result is :short(most) | :unknown(most) {
-    (if most is some(choice) {
-      is_in_table(choice, rows, level) and choice.hertz == 50 and not choice.pumps.has(lost)
+    (if most is some(figure) {
+      any row in rows { shows(row, level, figure) } and not figure.pumps.has(lost)
     }) and every row in rows { row.pumps.has(lost) or gives_no_more(row, level, most) }
   }
 
@@ -233,6 +238,32 @@ fn leanest_minimum(rows: [Row], level: Size, inflow: Int) -> Minimum? {
   leanest
 }
 
+fn greatest_figure(rows: [Row], level: Size) -> Figure? {
+  claim match result {
+    some(figure) => is_first_greatest(figure, rows, level)
+    none => every row in rows { gives_no_more(row, level, none) }
+  }
+
+  var greatest: Figure? = none
+  for row in rows {
+    figure = figure_at(row, level) else continue
+    if greatest is some(earlier) and earlier.rank() >= figure.rank() { continue }
+    greatest = figure
+  }
+
+  greatest
+}
+
+// A known flow outranks an equal minimum.
+fn Figure.rank(self) -> (Int, Bool) { (@flow, not @is_minimum) }
+
+fn figure_at(row: Row, level: Size) -> Figure? {
+  match try row.cells.get(level) {
+    :running(duty) => Figure { pumps: row.pumps, flow: duty.flow, is_minimum: false }
+    else => Figure { pumps: row.pumps, flow: try row.at_least(level), is_minimum: true }
+  }
+}
+
 fn qualifying(rows: [Row], level: Size, inflow: Int) -> List<Choice> {
   claim every choice in result {
     is_in_table(choice, rows, level) and qualifies(choice, inflow)
@@ -335,10 +366,33 @@ pub spec fn falls_short(row: Row, level: Size, inflow: Int) -> Bool {
   }
 }
 
-spec fn gives_no_more(row: Row, level: Size, most: Choice?) -> Bool {
+spec fn shows(row: Row, level: Size, figure: Figure) -> Bool {
+  row.pumps == figure.pumps and match row.cells.get(level) {
+    some(:running(duty)) => duty.flow == figure.flow and not figure.is_minimum
+    some(:off_curve(_, some(flow))) => flow == figure.flow and figure.is_minimum
+    else => false
+  }
+}
+
+// No row shows more. A tie goes to a known flow, and then to the earlier row.
+spec fn is_first_greatest(most: Figure, rows: [Row], level: Size) -> Bool {
+  any at, row in rows {
+    shows(row, level, most) and every i, other in rows {
+      match other.cells.get(level) {
+        some(:running(duty)) =>
+          duty.flow < most.flow or (duty.flow == most.flow and not most.is_minimum and at <= i)
+        some(:off_curve(_, some(flow))) =>
+          flow < most.flow or (flow == most.flow and (not most.is_minimum or at <= i))
+        else => true
+      }
+    }
+  }
+}
+
+spec fn gives_no_more(row: Row, level: Size, most: Figure?) -> Bool {
   match row.cells.get(level) {
-    some(:running(duty)) => most is some(choice) and duty.flow <= choice.duty.flow
-    some(:off_curve(_, some(flow))) => most is some(choice) and flow <= choice.duty.flow
+    some(:running(duty)) => most is some(figure) and duty.flow <= figure.flow
+    some(:off_curve(_, some(flow))) => most is some(figure) and flow <= figure.flow
     else => true
   }
 }

@@ -66,7 +66,7 @@ test "a tie goes to fewer pumps before it goes to the higher frequency" {
 }
 
 test "if nothing is enough, the strongest is named but not recommended" {
-  expect advise(two_pumps(), high, 119_000) is :short(some(most)) and most.duty.flow / 100 == 1186
+  expect advise(two_pumps(), high, 119_000) is :short(some(most)) and most.flow / 100 == 1186
   expect advise([], high, 1000) is :short(none)
 }
 
@@ -78,7 +78,9 @@ test "losing a pump leaves only the others" {
 test "above its last reading, a pump is neither counted on nor written off" {
   rows = duty_table(station_with([pump_through([(0, 30), (90, 21)])]))
   expect advise(rows, high, each(50_000, 90_000)) is :assured(minimum) and minimum.flow == 90_000
-  expect advise(rows, high, 90_001) is :unknown(none)
+  expect advise(rows, high, 90_001) is :unknown(some(most))
+    and most.flow == 90_000
+    and most.is_minimum
 }
 
 test "a pump that's pushed back before its first reading is neither counted on nor written off" {
@@ -116,7 +118,19 @@ test "a setting that qualifies comes before a greater minimum" {
   expect picked(advise(rows, high, 99_000)) == [1]
   expect assured(advise(rows, high, 101_000)) is some((pumps, _)) and pumps == [0, 1]
   expect pick_for(rows, high, 101_000) is none
-  expect advise(rows, high, 113_000) is :unknown(some(most)) and most.pumps.positions() == [1]
+  expect advise(rows, high, 113_000) is :unknown(some(most)) and most.pumps.positions() == [0, 1]
+}
+
+test "a tie for the most goes to a known flow, and then to the earlier row" {
+  least = [[true, false], [false, true]].map(flags => Row {
+    pumps: Combination.where_true(flags),
+    cells: [:off_curve([], 1000)],
+  })
+
+  known = [[true, true, false], [false, true, true]].map(flags => tied_row(flags, [50]))
+  expect advise(least, 0, 1001) is :unknown(some(most)) and most.pumps == least[0].pumps
+  expect advise(each(least + known, known + least), 0, 1001)
+    == :unknown(Figure { pumps: known[0].pumps, flow: 1000, is_minimum: false })
 }
 
 test "while a combination lacks data, the strongest that's known is named" {

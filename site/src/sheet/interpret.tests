@@ -53,9 +53,9 @@ fn sagging(middle: TypedReading) -> Sheet {
 
 test "a mistyped power doesn't take its reading's flow and head with it" {
   sheet = sagging(TypedReading { flow: "80", head: "16", power: each("7,125", "7 kW", "0") })
-  expect advise(duty_table(station_of(sheet)), 0, 80_000) is :short(some(most))
-    and most.duty.flow / 100 == 630
-    and most.duty.is_estimate()
+  rows = duty_table(station_of(sheet))
+  expect advise(rows, 0, 80_000) is :short(some(most)) and most.flow / 100 == 630
+  expect rows[0].cells[0] is :running(duty) and duty.is_estimate()
 }
 
 test "an unfinished reading stops its pump's figures" {

@@ -2,8 +2,8 @@
 import icons { Icon }
 import ../figures
 import ../rules/advice {
-  Choice, Minimum, Verdict, added_setting, advise, baseline, cheapest_clean, estimated_rival,
-  unanswered,
+  Choice, Figure, Minimum, Verdict, added_setting, advise, baseline, cheapest_clean,
+  estimated_rival, unanswered,
 }
 import ../rules/duty_table { Row }
 import ../rules/standby { Coverage, standby_for }
@@ -91,7 +91,7 @@ view Recommendation(station: Station, rows: List<Row>, level: Size, inflow: Int)
         }
         if choice.duty.settles() {
           <p class="caution">
-            "Sewage may settle. {cleaner_way(station, cheapest_clean(rows, level, inflow))}"
+            "Sewage may settle. {cleaner_way(station, cheapest_clean(rows, level, inflow), left_out)}"
           </p>
         }
         if estimated_rival(rows, level, inflow) is some(rival) {
@@ -142,11 +142,13 @@ view Costs(choice: Choice, inflow: Int) {
   </ul>
 }
 
-view NoPick(headline: Str, station: Station, most: Choice?) {
+view NoPick(headline: Str, station: Station, most: Figure?) {
   <p class="headline fails">{headline}</p>
-  if most is some(choice) {
+  if most is some(figure) {
     <p>
-      "The most in the table is {figures.flow(choice.duty.flow)} m³/h, from {wording.setting(station, choice)}."
+      "The most in the table is "
+      if figure.is_minimum { "at least " }
+      "{figures.flow(figure.flow)} m³/h, from {wording.pumps_at(station, figure.pumps, full_speed)}."
     </p>
   }
 }
@@ -162,8 +164,15 @@ fn saving(station: Station, pick: Choice, other: Choice, inflow: Int) -> Text? {
   "Saves {figure} kWh a day against {wording.setting(station, other)}."
 }
 
-fn cleaner_way(station: Station, clean: Choice?) -> Text {
-  choice = clean else return "Nothing in the table meets the inflow without that risk."
+fn cleaner_way(station: Station, clean: Choice?, left_out: Int) -> Text {
+  choice = clean else {
+    if left_out > 0 {
+      return "Nothing is known to meet the inflow without that risk."
+    }
+
+    return "Nothing in the table meets the inflow without that risk."
+  }
+
   "{wording.setting(station, choice)} keeps it moving, at {wording.energy(choice.duty)} kWh/m³."
 }
 
@@ -210,8 +219,10 @@ fn fallback(station: Station, verdict: Verdict, inflow: Int) -> Text {
     }
     :assured(minimum) =>
       "{wording.pumps_at(station, minimum.pumps, full_speed)} {gives_at_least(minimum)}"
-    :short(some(most)) =>
-      "{wording.setting(station, most)} is {figures.shortfall(inflow - most.duty.flow)} m³/h short"
+    :short(some(most)) => {
+      shortfall = figures.shortfall(inflow - most.flow)
+      "{wording.pumps_at(station, most.pumps, full_speed)} is {shortfall} m³/h short"
+    }
     :short(none) => "nothing is pumped"
     :unknown(_) => "the readings can't tell"
   }
