@@ -218,3 +218,22 @@ test "a step outlasts other edits, but doesn't pass to what takes its cell's pla
     expect (title(tab), hertz(tab)) == ("Noord at Start", "48 Hz")
   }
 }
+
+test "a step outlasts a number that's typed key by key" {
+  (form, field, keys, flow) = each(
+    ("Pipes", "Diameter of pipe 2", "410", "319.8"),
+    ("Pipes", "Friction of pipe 2", "0.022", "306.4"),
+    ("Levels", "Discharge level", "3.80", "312.2"),
+  )
+  tab = open_tab("/")
+  give_drive(tab, "P1")
+  tab.click(cell_at(1, 1))
+  tab.type("Frequency", "42")
+  tab.click(form)
+  tab.type(field, "")
+  tab.type(field, keys)
+  expect (hertz(tab), outcome(tab)) == ("42 Hz", "{flow} m³/h")
+  if keys == "410" {
+    expect cautions(tab) == ["Sewage may settle in Polder main, where it moves at 0.67 m/s."]
+  }
+}
