@@ -1,4 +1,4 @@
-import test_tabs { BrowserTab, css, open_tab }
+import test_tabs { BrowserTab, css, open_tab, role }
 import ../reading_back { cell_at, give_drive }
 
 with test_tabs
@@ -236,4 +236,89 @@ test "a step outlasts a number that's typed key by key" {
   if keys == "410" {
     expect cautions(tab) == ["Sewage may settle in Polder main, where it moves at 0.67 m/s."]
   }
+}
+
+// On the way, these leave no table, no drive or no column, or move the pick or the lowest level.
+const numbers: List<(Text, Text, Text)> = [
+  ("Pumps", "Flow of reading 4", "460"),
+  ("Pumps", "Head of reading 4", "15.2"),
+  ("Pumps", "Power of reading 4", "25.5"),
+  ("Pumps", "Power of reading 4", "52"),
+  ("Pumps", "Length of own pipe 1", "0.5"),
+  ("Pumps", "Diameter of own pipe 1", "260"),
+  ("Pumps", "Friction of own pipe 1", "0.0185"),
+  ("Pumps", "Fittings of own pipe 1", "1,5"),
+  ("Pumps", "Overall efficiency", "100"),
+  ("Pumps", "Lowest frequency", "35"),
+  ("Pumps", "Lowest frequency", "45"),
+  ("Pipes", "Length of pipe 2", "2500"),
+  ("Pipes", "Diameter of pipe 3", "360"),
+  ("Pipes", "Friction of pipe 1", "0.03"),
+  ("Pipes", "Fittings of pipe 2", "7.5"),
+  ("Pipes", "Settles below", "0.6"),
+  ("Levels", "Level of level 1", "-4.3"),
+  ("Levels", "Level of level 1", "-1.5"),
+  ("Levels", "Level of level 2", "-45e-1"),
+  ("Levels", "Level of level 2", "-35e-1"),
+  ("Levels", "Discharge level", "-0.5"),
+]
+
+test "typing any number key by key leaves the detail as pasting it does" {
+  set_time_limit(5m)
+  (form, field, text) = numbers[each(0..numbers.size)]
+  is_cell_chosen = each(false, true)
+  var details = List<(Text, Text)>()
+  for browser in ["typed", "pasted"] {
+    tab = open_tab("/", browser: browser)
+    give_drive(tab, "P1")
+    if is_cell_chosen { tab.click(cell_at(1, 1)) }
+    tab.type("Frequency", "42")
+    tab.click(role(:tab, form))
+    tab.focus(field)
+    if browser == "typed" {
+      tab.type(field, text)
+    } else {
+      tab.press("ctrl+a")
+      tab.paste(field, text)
+    }
+
+    at_once = (title(tab), hertz(tab))
+    tab.click(role(:tab, form))
+    expect tab.value(field) == text and (title(tab), hertz(tab)) == at_once
+    details.push(at_once)
+  }
+
+  expect details[0] == details[1]
+  expect (details[0].1 == "42 Hz") == (details[0].0 == "P1 at Stop" and text != "45")
+}
+
+test "a step outlasts the time without a table, as while a new pipe is filled in" {
+  tab = stepped_to_40()
+  tab.click("Pipes")
+  tab.click("Add pipe")
+  for (column, text) in [("Length", "10"), ("Diameter", "400"), ("Friction", "0.02")] {
+    tab.type("{column} of pipe 4", text)
+  }
+
+  expect hertz(tab) == "40 Hz"
+}
+
+test "a finished edit that shows another cell or takes the drive away still ends the step" {
+  tab = stepped_to_40()
+  match each(0..3) {
+    0 => {
+      tab.type("Power of reading 4", "52")
+      expect title(tab) == "P1 + P3 at Stop"
+      tab.focus("Power of reading 3")
+      tab.type("Power of reading 4", "26.0")
+    }
+    1 => {
+      tab.type("Lowest frequency", "")
+      tab.focus("Pump name")
+      tab.type("Lowest frequency", "30")
+    }
+    else => for _ in 0..2 { tab.click("P1 available") }
+  }
+
+  expect (title(tab), hertz(tab)) == ("P1 at Stop", "49 Hz")
 }
