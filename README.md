@@ -46,7 +46,8 @@ The worksheet is saved in the browser as you type. It can be undone, saved to a 
 - **The advice names a pump that has a drive with its frequency,** even at 50 Hz. A slowed pick is compared with the cheapest 50 Hz cell that's enough, if there is one, even if that settles. The saving is marked ≈ if either is, and left out if it rounds to 0 kWh a day.
 - **"Left out for lack of data" counts the 50 Hz cells.** It adds "at 50 Hz" when one of those qualifies at a lower frequency.
 - **A cell keeps its 50 Hz figures or remark, and adds its cheapest qualifying setting if that's slower.** "Most economical" stands under the figures that earned it. When an available pump has a drive, the CSV has four last columns for the added setting. Without an inflow, nothing is added.
-- **The detail starts at the added setting, or else 50 Hz.** It starts over when it shows another cell, when the inflow changes, or when the drives no longer allow its frequency. Through other edits it stays where it was stepped to. It gives that setting's flow and energy, or its remark, and a warning quotes the moved readings. Stepping changes neither the advice nor the table.
+- **The detail starts at the added setting, or else 50 Hz.** It starts over when it shows another cell, when the inflow changes, or when the drives no longer allow its frequency. Through other edits it stays where it was stepped to, also while there's no table. It gives that setting's flow and energy, or its remark, and a warning quotes the moved readings. Stepping changes neither the advice nor the table.
+- **Typing a number key by key leaves the detail at the same frequency as pasting it.** If a half-typed number shows another cell or takes the drive away, that only counts once you leave the field or click. A new inflow, or a valid lowest frequency above the detail's, counts at once.
 
 ## What the brief left open
 

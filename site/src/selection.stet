@@ -5,7 +5,7 @@ import ./rules/combination { Combination }
 import ./rules/duty_table { Row }
 import ./rules/station { Station }
 import ./rules/units { Hertz, full_speed }
-import ./sheet/interpret { level_names }
+import ./sheet/interpret { level_names, lowest_hertz_of }
 import ./sheet/sheet { Sheet }
 import ./worksheet
 
@@ -94,7 +94,7 @@ task keep_step {
   @last_step = @step
 }
 
-pub live hertz: Hertz = @step?.hertz else added_hertz() else full_speed
+pub live hertz: Hertz = stepped_hertz() else added_hertz() else full_speed
 
 pub fn step_to(wanted: Hertz) {
   @last_step = shown_cell().map(cell => Step { cell, hertz: wanted })
@@ -103,8 +103,24 @@ pub fn step_to(wanted: Hertz) {
 fn lasting_step() -> Step? {
   last = try @last_step
   cell = last.cell.followed_into(worksheet.typed)
-  if cell != shown_cell() or cell.sheet.inflow != last.cell.sheet.inflow { return none }
-  if last.hertz < (try @row).lowest_hertz() { none } else { Step { ..last, cell } }
+  drives = cell.pumps.filter_map(at => lowest_hertz_of(cell.sheet.pumps[at]))
+  if cell.sheet.inflow != last.cell.sheet.inflow or drives.any(lowest => lowest > last.hertz) {
+    return none
+  }
+
+  // A half-typed number can take away the table, the level or the drive, or move the pick. So the
+  // step waits until the edit is over and there's a table.
+  followed = Step { ..last, cell }
+  is_waiting = worksheet.is_mid_edit or worksheet.interpreted is :lacking(_)
+  if is_waiting or applies(followed) { followed } else { none }
+}
+
+fn applies(wanted: Step) -> Bool {
+  wanted.cell == shown_cell() and @row is some(shown) and wanted.hertz >= shown.lowest_hertz()
+}
+
+fn stepped_hertz() -> Hertz? {
+  if applies(try @step) { @step?.hertz } else { none }
 }
 
 fn shown_cell() -> Chosen? {

@@ -13,6 +13,7 @@ var history = undo.History<Sheet>.new()
 // While a step is open, changes join it, so that a typed number is undone as a whole.
 var is_step_open = false
 
+pub live is_mid_edit = @is_step_open
 pub live can_undo = @history.can_undo()
 pub live can_redo = @history.can_redo()
 pub live is_unreadable = @store.is_unreadable

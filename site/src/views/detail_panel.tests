@@ -1,5 +1,7 @@
+import json
 import test_tabs { BrowserTab, css, open_tab, role }
 import ../reading_back { cell_at, give_drive }
+import ../sheet/example { example }
 
 with test_tabs
 
@@ -267,10 +269,15 @@ test "typing any number key by key leaves the detail as pasting it does" {
   set_time_limit(5m)
   (form, field, text) = numbers[each(0..numbers.size)]
   is_cell_chosen = each(false, true)
-  var details = List<(Text, Text)>()
+
+  // It's a small station, since its table is worked out at every key.
+  var sheet = example(), details = List<(Text, Text)>()
+  sheet.pumps.truncate(2)
+  sheet.levels.truncate(2)
+  sheet.pumps[0].lowest_frequency = "40"
   for browser in ["typed", "pasted"] {
     tab = open_tab("/", browser: browser)
-    give_drive(tab, "P1")
+    tab.store(:unsent, "worksheet", json.encode(sheet))
     if is_cell_chosen { tab.click(cell_at(1, 1)) }
     tab.type("Frequency", "42")
     tab.click(role(:tab, form))
