@@ -1,4 +1,4 @@
-import test_tabs { open_tab }
+import test_tabs { css, open_tab }
 import ../reading_back { flows_in }
 
 with test_tabs
@@ -28,4 +28,31 @@ test "a new row is ready to type in" {
   tab = open_tab("/")
   tab.click("Add reading")
   expect tab.is_focused("Flow of reading 6")
+}
+
+test "a friction can be read back without the focus" {
+  set_time_limit(2m)
+  tab = open_tab("/")
+  tab.resize(each(1400, 390), 900)
+  for (field, friction) in [
+    ("own pipe 1", "0.01855"), ("pipe 2", "0.0185"), ("pipe 2", "0.01855"),
+  ] {
+    if field == "pipe 2" {
+      tab.click("Pipes")
+    } else if not tab.is_visible("Remove P1") {
+      tab.click("Edit P1")
+    }
+
+    tab.type("Friction of {field}", friction)
+    tab.press("tab")
+    expect not tab.overflows_horizontally("Friction of {field}")
+    expect not tab.overflows_horizontally(css("html"))
+  }
+}
+
+test "a friction of four decimals is used as it's typed" {
+  tab = open_tab("/")
+  tab.click("Pipes")
+  tab.type("Friction of pipe 2", "0.0185")
+  expect flows_in(tab, 1)[0] == "434.2"
 }
