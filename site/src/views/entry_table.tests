@@ -1,5 +1,10 @@
-import test_tabs { css, open_tab }
+import json
+import random
+import test_tabs { css, open_blank_tab, open_tab }
 import ../reading_back { flows_in }
+import ../sheet/example { example }
+import ../sheet/quantity { Amount, Quantity }
+import ../sheet/sheet { TypedLevel, TypedPipe, TypedReading }
 
 with test_tabs
 
@@ -46,7 +51,7 @@ test "a friction can be read back without the focus" {
     tab.type("Friction of {field}", friction)
     tab.press("tab")
     expect not tab.overflows_horizontally("Friction of {field}")
-    expect not tab.overflows_horizontally(css("html"))
+    expect not tab.overflows_horizontally(css("html, .entries"))
   }
 }
 
@@ -55,4 +60,46 @@ test "a friction of four decimals is used as it's typed" {
   tab.click("Pipes")
   tab.type("Friction of pipe 2", "0.0185")
   expect flows_in(tab, 1)[0] == "434.2"
+}
+
+// A valid number with all of its decimals. It's at either end of its range, or anywhere between.
+fn draw_number(edit rng: random.Rng, kind: Quantity) -> Text {
+  (low, high) = (kind.low.units, kind.high.units)
+  number = Amount.units([low, high, low + rng.below(high - low)][rng.below(3)])
+  F64(number).to_fixed(kind.places).replace(".", [".", ","][rng.below(2)])
+}
+
+test "every valid number shows whole in its field, on any screen" {
+  set_time_limit(2m)
+  width = each(320, 390, 768, 1024, 1400)
+  var rng = random.new(width), sheet = example()
+  sheet.main = List.filled_by(8, _ => TypedPipe {
+    length: draw_number(edit rng, :length),
+    diameter: draw_number(edit rng, :diameter),
+    friction: draw_number(edit rng, :friction),
+    fittings: draw_number(edit rng, :fittings),
+  })
+
+  sheet.pumps[0].branch = sheet.main[..2]
+  sheet.pumps[0].readings = List.filled_by(8, _ => TypedReading {
+    flow: draw_number(edit rng, :flow),
+    head: draw_number(edit rng, :head),
+    power: draw_number(edit rng, :power),
+  })
+
+  sheet.levels = List.filled_by(4, _ => TypedLevel { height: draw_number(edit rng, :level) })
+  sheet.discharge = draw_number(edit rng, :discharge)
+  sheet.inflow = draw_number(edit rng, :inflow)
+
+  tab = open_blank_tab()
+  tab.resize(width, 900)
+  if width < 1024 { tab.add_touch_screen() }
+  tab.visit("/")
+  tab.store(:unsent, "worksheet", json.encode(sheet))
+  if not tab.is_visible("Remove P1") { tab.click("Edit P1") }
+  for form in ["Pipes", "Levels", "Pumps"] {
+    tab.click(form)
+    expect not tab.overflows_horizontally(css(".entries input:not(.name), .number-field input"))
+    expect not tab.overflows_horizontally(css("html, .inputs, .entries td"))
+  }
 }
