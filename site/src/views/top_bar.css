@@ -24,7 +24,7 @@ input {
 }
 
 input::placeholder { color: #fffb; }
-.tools { display: flex; gap: 0.15rem; margin-inline-start: auto; }
+.tools { display: flex; flex-wrap: wrap; justify-content: end; gap: 0.15rem; margin-inline-start: auto; }
 .tools :global(.ghost) { color: white; }
 .tools :global(.ghost:is(:hover, [aria-expanded="true"])) { background: #fff2; }
 input:focus-visible, .tools :global(.ghost:focus-visible) { outline-color: white; }
