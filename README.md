@@ -67,6 +67,7 @@ The worksheet is saved in the browser as you type. It can be undone, saved to a 
 - **No two rows share a label.** A blank or repeated name gets a number, and a + by itself in a pump's name is shown as "plus".
 - **On the chart, the operating point's flow moves aside** where the inflow's line would cross it.
 - **The printout has every column on upright A4,** the whole station name, and the whole name and height of the advice's level. Names wrap, also within a word.
+- **A valid number shows whole in its field, with all of its decimals.** Its column widens, up to 12 characters, and the names give way. If that isn't enough, as on a narrow phone, the rows scroll sideways.
 - A worksheet holds up to 6 pumps and 12 levels, and a list of readings or pipes takes up to 200 rows.
 
 ## The rules, and how they're checked
@@ -98,7 +99,7 @@ The proofs count in whole liters an hour and micrometers of head. They say what 
 
 **They take the formulas as given.** Pipe loss and its place in the heads, speed, estimated power and energy are only tested. So is the reason for writing off a cell that has a pump shut out, which is that fewer pumps give as much. For these, model.tests compares every cell of generated worksheets, at each of its frequencies, with a separate calculation in floating point. It also cuts curves short, and checks each "at least" figure against the whole curves. The figures for a day and the sum of solo flows are tested on examples.
 
-**They stop before the screen.** Passing the chosen level and inflow to the rules, showing their answers, stepping through the frequencies, the wording and rounding, the notices of what's left out, and everything that's drawn, saved or exported are only tested. The page tests read back the table, the advice, the chart and the sketch, and compare them with figures that were worked out apart from this program. Tests measure the print layout at A4's width. Its page breaks, and dark mode, have only been looked at.
+**They stop before the screen.** Passing the chosen level and inflow to the rules, showing their answers, stepping through the frequencies, the wording and rounding, the notices of what's left out, and everything that's drawn, saved or exported are only tested. The page tests read back the table, the advice, the chart and the sketch, and compare them with figures that were worked out apart from this program. Tests measure the number fields from 320 to 1400 pixels, and the print layout at A4's width. Its page breaks, and dark mode, have only been looked at.
 
 The limits of 6 pumps and 12 levels, and any range or index that the compiler can't prove safe, are checked at run time.
 

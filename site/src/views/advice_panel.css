@@ -27,7 +27,7 @@ ul { margin: 0; padding: 0; list-style: none; }
 .losses { display: grid; gap: 0.15rem; }
 
 @container (min-width: 42rem) {
-  .advice { grid-template-columns: 9.5rem 1fr 1fr; }
+  .advice { grid-template-columns: 10rem 1fr 1fr; }
   .advice > div + div { padding-left: 1rem; border-left: 1px solid var(--border); }
   .invitation, .held-back { grid-column: span 2; }
 }

@@ -71,6 +71,7 @@ pub view EntryTable(
               aria-label="{kinds[column].label()} of {noun} {line.at + 1}"
               aria-invalid={problem_at(kinds, row, column) is not none}
               class.name={kinds[column] is :name}
+              style.--characters="{row[column].char_count()}"
               inputmode={keyboard_for(kinds[column].quantity())}
               autocomplete="off"
               value={row[column]}
