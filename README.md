@@ -63,6 +63,7 @@ The worksheet is saved in the browser as you type. It can be undone, saved to a 
 - **A mistyped power is left out,** and the results say so. That reading's flow and head still count. A power that would make the pump over 100% efficient counts as mistyped, and where the line between two readings would, the energy is estimated.
 - **A pump whose highest power is more than five times its lowest gets a warning,** under its readings, and beside the results if it's available. The powers are still used. One that's left out as mistyped doesn't count, but one whose flow or head is unfinished does. A smaller slip that leaves the power possible isn't noticed.
 - **Flows and speeds are rounded down,** so that one that falls short never looks enough. The pumps' parts may therefore add up to a little less than their total.
+- **Measured power is counted in whole watts,** which can shift the last digit of a tiny pump's energy, and so a near tie.
 - **Pipes run full, at a steady flow,** with Darcy-Weisbach losses and a fixed friction factor. Air pockets, high points in the main, cavitation and surge aren't modeled.
 - **No two rows share a label.** A blank or repeated name gets a number, and a + by itself in a pump's name is shown as "plus".
 - **On the chart, the operating point's flow moves aside** where the inflow's line would cross it.
