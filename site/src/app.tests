@@ -1,8 +1,5 @@
-// The example's figures were worked out apart from this program, in floating point, with the
-// quadratic formula on each stretch of each curve.
-import json
 import test_tabs { BrowserTab, css, open_blank_tab, open_tab }
-import ./reading_back { give_drive }
+import ./page_helpers { give_drive, headlines, open_with }
 import ./sheet/example { example }
 import ./sheet/sheet { TypedLevel, TypedPump }
 
@@ -76,10 +73,9 @@ test "with six drives and twelve levels, each level has its pick" {
   var sheet = example()
   sheet.pumps = List.filled(6, TypedPump { ..sheet.pumps[0], name: "", lowest_frequency: "30" })
   for tenths in 2..10 { sheet.levels.push(TypedLevel { height: "-0.{tenths}" }) }
-  tab = open_tab("/")
-  tab.store(:unsent, "worksheet", json.encode(sheet))
+  tab = open_with(sheet)
   expect tab.count(css(".duty")) == 63 * 12 and tab.count(css(".pick")) == 12
-  expect tab.texts(css(".headline")) == ["Run P1 at 49 Hz", "Still covered"]
+  expect headlines(tab) == ["Run P1 at 49 Hz", "Still covered"]
 }
 
 test "the largest worksheet fills all its cells as it's typed in" {

@@ -1,7 +1,7 @@
 // The page in its print styles, in a window that's as wide as the paper between its margins.
-import json
 import random
-import test_tabs { BrowserTab, css, open_tab }
+import test_tabs { BrowserTab, css }
+import ./page_helpers { headlines, losses, open_with }
 import ./sheet/example { example }
 import ./sheet/sheet { Sheet, TypedLevel, TypedReading, max_levels }
 
@@ -11,8 +11,7 @@ with test_tabs
 const a4_width = 718
 
 fn printed(sheet: Sheet, width: Int) -> BrowserTab {
-  tab = open_tab("/")
-  tab.store(:unsent, "worksheet", json.encode(sheet))
+  tab = open_with(sheet)
   tab.resize(width, 1047)
   tab.set_printing(true)
   tab
@@ -124,8 +123,8 @@ fn expect_nothing_lost(levels: Int, has_drives: Bool = false, is_barely_tested: 
   expect (tab.count(css(".added")) > 0) == has_drives
   if is_barely_tested {
     expect tab.count(css(".at-least")) == 7 * levels
-    expect tab.texts(css(".headline"))[0].ends_with(" is enough.")
-    expect tab.texts(css(".losses li")).count(it => it.ends_with("beyond its readings")) == 3
+    expect headlines(tab)[0].ends_with(" is enough.")
+    expect losses(tab).count(it => it.ends_with("beyond its readings")) == 3
   }
 
   for width in [642, a4_width, 794] {

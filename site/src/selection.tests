@@ -1,7 +1,7 @@
 import json
 import random
 import test_tabs { BrowserTab, css, open_tab }
-import ./reading_back { cell_at }
+import ./page_helpers { cell_at, open_with, upload }
 import ./sheet/example { example }
 
 with test_tabs
@@ -24,8 +24,7 @@ test "a worksheet that's opened is advised on at its lowest level" {
   other.inflow = "480"
   tab = open_tab("/")
   tab.click(cell_at(3, 4))
-  tab.add_file("other.json", "application/json", json.encode(other).bytes)
-  tab.type(css("input[type=file]"), "other.json")
+  upload(tab, "other.json", json.encode(other).bytes)
   expect tab.texts(css(".headline, .detail h2"))
     == ["Run P1 + P2", "Not covered", "P1 + P2 at Stop"]
 }
@@ -67,8 +66,7 @@ test "the chosen pump stays chosen as pumps are renamed and removed" {
   set_time_limit(2m)
   var rng = random.new(each(0..8)), sheet = example()
   for edit pump in sheet.pumps { pump.name = confusing_names[rng.below(6)] }
-  tab = open_tab("/")
-  tab.store(:unsent, "worksheet", json.encode(sheet))
+  tab = open_with(sheet)
   tab.click(cell_at(3, 1))
   for _ in 0..2 {
     tab.click(css(".pump .row button:last-child"))

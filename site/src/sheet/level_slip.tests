@@ -1,7 +1,6 @@
-import json
 import random
 import test_tabs { BrowserTab, css, open_tab }
-import ../reading_back { cell_at }
+import ../page_helpers { cell_at, costs, headlines, open_with }
 import ./example { example }
 
 with test_tabs
@@ -19,12 +18,12 @@ test "a level that lost its minus sign is warned of, and the advice is still giv
   tab = open_tab("/")
   tab.type("Expected inflow", "480")
   tab.click("Levels")
-  expect tab.texts(css(".headline")) == ["Run P1 + P2", "Not covered"]
+  expect headlines(tab) == ["Run P1 + P2", "Not covered"]
   expect_warnings(tab, [])
   tab.type("Level of level 1", "4.20")
   expect_warnings(tab, ["Stop, +4.20 m, is above the discharge level. Check its sign."])
-  expect tab.value("At water level") == "Start" and tab.texts(css(".costs b"))[0] == "492.7"
-  expect tab.texts(css(".headline")) == ["Run P1 + P3", "Still covered"]
+  expect tab.value("At water level") == "Start" and costs(tab)[0] == "492.7"
+  expect headlines(tab) == ["Run P1 + P3", "Still covered"]
   tab.type("Level of level 1", "3.80")
   expect_warnings(tab, [])
   tab.type("Level of level 1", "3.81")
@@ -67,8 +66,7 @@ test "whatever is typed or chosen, just the levels above a valid discharge are w
     if at > discharge { warnings.push(warning("Level {row + 1}", shown)) }
   }
 
-  tab = open_tab("/")
-  tab.store(:unsent, "worksheet", json.encode(sheet))
+  tab = open_with(sheet)
   tab.click("Levels")
   if has_main and heights[discharge].1 is not none {
     tab.click(cell_at(1, 1 + rng.below(8)))

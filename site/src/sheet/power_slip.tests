@@ -1,5 +1,5 @@
 import test_tabs { BrowserTab, css, open_tab }
-import ../reading_back { problems_on }
+import ../page_helpers { headlines, problems_on }
 
 fn warning(name: Str, lowest: Str, highest: Str) -> Text {
   "{name}'s powers run from {lowest} to {highest} kW. Check them for a slip."
@@ -15,7 +15,7 @@ test "a power that's far too high is warned of, and still used" with test_tabs {
   expect in_form(tab) == ["P1's powers run from 17.5 to 260 kW. Check them for a slip."]
   expect in_results(tab) == in_form(tab) and problems_on(tab).is_empty()
   expect tab.texts(css(".duties .energy"))[0] == "0.5252"
-  expect tab.texts(css(".headline"))[0] == "Run P2"
+  expect headlines(tab)[0] == "Run P2"
   tab.click("P1 available")
   expect in_form(tab) == [warning("P1", "17.5", "260")] and in_results(tab).is_empty()
 }

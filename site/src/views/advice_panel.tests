@@ -1,24 +1,22 @@
-import json
 import random
 import test_tabs { BrowserTab, css, open_tab, role }
-import ../reading_back { cell_at, give_drive, keep_first_readings, problems_on }
+import ../page_helpers {
+  best_flows, cell_at, cell_text, costs, give_drive, headlines, keep_first_readings, losses,
+  open_with, problems_on,
+}
 import ../sheet/example { example }
 
 with test_tabs
 
-fn headlines(tab: BrowserTab) -> List<Text> { tab.texts(css(".headline")) }
 fn advice(tab: BrowserTab) -> List<Text> { tab.texts(css(".recommendation :is(h2, p):not(.note)")) }
-fn losses(tab: BrowserTab) -> List<Text> { tab.texts(css(".losses li")) }
 fn rivals(tab: BrowserTab) -> List<Text> { tab.texts(css(".advice .rival")) }
-fn costs(tab: BrowserTab) -> List<Text> { tab.texts(css(".costs b")) }
 fn savings(tab: BrowserTab) -> List<Text> { tab.texts(css(".saving")) }
-fn best_flows(tab: BrowserTab) -> List<Text> { tab.texts(css(".best .rate")) }
 
 test "an inflow gets a pick, its costs and a test of each loss" {
   tab = open_tab("/")
   expect headlines(tab) == ["Run P1", "Still covered"]
   expect tab.texts(css(".loss-test .holds")) == ["Still covered"]
-  expect tab.texts(css(".costs b")) == ["427.4", "0.0600", "22.5", "576"]
+  expect costs(tab) == ["427.4", "0.0600", "22.5", "576"]
   expect losses(tab) == [
     "Without P1: P2 gives 406.7 m³/h",
     "Without P2: P1 gives 427.4 m³/h",
@@ -136,7 +134,7 @@ test "where no setting qualifies, a least flow may be enough, but it has no cost
 
 test "a pick or a fallback that qualifies comes before a least flow" {
   tab = open_tab("/")
-  tab.click("Remove reading 5")
+  keep_first_readings(tab, "P1", 4)
   tab.type("At water level", "High, −2.40 m")
   tab.type("Expected inflow", "440")
   expect headlines(tab) == ["Run P1 + P3", "Still covered"] and costs(tab)[0] == "512.0"
@@ -146,7 +144,7 @@ test "a pick or a fallback that qualifies comes before a least flow" {
 // P1 is held at 300 m³/h, and P3 gives 174.96 against the 14.68 m that their flow needs.
 test "the table, the advice and the loss test give the same least flow for two pumps" {
   tab = open_tab("/")
-  for reading in [5, 4] { tab.click("Remove reading {reading}") }
+  keep_first_readings(tab, "P1", 3)
   tab.type("At water level", "High, −2.40 m")
   tab.type("Expected inflow", "440")
   expect tab.texts(cell_at(5, 3)) == ["Beyond readings At least 474.9 m³/h"]
@@ -282,12 +280,11 @@ test "whatever readings are missing, what's said of the table is borne out by it
 
   // Everything settles.
   sheet.min_speed = "5"
-  tab = open_tab("/")
-  tab.store(:unsent, "worksheet", json.encode(sheet))
+  tab = open_with(sheet)
   names = tab.texts(css(".duties .tags"))
   for level in [1, 4] {
     tab.click(cell_at(1, level))
-    cells = List.filled_by(7, i => tab.texts(cell_at(i + 1, level)).join(""))
+    cells = List.filled_by(7, i => cell_text(tab, i + 1, level))
     flows = cells.map(cell => quoted_flow(cell))
     greatest = flows.filter_map(flow => flow?.0).max()
     var true_sentences = List<Text>()
@@ -321,10 +318,10 @@ test "a measured pick names the estimate that it beat, and an estimated pick doe
   tab = open_tab("/")
   expect rivals(tab).is_empty()
   tab.type("Power of reading 4", "")
-  expect headlines(tab)[0] == "Run P2" and tab.texts(css(".costs b"))[1] == "0.0640"
+  expect headlines(tab)[0] == "Run P2" and costs(tab)[1] == "0.0640"
   expect rivals(tab) == ["P1 is also enough, but its ≈0.0654 kWh/m³ is only an estimate."]
   tab.type("At water level", "Overflow, −1.20 m")
-  expect headlines(tab)[0] == "Run P1" and tab.texts(css(".costs b"))[1] == "≈0.0597"
+  expect headlines(tab)[0] == "Run P1" and costs(tab)[1] == "≈0.0597"
   expect rivals(tab).is_empty()
 }
 
@@ -332,7 +329,7 @@ test "an estimate that falls short is no rival" {
   tab = open_tab("/")
   tab.click("Edit P3")
   for row in 1..=5 { tab.type("Power of reading {row}", "") }
-  expect headlines(tab)[0] == "Run P1" and tab.texts(css(".costs b"))[1] == "0.0600"
+  expect headlines(tab)[0] == "Run P1" and costs(tab)[1] == "0.0600"
   expect rivals(tab) == ["P1 + P3 is also enough, but its ≈0.0674 kWh/m³ is only an estimate."]
   tab.type("Expected inflow", "480")
   expect headlines(tab)[0] == "Run P1 + P2" and rivals(tab).is_empty()
@@ -363,7 +360,7 @@ test "a mistyped level doesn't turn Not covered into Still covered" {
   tab.type("Level of level 1", "-4.2")
   expect tab.value("At water level") == "Stop"
   expect headlines(tab) == ["Run P1 + P2", "Not covered"]
-  expect tab.texts(css(".costs b"))[0] == "534.9"
+  expect costs(tab)[0] == "534.9"
   expect losses(tab)[1] == "Without P2: P1 + P3 is 3.2 m³/h short"
 }
 
@@ -373,7 +370,7 @@ test "a new level holds the advice back from when it's begun until it has a heig
   tab.click("Levels")
   tab.click("Add level")
   before = tab.texts(css(".recommendation, .loss-test"))
-  expect headlines(tab) == ["Run P1", "Still covered"] and tab.texts(css(".costs b"))[0] == "455.2"
+  expect headlines(tab) == ["Run P1", "Still covered"] and costs(tab)[0] == "455.2"
   tab.type("Name of level 5", "Alarm")
   expect headlines(tab).is_empty()
   expect tab.texts(css(".advice .wanted-heights li")) == ["Give a valid height for Alarm."]
@@ -405,7 +402,7 @@ fn expect_advice(tab: BrowserTab, levels: [Typing], chosen: Mark?) {
   valid = levels.filter(level => level.bad_height is none).map(level => level.mark)
   if requests.is_empty() and not valid.is_empty() {
     mark = valid.first_where(it => it == chosen) else valid[0]
-    expect tab.texts(css(".costs b"))[0] == mark.flow and headlines(tab)[1] == mark.coverage
+    expect costs(tab)[0] == mark.flow and headlines(tab)[1] == mark.coverage
   } else {
     expect tab.count(css(".recommendation, .loss-test")) == 0
   }

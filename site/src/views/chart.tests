@@ -1,5 +1,5 @@
 import test_tabs { BrowserTab, css, open_tab }
-import ../reading_back { cell_at, give_drive, number_in }
+import ../page_helpers { cell_at, give_drive, number_in }
 
 with test_tabs
 

@@ -1,6 +1,5 @@
-import json
 import test_tabs { BrowserTab, css, open_tab, role }
-import ../reading_back { cell_at, give_drive }
+import ../page_helpers { cell_at, give_drive, keep_first_readings, open_with }
 import ../sheet/example { example }
 
 with test_tabs
@@ -51,9 +50,8 @@ test "each kind of warning is explained" {
 // With all of P1's readings, P2 gives 240.3 m³/h here, well within its own.
 test "a pump isn't said to pass its readings when that depends on another's" {
   tab = open_tab("/")
-  for _ in 0..3 { tab.click("Remove reading 3") }
-  tab.click("Edit P2")
-  tab.click("Remove reading 4")
+  keep_first_readings(tab, "P1", 2)
+  keep_first_readings(tab, "P2", 3)
   tab.click(cell_at(4, 1))
   expect cautions(tab) == [
     "P1 may run past its last reading, at 150.0 m³/h. Test it at a higher flow to find out.",
@@ -276,8 +274,7 @@ test "typing any number key by key leaves the detail as pasting it does" {
   sheet.levels.truncate(2)
   sheet.pumps[0].lowest_frequency = "40"
   for browser in ["typed", "pasted"] {
-    tab = open_tab("/", browser: browser)
-    tab.store(:unsent, "worksheet", json.encode(sheet))
+    tab = open_with(sheet, browser: browser)
     if is_cell_chosen { tab.click(cell_at(1, 1)) }
     tab.type("Frequency", "42")
     tab.click(role(:tab, form))

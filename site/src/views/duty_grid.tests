@@ -1,17 +1,13 @@
-import test_tabs { BrowserTab, css, open_tab }
-import ../reading_back { cell_at, give_drive }
+import test_tabs { css, open_tab }
+import ../page_helpers { best_flows, cell_text, give_drive, headlines }
 
 with test_tabs
-
-fn cell_text(tab: BrowserTab, row: Int, level: Int) -> Text {
-  tab.texts(cell_at(row, level)).join("")
-}
 
 test "a cell that's past a last reading gives its least flow, and no energy or mark" {
   tab = open_tab("/")
   expect cell_text(tab, 2, 4) == "Beyond readings At least 450.0 m³/h"
   expect tab.count(css(".at-least")) == 1
-  expect tab.texts(css(".best .rate")) == ["427.4", "440.2", "455.2", "471.5"]
+  expect best_flows(tab) == ["427.4", "440.2", "455.2", "471.5"]
   tab.type("Expected inflow", "")
   tab.click("Edit P2")
   tab.type("Flow of reading 4", "449.99")
@@ -43,7 +39,7 @@ test "the mark stands with the 50 Hz figures where those earned it" {
   give_drive(tab, "P1")
   tab.type("Expected inflow", "420")
   expect cell_text(tab, 1, 1) == "427.4 m³/h 0.0600 kWh/m³ Most economical"
-  expect tab.texts(css(".best .rate")) == ["427.4"] and tab.count(css(".added .pick")) == 3
+  expect best_flows(tab) == ["427.4"] and tab.count(css(".added .pick")) == 3
 }
 
 test "without an inflow, nothing is added" {
@@ -80,5 +76,5 @@ test "an unfinished level holds back the advice, but not the added settings" {
   tab.type("Level of level 4", "")
   expect tab.count(css(".headline, .saving")) == 0 and tab.count(css(".added .pick")) == 3
   tab.type("Name of level 4", "")
-  expect tab.texts(css(".headline")) == ["Run P1 at 49 Hz", "Still covered"]
+  expect headlines(tab) == ["Run P1 at 49 Hz", "Still covered"]
 }

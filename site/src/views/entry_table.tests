@@ -1,7 +1,6 @@
-import json
 import random
 import test_tabs { css, open_blank_tab, open_tab }
-import ../reading_back { flows_in }
+import ../page_helpers { flows_in, store_sheet, unfold_pump }
 import ../sheet/example { example }
 import ../sheet/quantity { Amount, Quantity }
 import ../sheet/sheet { TypedLevel, TypedPipe, TypedReading }
@@ -42,12 +41,7 @@ test "a friction can be read back without the focus" {
   for (field, friction) in [
     ("own pipe 1", "0.01855"), ("pipe 2", "0.0185"), ("pipe 2", "0.01855"),
   ] {
-    if field == "pipe 2" {
-      tab.click("Pipes")
-    } else if not tab.is_visible("Remove P1") {
-      tab.click("Edit P1")
-    }
-
+    if field == "pipe 2" { tab.click("Pipes") } else { unfold_pump(tab, "P1") }
     tab.type("Friction of {field}", friction)
     tab.press("tab")
     expect not tab.overflows_horizontally("Friction of {field}")
@@ -95,8 +89,8 @@ test "every valid number shows whole in its field, on any screen" {
   tab.resize(width, 900)
   if width < 1024 { tab.add_touch_screen() }
   tab.visit("/")
-  tab.store(:unsent, "worksheet", json.encode(sheet))
-  if not tab.is_visible("Remove P1") { tab.click("Edit P1") }
+  store_sheet(tab, sheet)
+  unfold_pump(tab, "P1")
   for form in ["Pipes", "Levels", "Pumps"] {
     tab.click(form)
     expect not tab.overflows_horizontally(css(".entries input:not(.name), .number-field input"))

@@ -1,5 +1,5 @@
 import test_tabs { BrowserTab, css, open_tab }
-import ../reading_back { flows_in, give_drive }
+import ../page_helpers { costs, flows_in, give_drive, headlines, upload }
 
 with test_tabs
 
@@ -55,9 +55,9 @@ test "a saved file opens in another browser" {
   tab.click("P1 available")
   tab.click("Save to file")
   saved = tab.downloads()[0]
+  expect saved.name == "Noord.json"
   other = open_tab("/", browser: "other")
-  other.add_file(saved.name, "application/json", saved.body)
-  other.type(css("input[type=file]"), "Noord.json")
+  upload(other, saved.name, saved.body)
   expect other.value("Station name") == "Noord" and flows_in(other, 1)[0] == "406.7"
 }
 
@@ -74,19 +74,17 @@ test "a worksheet that was saved before there were drives opens with none" {
     tab.store(:unsent, "worksheet", saved_before_drives)
     tab.reload()
   } else {
-    tab.add_file("Oud.json", "application/json", saved_before_drives.bytes)
-    tab.type(css("input[type=file]"), "Oud.json")
+    upload(tab, "Oud.json", saved_before_drives.bytes)
   }
 
   expect tab.value("Lowest frequency") == "" and tab.count(css(".problem, .caution")) == 0
-  expect tab.texts(css(".headline")) == ["Run P1", "Not covered"]
-  expect tab.texts(css(".costs b"))[..2] == ["82.2", "≈0.0913"]
+  expect headlines(tab) == ["Run P1", "Not covered"]
+  expect costs(tab)[..2] == ["82.2", "≈0.0913"]
 }
 
 test "a file that isn't a worksheet changes nothing" {
   tab = open_tab("/")
-  tab.add_file("other.json", "application/json", `{"name": "Something else"}`.bytes)
-  tab.type(css("input[type=file]"), "other.json")
+  upload(tab, "other.json", `{"name": "Something else"}`.bytes)
   expect tab.is_visible("other.json isn't a worksheet that this page saved.")
   expect tab.value("Station name") == example().name
 }

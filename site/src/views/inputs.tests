@@ -1,5 +1,5 @@
 import test_tabs { css, open_tab }
-import ../reading_back { flows_in, problems_on }
+import ../page_helpers { flows_in, problems_on }
 
 with test_tabs
 

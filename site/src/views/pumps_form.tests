@@ -1,5 +1,5 @@
 import test_tabs { css, open_tab }
-import ../reading_back { flows_in, problems_on }
+import ../page_helpers { costs, flows_in, headlines, problems_on }
 
 with test_tabs
 
@@ -35,7 +35,7 @@ test "a half-typed reading holds its pump back until it's finished" {
   tab.type("Head of reading 2", "22 m")
   expect problems_on(tab) == ["Row 2: Head must be from 0 to 500, with at most 3 decimals."]
   expect flows_in(tab, 1)[0] == "Needs data" and flows_in(tab, 2)[0] == "406.7"
-  expect tab.texts(css(".headline")) == ["Run P2", "Not known to be covered"]
+  expect headlines(tab) == ["Run P2", "Not known to be covered"]
   expect tab.is_visible("Left out for lack of data: 4 combinations.")
   tab.type("Head of reading 2", "22")
   expect flows_in(tab, 1)[0] == "427.4"
@@ -64,7 +64,7 @@ test "a power that's too low to be true doesn't win the pick" {
   tab = open_tab("/")
   tab.click("Edit P2")
   tab.type("Power of reading 4", "2.68")
-  expect tab.texts(css(".headline"))[0] == "Run P1"
+  expect headlines(tab)[0] == "Run P1"
   expect flows_in(tab, 2)[0] == "406.7" and tab.texts(css(".duties .energy"))[4] == "≈0.0624"
   expect problems_on(tab) == ["Row 4: Power is too low for this flow and head. Check all three."]
   expect tab.is_visible("Unfinished, and left out of these results: the power in 1 reading of P2.")
@@ -97,7 +97,7 @@ test "a mistyped lowest frequency is marked, and its pump stays at 50 Hz" {
   expect tab.texts(css(".caution")) == [
     "Unfinished, and left out of these results: the lowest frequency of P1 (it stays at 50 Hz).",
   ]
-  expect tab.texts(css(".headline"))[0] == "Run P1" and tab.texts(css(".costs b"))[0] == "427.4"
+  expect headlines(tab)[0] == "Run P1" and costs(tab)[0] == "427.4"
   tab.type("Lowest frequency", "30")
   expect tab.count(css(".problem, .caution")) == 0
 }

@@ -1,5 +1,5 @@
 import test_tabs { css, open_tab }
-import ../reading_back { cell_at, number_in }
+import ../page_helpers { cell_at, number_in }
 
 with test_tabs
 
