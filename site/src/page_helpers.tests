@@ -56,9 +56,15 @@ pub fn best_flows(tab: BrowserTab) -> List<Text> { tab.texts(css(".best .rate"))
 // The recommendation's headline, and then the loss test's.
 pub fn headlines(tab: BrowserTab) -> List<Text> { tab.texts(css(".headline")) }
 
+// Its heading and its sentences, without the note of what's left out.
+pub fn recommendation(tab: BrowserTab) -> List<Text> {
+  tab.texts(css(".recommendation :is(h2, p):not(.note)"))
+}
+
 // The pick's flow, its energy, its hours a day and its kWh a day.
 pub fn costs(tab: BrowserTab) -> List<Text> { tab.texts(css(".costs b")) }
 
+pub fn rivals(tab: BrowserTab) -> List<Text> { tab.texts(css(".advice .rival")) }
 pub fn losses(tab: BrowserTab) -> List<Text> { tab.texts(css(".losses li")) }
 pub fn problems_on(tab: BrowserTab) -> List<Text> { tab.texts(css(".problem")) }
 
