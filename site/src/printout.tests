@@ -80,27 +80,14 @@ fn enlarge(edit sheet: Sheet) {
   }
 }
 
-test "whatever the names and however many levels, nothing is lost from the printout" {
-  set_time_limit(3m)
-  expect_nothing_lost(each(1..=max_levels))
-}
-
-test "nor is anything lost with drives, whose settings the cells add" {
-  set_time_limit(3m)
-  expect_nothing_lost(each(1, 3, 4, 5, 11, max_levels), has_drives: true)
-}
-
-test "nor with least flows, in the table, the advice and the loss test" {
-  set_time_limit(3m)
-  expect_nothing_lost(each(1, 3, 4, 5, max_levels), is_barely_tested: true)
-}
-
-// Every pump runs past its last reading at every level, alone or in company.
-fn cut_short(edit sheet: Sheet) {
+// Every pump runs past its last reading at every level, alone or in company. An enlarged station
+// needs a larger reading, to keep its figures wide.
+fn cut_short(edit sheet: Sheet, is_enlarged: Bool) {
+  (flow, head) = if is_enlarged { ("50000", "400") } else { ("100", "16.8") }
   for edit pump in sheet.pumps {
     pump.readings.truncate(2)
-    pump.readings[1].flow = if pump.branch.is_empty() { "50000" } else { "100" }
-    pump.readings[1].head = if pump.branch.is_empty() { "400" } else { "16.8" }
+    pump.readings[1].flow = flow
+    pump.readings[1].head = head
   }
 
   sheet.inflow = "150"
@@ -112,8 +99,9 @@ fn expect_nothing_lost(levels: Int, has_drives: Bool = false, is_barely_tested: 
   for edit level in sheet.levels { level.name = draw_name(edit rng) }
   for edit pump in sheet.pumps { pump.name = draw_name(edit rng) }
   for edit pipe in sheet.main { pipe.name = draw_name(edit rng) }
-  if levels % 4 == 0 { enlarge(edit sheet) }
-  if is_barely_tested { cut_short(edit sheet) }
+  is_enlarged = levels % 4 == 0
+  if is_enlarged { enlarge(edit sheet) }
+  if is_barely_tested { cut_short(edit sheet, is_enlarged) }
   if has_drives {
     for edit pump in sheet.pumps { pump.lowest_frequency = "30" }
   }
@@ -134,4 +122,19 @@ fn expect_nothing_lost(levels: Int, has_drives: Bool = false, is_barely_tested: 
     expect_whole(tab, ".top-bar .paper-only", sheet.name)
     expect_whole(tab, ".advice .paper-only", "{sheet.levels[0].name}, −4.20 m")
   }
+}
+
+test "whatever the names and however many levels, nothing is lost from the printout" {
+  set_time_limit(3m)
+  expect_nothing_lost(each(1..=max_levels))
+}
+
+test "nor is anything lost with drives, whose settings the cells add" {
+  set_time_limit(3m)
+  expect_nothing_lost(each(1, 3, 4, 5, 11, max_levels), has_drives: true)
+}
+
+test "nor with least flows, in the table, the advice and the loss test" {
+  set_time_limit(3m)
+  expect_nothing_lost(each(1, 3, 4, 5, max_levels), is_barely_tested: true)
 }
