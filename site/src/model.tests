@@ -1,6 +1,6 @@
 // A plain model of a station, in floats, m³/h and meters. model_cells.tests and model_advice.tests
-// use it to check what the proofs leave out: the reading of numbers, and the formulas. Its sums must
-// share no code with the rules.
+// use it to check what the proofs leave out: the reading of numbers, and the formulas. Its sums
+// must share no code with the rules.
 import math
 import random
 import ./rules/station { Station }

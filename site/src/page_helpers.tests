@@ -37,6 +37,14 @@ pub fn keep_first_readings(tab: BrowserTab, pump: Str, count: Int) {
   while tab.is_visible("Remove reading {count + 1}") { tab.click("Remove reading {count + 1}") }
 }
 
+// Adds a short, wide pipe to the main. `number` is the row that it gets.
+pub fn add_pipe(tab: BrowserTab, number: Int) {
+  tab.click("Add pipe")
+  for (column, text) in [("Length", "10"), ("Diameter", "400"), ("Friction", "0.02")] {
+    tab.type("{column} of pipe {number}", text)
+  }
+}
+
 // Rows and levels count from 1.
 pub fn cell_at(row: Int, level: Int) -> Text {
   css(".duties tr:nth-child({row}) td:nth-child({level + 1}) button")

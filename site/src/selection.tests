@@ -1,7 +1,7 @@
 import json
 import random
 import test_tabs { BrowserTab, css, open_tab }
-import ./page_helpers { cell_at, open_with, upload }
+import ./page_helpers { cell_at, costs, headlines, open_with, upload }
 import ./sheet/example { example }
 
 with test_tabs
@@ -17,6 +17,18 @@ test "the advice stays at an unnamed level when another is removed" {
   expect chosen_height(tab) == "−3.40 m"
   tab.click("Undo")
   expect chosen_height(tab) == "−3.40 m"
+}
+
+test "the advice stays at a level whose repeated name loses its number" {
+  tab = open_tab("/")
+  tab.click("Levels")
+  tab.type("Name of level 3", "Stop")
+  tab.type("At water level", "Stop (2), −2.40 m")
+  tab.click("Remove level 1")
+  expect tab.texts(css(".duties th"))
+    == ["Pumps", "Start −3.40 m", "Stop −2.40 m", "Overflow −1.20 m"]
+  expect (tab.value("At water level"), chosen_height(tab)) == ("Stop", "−2.40 m")
+  expect headlines(tab)[0] == "Run P1" and costs(tab)[0] == "455.2"
 }
 
 test "a worksheet that's opened is advised on at its lowest level" {

@@ -1,5 +1,8 @@
 import test_tabs { BrowserTab, css, open_tab, role }
-import ../page_helpers { cell_at, give_drive, keep_first_readings, open_with }
+import ../page_helpers {
+  add_pipe, cell_at, cell_text, costs, give_drive, headlines, keep_first_readings, losses,
+  open_with, upload,
+}
 import ../sheet/example { example }
 
 with test_tabs
@@ -45,6 +48,32 @@ test "each kind of warning is explained" {
   expect cautions(tab) == [
     "P3 would be pushed back before its first reading, at 100.0 m³/h. Test it at a lower flow to fill this cell.",
   ]
+}
+
+test "each pump that's shut out is named, and warned of in turn" {
+  tab = open_tab("/")
+  tab.click("Levels")
+  tab.type("Discharge level", "19")
+  tab.type("Expected inflow", "40")
+  expect (cell_text(tab, 6, 1), cell_text(tab, 7, 1)) == ("Can't lift", "P2 and P3 shut out")
+  tab.click(cell_at(7, 1))
+  expect cautions(tab) == [
+    "P2 lifts 23.00 m at most, too little to open its check valve here. It would run and move nothing.",
+    "P3 lifts 18.40 m at most, too little to open its check valve here. It would run and move nothing.",
+  ]
+  expect headlines(tab) == ["Run P1", "Not covered"] and costs(tab)[0] == "51.6"
+  expect losses(tab)[0] == "Without P1: nothing is pumped"
+}
+
+test "a cell that needs data has no chart, and the list of pumps shows which is at fault" {
+  tab = open_tab("/")
+  expect tab.count(css(".chart")) == 1
+  tab.type("Overall efficiency", "")
+  tab.click(cell_at(1, 1))
+  expect tab.count(css(".chart")) == 0
+  expect cautions(tab)
+    == ["A pump's readings, own pipes or efficiency are missing or wrong. See Pumps."]
+  expect tab.texts(css(".opener .note")) == ["Needs data", "0.0 to 450.0 m³/h", "0.0 to 380.0 m³/h"]
 }
 
 // With all of P1's readings, P2 gives 240.3 m³/h here, well within its own.
@@ -201,6 +230,22 @@ test "the detail starts over at another cell or inflow, and also on going back" 
   expect (title(tab), hertz(tab)) == ("P1 at Stop", "49 Hz")
 }
 
+test "the frequency outlasts an undo, but not opening a file, even of the same worksheet" {
+  tab = open_tab("/")
+  give_drive(tab, "P1")
+  tab.click("Save to file")
+  saved = tab.downloads()[0]
+  tab.type("Frequency", "42")
+  tab.click("Pipes")
+  tab.type("Diameter of pipe 2", "410")
+  expect (hertz(tab), outcome(tab)) == ("42 Hz", "319.8 m³/h")
+  tab.click("Undo")
+  expect (hertz(tab), outcome(tab)) == ("42 Hz", "312.2 m³/h")
+  upload(tab, saved.name, saved.body)
+  tab.click("Replace")
+  expect (hertz(tab), outcome(tab)) == ("49 Hz", "413.7 m³/h")
+}
+
 test "a step outlasts other edits, but doesn't pass to what takes its cell's place" {
   tab = stepped_to_40()
   tab.click(cell_at(1, 1))
@@ -299,11 +344,7 @@ test "typing any number key by key leaves the detail as pasting it does" {
 test "a step outlasts the time without a table, as while a new pipe is filled in" {
   tab = stepped_to_40()
   tab.click("Pipes")
-  tab.click("Add pipe")
-  for (column, text) in [("Length", "10"), ("Diameter", "400"), ("Friction", "0.02")] {
-    tab.type("{column} of pipe 4", text)
-  }
-
+  add_pipe(tab, 4)
   expect hertz(tab) == "40 Hz"
 }
 

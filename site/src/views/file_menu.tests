@@ -101,6 +101,17 @@ test "decimal commas come with semicolons" {
     == "P1 + P2;Stop;-4,20;534,9;0,0868;1,18;measured;"
 }
 
+test "an unnamed station's files are called Pump station, and names keep their points" {
+  tab = open_tab("/")
+  tab.type("Station name", "")
+  tab.type("Pump name", "P1.a")
+  tab.click("Levels")
+  tab.type("Name of level 1", "L.W.")
+  tab.click("Save to file")
+  expect exported_lines(tab, "commas")[1] == "P1.a;L.W.;-4,20;427,4;0,0600;0,94;measured;"
+  expect tab.downloads().map(file => file.name) == ["Pump station.json", "Pump station.csv"]
+}
+
 test "with a drive, each line ends with the setting that its cell adds" {
   tab = open_tab("/")
   give_drive(tab, "P1")

@@ -49,3 +49,21 @@ test "a lower discharge does what a higher wet well would" {
   tab.type("Discharge level", "3")
   expect flows_in(tab, 1)[0] == "440.2"
 }
+
+test "without a settling speed there's no table, and a button leads to it" {
+  tab = open_tab("/")
+  tab.click("Pipes")
+  tab.type("Settles below", "")
+  tab.click("Pumps")
+  expect tab.texts(css(".results :is(h2, p, button)"))
+    == ["No duty table yet", "Give the speed below which sewage settles.", "Go to Pipes"]
+}
+
+test "without a level there's no table, and a button leads to the levels" {
+  tab = open_tab("/")
+  tab.click("Levels")
+  for _ in 0..4 { tab.click("Remove level 1") }
+  tab.click("Pumps")
+  expect tab.texts(css(".results :is(h2, p, button)"))
+    == ["No duty table yet", "Give at least one water level in the wet well.", "Go to Levels"]
+}

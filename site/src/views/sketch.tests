@@ -1,5 +1,5 @@
 import test_tabs { css, open_tab }
-import ../page_helpers { cell_at, number_in }
+import ../page_helpers { add_pipe, cell_at, flows_in, number_in }
 
 with test_tabs
 
@@ -20,4 +20,15 @@ test "nothing flows in the sketch where the flow isn't known" {
   expect tab.count(css(".stream")) == 4
   tab.click(cell_at(2, 4))
   expect tab.texts(css(".outcome")) == ["Beyond readings"] and tab.count(css(".stream")) == 0
+}
+
+test "the sketch gives the speeds of up to five pipes, and the detail those of any number" {
+  tab = open_tab("/")
+  tab.click("Pipes")
+  for number in [4, 5] { add_pipe(tab, number) }
+  expect flows_in(tab, 1)[0] == "426.7" and tab.count(css(".sketch .speed")) == 5
+  add_pipe(tab, 6)
+  expect flows_in(tab, 1)[0] == "426.3" and tab.count(css(".sketch .speed")) == 0
+  speeds = tab.texts(css(".speeds li"))
+  expect speeds.size == 7 and speeds[5] == "Pipe 6 0.94 m/s"
 }
