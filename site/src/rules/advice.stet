@@ -1,10 +1,12 @@
 // Which pumps to run for an inflow, and what's left if one is lost. `level` is a column of the
 // table, and `inflow` is in liters an hour.
-import ./balance { Point, balance, could_be, least_flow_holds }
+import ./advice_spec {
+  does_with_fewer, falls_short, gives_no_more, has_no_better, is_assured, is_first_greatest,
+  is_in_table, is_leanest, is_listed, is_no_worse, offer, qualifies, shows,
+}
 import ./combination { Combination, Position }
-import ./duty { Duty, cell_for }
-import ./duty_table { Row, duty_table }
-import ./station { Level, Station }
+import ./duty { Duty }
+import ./duty_table { Row }
 import ./units { Hertz, full_speed }
 
 // A setting, and what it does. Those of its pumps that have drives run at `hertz`.
@@ -292,180 +294,4 @@ fn qualifying(rows: [Row], level: Size, inflow: Int) -> List<Choice> {
 fn choice_at(row: Row, level: Size, hertz: Hertz) -> Choice? {
   :running(duty) = try row.cell_at(level, hertz) else return none
   Choice { pumps: row.pumps, hertz, duty }
-}
-
-pub spec fn is_in_table(choice: Choice, rows: [Row], level: Size) -> Bool {
-  any row in rows {
-    row.pumps == choice.pumps
-      and row.cell_at(level, choice.hertz) is some(:running(duty))
-      and identical(duty, choice.duty)
-  }
-}
-
-pub spec fn is_listed(minimum: Minimum, rows: [Row], level: Size) -> Bool {
-  any row in rows {
-    row.pumps == minimum.pumps and row.at_least(level) == minimum.flow
-  }
-}
-
-// It's the figure of its own row. Any other that meets the inflow has more pumps, or as many and a
-// lesser figure, or else ties with it and comes later.
-spec fn is_leanest(minimum: Minimum, rows: [Row], level: Size, inflow: Int) -> Bool {
-  any at, row in rows {
-    row.pumps == minimum.pumps and row.at_least(level) == minimum.flow and every i, other in rows {
-      if other.at_least(level) is some(flow) and flow >= inflow {
-        if other.pumps.size() != row.pumps.size() {
-          other.pumps.size() > row.pumps.size()
-        } else {
-          flow < minimum.flow or (flow == minimum.flow and at <= i)
-        }
-      }
-    }
-  }
-}
-
-spec fn does_with_fewer(row: Row, level: Size, inflow: Int, minimum: Minimum) -> Bool {
-  row.pumps.size() < minimum.pumps.size() and is_assured(row, level, inflow)
-}
-
-pub spec fn is_assured(row: Row, level: Size, inflow: Int) -> Bool {
-  row.at_least(level) is some(flow) and flow >= inflow
-}
-
-// It meets the inflow, and only at 50 Hz may it settle.
-pub spec fn qualifies(choice: Choice, inflow: Int) -> Bool {
-  choice.duty.flow >= inflow and (choice.hertz == 50 or not choice.duty.settles())
-}
-
-// The row's setting at this frequency, if it has figures and qualifies.
-pub spec fn offer(row: Row, level: Size, hertz: Hertz, inflow: Int) -> Choice? {
-  some(:running(duty)) = row.cell_at(level, hertz) else return none
-  choice = Choice { pumps: row.pumps, hertz, duty }
-  if qualifies(choice, inflow) { choice } else { none }
-}
-
-pub spec fn has_offer(row: Row, level: Size, inflow: Int) -> Bool {
-  any hertz: Hertz { offer(row, level, hertz, inflow) is not none }
-}
-
-spec fn has_no_better(row: Row, level: Size, inflow: Int, pick: Choice?) -> Bool {
-  every hertz: Hertz {
-    if offer(row, level, hertz, inflow) is some(other) {
-      pick is some(choice) and is_no_worse(choice, other)
-    }
-  }
-}
-
-// No setting qualifies, and the 50 Hz cell is known to fall short. One that's beyond the readings,
-// or lacks data, isn't.
-pub spec fn falls_short(row: Row, level: Size, inflow: Int) -> Bool {
-  not has_offer(row, level, inflow) and match row.cells.get(level) {
-    some(:running(duty)) => duty.flow < inflow
-    some(:off_curve(_, _) | :needs_data) => false
-    some(:shut_out(_)) | none => true
-  }
-}
-
-spec fn shows(row: Row, level: Size, figure: Figure) -> Bool {
-  row.pumps == figure.pumps and match row.cells.get(level) {
-    some(:running(duty)) => duty.flow == figure.flow and not figure.is_minimum
-    some(:off_curve(_, some(flow))) => flow == figure.flow and figure.is_minimum
-    else => false
-  }
-}
-
-// No row shows more. A tie goes to a known flow, and then to the earlier row.
-spec fn is_first_greatest(most: Figure, rows: [Row], level: Size) -> Bool {
-  any at, row in rows {
-    shows(row, level, most) and every i, other in rows {
-      match other.cells.get(level) {
-        some(:running(duty)) =>
-          duty.flow < most.flow or (duty.flow == most.flow and not most.is_minimum and at <= i)
-        some(:off_curve(_, some(flow))) =>
-          flow < most.flow or (flow == most.flow and (not most.is_minimum or at <= i))
-        else => true
-      }
-    }
-  }
-}
-
-spec fn gives_no_more(row: Row, level: Size, most: Figure?) -> Bool {
-  match row.cells.get(level) {
-    some(:running(duty)) => most is some(figure) and duty.flow <= figure.flow
-    some(:off_curve(_, some(flow))) => most is some(figure) and flow <= figure.flow
-    else => true
-  }
-}
-
-// A tie in energy goes to fewer pumps, and then to the higher frequency.
-spec fn is_no_worse(choice: Choice, other: Choice) -> Bool {
-  if choice.duty.energy != other.duty.energy { return choice.duty.energy < other.duty.energy }
-  if choice.pumps.size() != other.pumps.size() { return choice.pumps.size() < other.pumps.size() }
-  choice.hertz >= other.hertz
-}
-
-// From the station to the advice: an engineer who follows it runs only available pumps, and what
-// they give together at that level keeps the wet well from rising.
-pub proof fn advice_never_floods(station: Station, level: Size, inflow: Int) {
-  require level < station.levels.size
-  claim if advise(duty_table(station), level, inflow) is :met(choice) {
-    keeps_up(station, choice, station.levels[level], inflow)
-  }
-
-  if advise(duty_table(station), level, inflow) is :met(choice) {
-    choice_is_real(station, level, choice)
-  }
-}
-
-// What's in the table is a setting of available pumps, with that setting's own figures.
-pub proof fn choice_is_real(station: Station, level: Size, choice: Choice) {
-  require level < station.levels.size and is_in_table(choice, duty_table(station), level)
-  claim choice.pumps.is_part_of(station.available())
-    and station.is_setting(choice.pumps, choice.hertz)
-  claim cell_for(station.at(choice.hertz), choice.pumps, station.levels[level]) is :running(duty)
-    and identical(duty, choice.duty)
-  claim keeps_up(station, choice, station.levels[level], choice.duty.flow)
-}
-
-// Its pumps are all available, and together at its frequency they give at least the inflow.
-pub spec fn keeps_up(station: Station, choice: Choice, level: Level, inflow: Int) -> Bool {
-  choice.pumps.is_part_of(station.available())
-    and station.at(choice.hertz).pumps_in(choice.pumps) is some(pumps)
-    and balance(pumps, station.system_at(level)) is :found(point)
-    and point.flow >= inflow
-}
-
-// The same goes for pumps that are called enough beyond their readings, wherever they really work.
-pub proof fn assurance_never_floods(station: Station, level: Size, inflow: Int, real: Point) {
-  require level < station.levels.size
-  claim if advise(duty_table(station), level, inflow) is :assured(minimum) {
-    is_sure(station, minimum, station.levels[level], inflow, real)
-  }
-
-  if advise(duty_table(station), level, inflow) is :assured(minimum) {
-    minimum_is_real(station, level, minimum, real)
-  }
-}
-
-pub proof fn minimum_is_real(station: Station, level: Size, minimum: Minimum, real: Point) {
-  require level < station.levels.size and is_listed(minimum, duty_table(station), level)
-  claim is_sure(station, minimum, station.levels[level], minimum.flow, real)
-
-  system = station.system_at(station.levels[level])
-  if station.pumps_in(minimum.pumps) is some(pumps) and could_be(real, pumps, system) {
-    least_flow_holds(pumps, system, real)
-  }
-}
-
-// Its pumps are all available, and if they could work at this point, that meets the inflow.
-pub spec fn is_sure(
-  station: Station,
-  minimum: Minimum,
-  level: Level,
-  inflow: Int,
-  real: Point,
-) -> Bool {
-  minimum.pumps.is_part_of(station.available())
-    and station.pumps_in(minimum.pumps) is some(pumps)
-    and if could_be(real, pumps, station.system_at(level)) { real.flow >= inflow }
 }

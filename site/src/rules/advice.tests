@@ -4,6 +4,7 @@ import ./duty_table { duty_table }
 import ./pipe { Pipeline }
 import ./pump { Pump }
 import ./samples { big_pump, pump_through, station_with }
+import ./station { Station }
 
 const high = 1
 

@@ -1,11 +1,8 @@
 // The test of losing one pump. `level` is a column of the table, and `inflow` is in liters an hour.
-import ./advice {
-  Verdict, advise_without, choice_is_real, falls_short, has_offer, is_assured, is_sure, keeps_up,
-  minimum_is_real,
-}
-import ./balance { Point }
+import ./advice { Verdict, advise_without }
+import ./advice_spec { falls_short, has_offer, is_assured }
 import ./combination { Position }
-import ./duty_table { Row, duty_table }
+import ./duty_table { Row }
 import ./station { Station }
 
 pub type Coverage = covered | uncertain | uncovered
@@ -66,65 +63,4 @@ spec fn has_fallback(lost: Position, rows: [Row], level: Size, inflow: Int) -> B
 
 spec fn is_essential(lost: Position, rows: [Row], level: Size, inflow: Int) -> Bool {
   every row in rows { row.pumps.has(lost) or falls_short(row, level, inflow) }
-}
-
-// From the station to "Still covered": whichever pump breaks down, the engineer has been told which
-// others to run, and those keep the wet well from rising. Beyond their readings, `real` is wherever
-// they turn out to work.
-pub proof fn covered_never_floods(
-  station: Station,
-  level: Size,
-  inflow: Int,
-  broken: Position,
-  real: Point,
-) {
-  require level < station.levels.size
-  require broken < station.slots.size and station.slots[broken].is_available
-  claim if standby_for(station, duty_table(station), level, inflow) is some(standby)
-      and standby.coverage is :covered {
-    any loss in standby.losses {
-      loss.pump == broken and match loss.verdict {
-        :met(fallback) => not fallback.pumps.has(broken)
-          and keeps_up(station, fallback, station.levels[level], inflow)
-        :assured(minimum) => not minimum.pumps.has(broken)
-          and is_sure(station, minimum, station.levels[level], inflow, real)
-        :short(_) | :unknown(_) => false
-      }
-    }
-  }
-
-  prove station.available().positions().has(broken)
-
-  fallback_keeps_up(station, level, inflow, broken)
-  assured_fallback_is_sure(station, level, inflow, broken, real)
-}
-
-// Each "Without P1: P2 gives…" holds by itself, even if another loss isn't covered.
-pub proof fn fallback_keeps_up(station: Station, level: Size, inflow: Int, lost: Position) {
-  require level < station.levels.size
-  claim if advise_without(lost, duty_table(station), level, inflow) is :met(fallback) {
-    keeps_up(station, fallback, station.levels[level], inflow)
-  }
-
-  if advise_without(lost, duty_table(station), level, inflow) is :met(fallback) {
-    choice_is_real(station, level, fallback)
-  }
-}
-
-// So does each "Without P1: P2 gives at least…".
-pub proof fn assured_fallback_is_sure(
-  station: Station,
-  level: Size,
-  inflow: Int,
-  lost: Position,
-  real: Point,
-) {
-  require level < station.levels.size
-  claim if advise_without(lost, duty_table(station), level, inflow) is :assured(minimum) {
-    is_sure(station, minimum, station.levels[level], inflow, real)
-  }
-
-  if advise_without(lost, duty_table(station), level, inflow) is :assured(minimum) {
-    minimum_is_real(station, level, minimum, real)
-  }
 }

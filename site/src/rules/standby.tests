@@ -1,3 +1,4 @@
+import ./duty_table { duty_table }
 import ./samples { big_pump, pump_through, station_with }
 
 // At the high level one pump gives 100 m³/h, and two give 118.6.
