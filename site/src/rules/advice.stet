@@ -1,8 +1,8 @@
 // Which pumps to run for an inflow, and what's left if one is lost. `level` is a column of the
 // table, and `inflow` is in liters an hour.
 import ./advice_spec {
-  does_with_fewer, falls_short, gives_no_more, has_no_better, is_assured, is_first_greatest,
-  is_in_table, is_leanest, is_listed, is_no_worse, offer, qualifies, shows,
+  falls_short, gives_no_more, has_no_better, is_assured, is_first_greatest, is_in_table, is_leanest,
+  is_listed, is_no_worse, offer, qualifies, shows,
 }
 import ./combination { Combination, Position }
 import ./duty { Duty }
@@ -36,14 +36,10 @@ pub fn advise(rows: [Row], level: Size, inflow: Int) -> Verdict {
   // If any setting qualifies, something is recommended, and none is better.
   claim every row in rows { has_no_better(row, level, inflow, result.pick()) }
 
-  // Otherwise a minimum is named, just when one meets the inflow.
+  // Otherwise a minimum is named, just when one meets the inflow. Nobody is told to run more pumps
+  // than are known to be enough.
   claim if result is :assured(minimum) {
     minimum.flow >= inflow and is_leanest(minimum, rows, level, inflow)
-  }
-
-  // Nobody is told to run more pumps than are known to be enough.
-  claim if result is :assured(minimum) {
-    every row in rows { not does_with_fewer(row, level, inflow, minimum) }
   }
 
   claim if result is :short(_) | :unknown(_) {
@@ -84,12 +80,6 @@ pub fn advise_without(lost: Position, rows: [Row], level: Size, inflow: Int) -> 
       and is_leanest(minimum, rows.filter(row => not row.pumps.has(lost)), level, inflow)
       and is_listed(minimum, rows, level)
       and not minimum.pumps.has(lost)
-  }
-
-  claim if result is :assured(minimum) {
-    every row in rows {
-      row.pumps.has(lost) or not does_with_fewer(row, level, inflow, minimum)
-    }
   }
 
   claim if result is :short(_) | :unknown(_) {

@@ -87,10 +87,6 @@ pub spec fn is_leanest(minimum: Minimum, rows: [Row], level: Size, inflow: Int) 
   }
 }
 
-pub spec fn does_with_fewer(row: Row, level: Size, inflow: Int, minimum: Minimum) -> Bool {
-  row.pumps.size() < minimum.pumps.size() and is_assured(row, level, inflow)
-}
-
 // No row shows more. A tie goes to a known flow, and then to the earlier row.
 pub spec fn is_first_greatest(most: Figure, rows: [Row], level: Size) -> Bool {
   any at, row in rows {
