@@ -58,7 +58,9 @@ fn check_at_least(model: Model, verdict: Verdict, rows: [Row], level: Size, infl
     return
   }
 
-  expect verdict is :assured(named) and named.pumps == rows[first].pumps and named.flow == -negated
+  expect verdict is :met_at_least(named)
+    and named.pumps == rows[first].pumps
+    and named.flow == -negated
 
   // None of those pumps is known to be shut out.
   pumps = rows[first].pumps.positions().map(at => model.pumps[at])

@@ -134,7 +134,7 @@ test "nor is anything lost with drives, whose settings the cells add" {
   expect_nothing_lost(each(1, 3, 4, 5, 11, max_levels), has_drives: true)
 }
 
-test "nor with least flows, in the table, the advice and the loss test" {
+test "nor with at-least flows, in the table, the advice and the loss test" {
   set_time_limit(3m)
   expect_nothing_lost(each(1, 3, 4, 5, max_levels), is_barely_tested: true)
 }

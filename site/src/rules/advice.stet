@@ -1,8 +1,8 @@
 // Which pumps to run for an inflow, and what's left if one is lost. `level` is a column of the
 // table, and `inflow` is in liters an hour.
 import ./advice_spec {
-  falls_short, gives_no_more, has_no_better, is_assured, is_first_greatest, is_in_table, is_leanest,
-  is_listed, is_no_worse, offer, qualifies, shows,
+  at_least_meets, falls_short, gives_no_more, has_no_better, is_first_greatest, is_in_table,
+  is_leanest, is_no_worse, is_shown, offer, qualifies,
 }
 import ./combination { Combination, Position }
 import ./duty { Duty }
@@ -12,16 +12,14 @@ import ./units { Hertz, full_speed }
 // A setting, and what it does. Those of its pumps that have drives run at `hertz`.
 pub data Choice { pumps: Combination, hertz: Hertz, duty: Duty }
 
-// Pumps that are beyond their readings at full speed, and the flow that they give at least.
-pub data Minimum { pumps: Combination, flow: Int }
+// The flow that a cell shows at full speed. If the cell is beyond its readings, all that's known is
+// that its pumps give at least this much.
+pub data CellFlow { pumps: Combination, flow: Int, is_at_least: Bool }
 
-// The flow that a cell shows at full speed, which is either known or a minimum.
-pub data Figure { pumps: Combination, flow: Int, is_minimum: Bool }
-
-// If no setting qualifies, it's `assured` where a minimum meets the inflow. Failing that, the
-// verdict has the greatest figure at full speed. It's `unknown` if some combination has no answer
-// there, since that one might be enough.
-pub type Verdict = met(Choice) | assured(Minimum) | short(Figure?) | unknown(Figure?)
+// If no setting qualifies, it's `met_at_least` where an "at least" flow meets the inflow. Failing
+// that, the verdict has the greatest flow of either kind. It's `unknown` if some combination is
+// unanswered, since that one might be enough.
+pub type Verdict = met(Choice) | met_at_least(CellFlow) | short(CellFlow?) | unknown(CellFlow?)
 
 pub fn Verdict.pick(self) -> Choice? {
   if self is :met(choice) { choice } else { none }
@@ -36,32 +34,32 @@ pub fn advise(rows: [Row], level: Size, inflow: Int) -> Verdict {
   // If any setting qualifies, something is recommended, and none is better.
   claim every row in rows { has_no_better(row, level, inflow, result.pick()) }
 
-  // Otherwise a minimum is named, just when one meets the inflow. Nobody is told to run more pumps
-  // than are known to be enough.
-  claim if result is :assured(minimum) {
-    minimum.flow >= inflow and is_leanest(minimum, rows, level, inflow)
+  // Otherwise an "at least" flow is named, just when one meets the inflow. Nobody is told to run
+  // more pumps than are known to be enough.
+  claim if result is :met_at_least(enough) {
+    enough.flow >= inflow and is_leanest(enough, rows, level, inflow)
   }
 
   claim if result is :short(_) | :unknown(_) {
-    every row in rows { not is_assured(row, level, inflow) }
+    every row in rows { not at_least_meets(row, level, inflow) }
   }
 
   // It says that nothing is enough just when every combination is known to fall short.
   claim (result is :short(_)) == every row in rows { falls_short(row, level, inflow) }
 
-  // Without a pick, the figure that's named is a 50 Hz cell's, and none of those shows more.
+  // Without a pick, the flow that's named is a 50 Hz cell's, and none of those shows more.
   claim if result is :short(most) | :unknown(most) {
-    (if most is some(figure) { is_first_greatest(figure, rows, level) })
+    (if most is some(shown) { is_first_greatest(shown, rows, level) })
       and every row in rows { gives_no_more(row, level, most) }
   }
 
   // A shortfall is only ever worked out from a known flow.
-  claim if result is :short(some(most)) { not most.is_minimum }
+  claim if result is :short(some(most)) { not most.is_at_least }
 
   if best_of(qualifying(rows, level, inflow)) is some(cheapest) { return :met(cheapest) }
-  if leanest_minimum(rows, level, inflow) is some(minimum) { return :assured(minimum) }
+  if leanest_at_least(rows, level, inflow) is some(enough) { return :met_at_least(enough) }
 
-  most = greatest_figure(rows, level)
+  most = greatest_flow(rows, level)
   if unanswered(rows, level) > 0 { :unknown(most) } else { :short(most) }
 }
 
@@ -75,24 +73,25 @@ pub fn advise_without(lost: Position, rows: [Row], level: Size, inflow: Int) -> 
     row.pumps.has(lost) or has_no_better(row, level, inflow, result.pick())
   }
 
-  claim if result is :assured(minimum) {
-    minimum.flow >= inflow
-      and is_leanest(minimum, rows.filter(row => not row.pumps.has(lost)), level, inflow)
-      and is_listed(minimum, rows, level)
-      and not minimum.pumps.has(lost)
+  claim if result is :met_at_least(enough) {
+    enough.flow >= inflow
+      and is_leanest(enough, rows.filter(row => not row.pumps.has(lost)), level, inflow)
+      and is_shown(enough, rows, level)
+      and not enough.pumps.has(lost)
   }
 
   claim if result is :short(_) | :unknown(_) {
-    every row in rows { row.pumps.has(lost) or not is_assured(row, level, inflow) }
+    every row in rows {
+      row.pumps.has(lost) or not at_least_meets(row, level, inflow)
+    }
   }
 
   claim (result is :short(_))
     == every row in rows { row.pumps.has(lost) or falls_short(row, level, inflow) }
 
   claim if result is :short(most) | :unknown(most) {
-    (if most is some(figure) {
-      any row in rows { shows(row, level, figure) } and not figure.pumps.has(lost)
-    }) and every row in rows { row.pumps.has(lost) or gives_no_more(row, level, most) }
+    (if most is some(shown) { is_shown(shown, rows, level) and not shown.pumps.has(lost) })
+      and every row in rows { row.pumps.has(lost) or gives_no_more(row, level, most) }
   }
 
   advise(rows.filter(row => not row.pumps.has(lost)), level, inflow)
@@ -212,47 +211,48 @@ fn best_of(choices: [Choice]) -> Choice? {
   choices.min_by(choice => (choice.duty.energy, choice.pumps.size(), -choice.hertz))
 }
 
-// Of the minimums that meet the inflow, the one with the fewest pumps, and then the greatest.
-fn leanest_minimum(rows: [Row], level: Size, inflow: Int) -> Minimum? {
+// Of the "at least" flows that meet the inflow, the one with the fewest pumps, and then the
+// greatest.
+fn leanest_at_least(rows: [Row], level: Size, inflow: Int) -> CellFlow? {
   claim match result {
-    some(minimum) => minimum.flow >= inflow and is_leanest(minimum, rows, level, inflow)
-    none => every row in rows { not is_assured(row, level, inflow) }
+    some(enough) => enough.flow >= inflow and is_leanest(enough, rows, level, inflow)
+    none => every row in rows { not at_least_meets(row, level, inflow) }
   }
 
-  var leanest: Minimum? = none
+  var leanest: CellFlow? = none
   for row in rows {
     flow = row.at_least(level) else continue
     if flow < inflow { continue }
     if leanest is some(it) and (it.pumps.size(), -it.flow) <= (row.pumps.size(), -flow) { continue }
-    leanest = Minimum { pumps: row.pumps, flow }
+    leanest = CellFlow { pumps: row.pumps, flow, is_at_least: true }
   }
 
   leanest
 }
 
-fn greatest_figure(rows: [Row], level: Size) -> Figure? {
+fn greatest_flow(rows: [Row], level: Size) -> CellFlow? {
   claim match result {
-    some(figure) => is_first_greatest(figure, rows, level)
+    some(shown) => is_first_greatest(shown, rows, level)
     none => every row in rows { gives_no_more(row, level, none) }
   }
 
-  var greatest: Figure? = none
+  var greatest: CellFlow? = none
   for row in rows {
-    figure = figure_at(row, level) else continue
-    if greatest is some(earlier) and earlier.rank() >= figure.rank() { continue }
-    greatest = figure
+    shown = flow_at(row, level) else continue
+    if greatest is some(earlier) and earlier.rank() >= shown.rank() { continue }
+    greatest = shown
   }
 
   greatest
 }
 
-// A known flow outranks an equal minimum.
-fn Figure.rank(self) -> (Int, Bool) { (@flow, not @is_minimum) }
+// A known flow outranks an "at least" flow that's as great.
+fn CellFlow.rank(self) -> (Int, Bool) { (@flow, not @is_at_least) }
 
-fn figure_at(row: Row, level: Size) -> Figure? {
+fn flow_at(row: Row, level: Size) -> CellFlow? {
   match try row.cells.get(level) {
-    :running(duty) => Figure { pumps: row.pumps, flow: duty.flow, is_minimum: false }
-    else => Figure { pumps: row.pumps, flow: try row.at_least(level), is_minimum: true }
+    :running(duty) => CellFlow { pumps: row.pumps, flow: duty.flow, is_at_least: false }
+    else => CellFlow { pumps: row.pumps, flow: try row.at_least(level), is_at_least: true }
   }
 }
 

@@ -78,10 +78,10 @@ test "losing a pump leaves only the others" {
 
 test "above its last reading, a pump is neither counted on nor written off" {
   rows = duty_table(station_with([pump_through([(0, 30), (90, 21)])]))
-  expect advise(rows, high, each(50_000, 90_000)) is :assured(minimum) and minimum.flow == 90_000
+  expect advise(rows, high, each(50_000, 90_000)) is :met_at_least(enough) and enough.flow == 90_000
   expect advise(rows, high, 90_001) is :unknown(some(most))
     and most.flow == 90_000
-    and most.is_minimum
+    and most.is_at_least
 }
 
 test "a pump that's pushed back before its first reading is neither counted on nor written off" {
@@ -89,49 +89,49 @@ test "a pump that's pushed back before its first reading is neither counted on n
   expect advise(rows, high, 50_000) is :unknown(none)
 }
 
-fn assured(verdict: Verdict) -> (List<Position>, Int)? {
-  :assured(minimum) = verdict else return none
-  (minimum.pumps.positions(), minimum.flow)
+fn named_at_least(verdict: Verdict) -> (List<Position>, Int)? {
+  :met_at_least(enough) = verdict else return none
+  (enough.pumps.positions(), enough.flow)
 }
 
-test "minimums go by the fewest pumps, then the greatest figure, and then the earlier row" {
+test "at-least flows go by the fewest pumps, then the greatest flow, and then the earlier row" {
   pumps = [10, 20, 20].map(flow => pump_through([(0, 30), (flow, 28)]))
   rows = duty_table(station_with(pumps))
-  expect assured(advise(rows, high, each(1000, 20_000))) == some(([1], 20_000))
-  expect assured(advise(rows.reversed(), high, 1000)) == some(([2], 20_000))
-  expect assured(advise(rows, high, 20_001)) == some(([1, 2], 40_000))
-  expect assured(advise(rows, high, 40_001)) == some(([0, 1, 2], 50_000))
-  expect assured(advise_without(1, rows, high, 1000)) == some(([2], 20_000))
-  expect assured(advise_without(1, rows, high, 20_001)) == some(([0, 2], 30_000))
+  expect named_at_least(advise(rows, high, each(1000, 20_000))) == some(([1], 20_000))
+  expect named_at_least(advise(rows.reversed(), high, 1000)) == some(([2], 20_000))
+  expect named_at_least(advise(rows, high, 20_001)) == some(([1, 2], 40_000))
+  expect named_at_least(advise(rows, high, 40_001)) == some(([0, 1, 2], 50_000))
+  expect named_at_least(advise_without(1, rows, high, 1000)) == some(([2], 20_000))
+  expect named_at_least(advise_without(1, rows, high, 20_001)) == some(([0, 2], 30_000))
 }
 
 // The weak pump can't lift even alone, so both rows with the other one give at least 40 m³/h.
-test "a minimum doesn't bring along a pump that's shut out" {
+test "an at-least flow doesn't bring along a pump that's shut out" {
   pumps = [pump_through([(0, 9), (100, 5)]), pump_through([(0, 30), (40, 26)])]
   rows = duty_table(station_with(pumps))
   expect rows[2].at_least(high) == 40_000
-  expect assured(advise(rows, high, 1000)) == some(([1], 40_000))
+  expect named_at_least(advise(rows, high, 1000)) == some(([1], 40_000))
 }
 
 // Together they give at least 112.7 m³/h, and the big one gives 100 alone.
-test "a setting that qualifies comes before a greater minimum" {
+test "a setting that qualifies comes before a greater at-least flow" {
   rows = duty_table(station_with([pump_through([(0, 30), (40, 26)]), big_pump()]))
   expect picked(advise(rows, high, 99_000)) == [1]
-  expect assured(advise(rows, high, 101_000)) is some((pumps, _)) and pumps == [0, 1]
+  expect named_at_least(advise(rows, high, 101_000)) is some((pumps, _)) and pumps == [0, 1]
   expect pick_for(rows, high, 101_000) is none
   expect advise(rows, high, 113_000) is :unknown(some(most)) and most.pumps.positions() == [0, 1]
 }
 
 test "a tie for the most goes to a known flow, and then to the earlier row" {
-  least = [[true, false], [false, true]].map(flags => Row {
+  beyond = [[true, false], [false, true]].map(flags => Row {
     pumps: Combination.where_true(flags),
     cells: [:off_curve([], 1000)],
   })
 
   known = [[true, true, false], [false, true, true]].map(flags => tied_row(flags, [50]))
-  expect advise(least, 0, 1001) is :unknown(some(most)) and most.pumps == least[0].pumps
-  expect advise(each(least + known, known + least), 0, 1001)
-    == :unknown(Figure { pumps: known[0].pumps, flow: 1000, is_minimum: false })
+  expect advise(beyond, 0, 1001) is :unknown(some(most)) and most.pumps == beyond[0].pumps
+  expect advise(each(beyond + known, known + beyond), 0, 1001)
+    == :unknown(CellFlow { pumps: known[0].pumps, flow: 1000, is_at_least: false })
 }
 
 test "while a combination lacks data, the strongest that's known is named" {

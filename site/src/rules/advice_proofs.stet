@@ -1,8 +1,8 @@
 // What an engineer who follows the advice can count on. The claims in advice.stet and standby.stet
 // are about any table, and these carry them back to the station that it was worked out for.
-import ./advice { Choice, Minimum, advise, advise_without, cheapest_clean, estimated_rival }
-import ./advice_spec { is_in_table, is_listed, offer, qualifies }
-import ./balance { Point, balance, could_be, least_flow_holds }
+import ./advice { CellFlow, Choice, advise, advise_without, cheapest_clean, estimated_rival }
+import ./advice_spec { is_in_table, is_shown, offer, qualifies }
+import ./balance { Point, at_least_holds, balance, could_be }
 import ./combination { Combination, Position }
 import ./duty { cell_for, has_slow_pipe }
 import ./duty_table { duty_table }
@@ -24,14 +24,14 @@ pub proof fn advice_never_floods(station: Station, level: Size, inflow: Int) {
 }
 
 // The same goes for pumps that are called enough beyond their readings, wherever they really work.
-pub proof fn assurance_never_floods(station: Station, level: Size, inflow: Int, real: Point) {
+pub proof fn at_least_never_floods(station: Station, level: Size, inflow: Int, real: Point) {
   require level < station.levels.size
-  claim if advise(duty_table(station), level, inflow) is :assured(minimum) {
-    is_sure(station, minimum, station.levels[level], inflow, real)
+  claim if advise(duty_table(station), level, inflow) is :met_at_least(enough) {
+    keeps_up_at_least(station, enough, station.levels[level], inflow, real)
   }
 
-  if advise(duty_table(station), level, inflow) is :assured(minimum) {
-    minimum_is_real(station, level, minimum, real)
+  if advise(duty_table(station), level, inflow) is :met_at_least(enough) {
+    at_least_is_real(station, level, enough, real)
   }
 }
 
@@ -53,8 +53,8 @@ pub proof fn covered_never_floods(
       loss.pump == broken and match loss.verdict {
         :met(fallback) => not fallback.pumps.has(broken)
           and keeps_up(station, fallback, station.levels[level], inflow)
-        :assured(minimum) => not minimum.pumps.has(broken)
-          and is_sure(station, minimum, station.levels[level], inflow, real)
+        :met_at_least(enough) => not enough.pumps.has(broken)
+          and keeps_up_at_least(station, enough, station.levels[level], inflow, real)
         :short(_) | :unknown(_) => false
       }
     }
@@ -63,7 +63,7 @@ pub proof fn covered_never_floods(
   prove station.available().positions().has(broken)
 
   fallback_keeps_up(station, level, inflow, broken)
-  assured_fallback_is_sure(station, level, inflow, broken, real)
+  fallback_keeps_up_at_least(station, level, inflow, broken, real)
 }
 
 // Each "Without P1: P2 gives…" holds by itself, even if another loss isn't covered.
@@ -79,7 +79,7 @@ pub proof fn fallback_keeps_up(station: Station, level: Size, inflow: Int, lost:
 }
 
 // So does each "Without P1: P2 gives at least…".
-pub proof fn assured_fallback_is_sure(
+pub proof fn fallback_keeps_up_at_least(
   station: Station,
   level: Size,
   inflow: Int,
@@ -87,12 +87,12 @@ pub proof fn assured_fallback_is_sure(
   real: Point,
 ) {
   require level < station.levels.size
-  claim if advise_without(lost, duty_table(station), level, inflow) is :assured(minimum) {
-    is_sure(station, minimum, station.levels[level], inflow, real)
+  claim if advise_without(lost, duty_table(station), level, inflow) is :met_at_least(enough) {
+    keeps_up_at_least(station, enough, station.levels[level], inflow, real)
   }
 
-  if advise_without(lost, duty_table(station), level, inflow) is :assured(minimum) {
-    minimum_is_real(station, level, minimum, real)
+  if advise_without(lost, duty_table(station), level, inflow) is :met_at_least(enough) {
+    at_least_is_real(station, level, enough, real)
   }
 }
 
@@ -159,15 +159,15 @@ spec fn keeps_up(station: Station, choice: Choice, level: Level, inflow: Int) ->
 }
 
 // Its pumps are all available, and if they could work at this point, that meets the inflow.
-spec fn is_sure(
+spec fn keeps_up_at_least(
   station: Station,
-  minimum: Minimum,
+  enough: CellFlow,
   level: Level,
   inflow: Int,
   real: Point,
 ) -> Bool {
-  minimum.pumps.is_part_of(station.available())
-    and station.pumps_in(minimum.pumps) is some(pumps)
+  enough.pumps.is_part_of(station.available())
+    and station.pumps_in(enough.pumps) is some(pumps)
     and if could_be(real, pumps, station.system_at(level)) { real.flow >= inflow }
 }
 
@@ -188,13 +188,15 @@ pub proof fn choice_is_real(station: Station, level: Size, choice: Choice) {
   claim keeps_up(station, choice, station.levels[level], choice.duty.flow)
 }
 
-pub proof fn minimum_is_real(station: Station, level: Size, minimum: Minimum, real: Point) {
-  require level < station.levels.size and is_listed(minimum, duty_table(station), level)
-  claim is_sure(station, minimum, station.levels[level], minimum.flow, real)
+pub proof fn at_least_is_real(station: Station, level: Size, enough: CellFlow, real: Point) {
+  require level < station.levels.size
+    and enough.is_at_least
+    and is_shown(enough, duty_table(station), level)
+  claim keeps_up_at_least(station, enough, station.levels[level], enough.flow, real)
 
   system = station.system_at(station.levels[level])
-  if station.pumps_in(minimum.pumps) is some(pumps) and could_be(real, pumps, system) {
-    least_flow_holds(pumps, system, real)
+  if station.pumps_in(enough.pumps) is some(pumps) and could_be(real, pumps, system) {
+    at_least_holds(pumps, system, real)
   }
 }
 

@@ -1,6 +1,6 @@
 // The terms in which the advice's claims are written. They're only for claims, and must not call
 // the advice's own helpers, or one slip would change both.
-import ./advice { Choice, Figure, Minimum }
+import ./advice { CellFlow, Choice }
 import ./duty_table { Row }
 import ./units { Hertz }
 
@@ -53,34 +53,32 @@ pub spec fn falls_short(row: Row, level: Size, inflow: Int) -> Bool {
   }
 }
 
-pub spec fn shows(row: Row, level: Size, figure: Figure) -> Bool {
-  row.pumps == figure.pumps and match row.cells.get(level) {
-    some(:running(duty)) => duty.flow == figure.flow and not figure.is_minimum
-    some(:off_curve(_, some(flow))) => flow == figure.flow and figure.is_minimum
+spec fn shows(row: Row, level: Size, shown: CellFlow) -> Bool {
+  row.pumps == shown.pumps and match row.cells.get(level) {
+    some(:running(duty)) => duty.flow == shown.flow and not shown.is_at_least
+    some(:off_curve(_, some(flow))) => flow == shown.flow and shown.is_at_least
     else => false
   }
 }
 
-pub spec fn is_listed(minimum: Minimum, rows: [Row], level: Size) -> Bool {
-  any row in rows {
-    row.pumps == minimum.pumps and row.at_least(level) == minimum.flow
-  }
+pub spec fn is_shown(shown: CellFlow, rows: [Row], level: Size) -> Bool {
+  any row in rows { shows(row, level, shown) }
 }
 
-pub spec fn is_assured(row: Row, level: Size, inflow: Int) -> Bool {
+pub spec fn at_least_meets(row: Row, level: Size, inflow: Int) -> Bool {
   row.at_least(level) is some(flow) and flow >= inflow
 }
 
-// It's the figure of its own row. Any other that meets the inflow has more pumps, or as many and a
-// lesser figure, or else ties with it and comes later.
-pub spec fn is_leanest(minimum: Minimum, rows: [Row], level: Size, inflow: Int) -> Bool {
-  any at, row in rows {
-    row.pumps == minimum.pumps and row.at_least(level) == minimum.flow and every i, other in rows {
+// It's the "at least" flow of its own row. Any other that meets the inflow has more pumps, or as
+// many and a lesser flow, or else ties with it and comes later.
+pub spec fn is_leanest(enough: CellFlow, rows: [Row], level: Size, inflow: Int) -> Bool {
+  enough.is_at_least and any at, row in rows {
+    shows(row, level, enough) and every i, other in rows {
       if other.at_least(level) is some(flow) and flow >= inflow {
         if other.pumps.size() != row.pumps.size() {
           other.pumps.size() > row.pumps.size()
         } else {
-          flow < minimum.flow or (flow == minimum.flow and at <= i)
+          flow < enough.flow or (flow == enough.flow and at <= i)
         }
       }
     }
@@ -88,24 +86,24 @@ pub spec fn is_leanest(minimum: Minimum, rows: [Row], level: Size, inflow: Int) 
 }
 
 // No row shows more. A tie goes to a known flow, and then to the earlier row.
-pub spec fn is_first_greatest(most: Figure, rows: [Row], level: Size) -> Bool {
+pub spec fn is_first_greatest(most: CellFlow, rows: [Row], level: Size) -> Bool {
   any at, row in rows {
     shows(row, level, most) and every i, other in rows {
       match other.cells.get(level) {
         some(:running(duty)) =>
-          duty.flow < most.flow or (duty.flow == most.flow and not most.is_minimum and at <= i)
+          duty.flow < most.flow or (duty.flow == most.flow and not most.is_at_least and at <= i)
         some(:off_curve(_, some(flow))) =>
-          flow < most.flow or (flow == most.flow and (not most.is_minimum or at <= i))
+          flow < most.flow or (flow == most.flow and (not most.is_at_least or at <= i))
         else => true
       }
     }
   }
 }
 
-pub spec fn gives_no_more(row: Row, level: Size, most: Figure?) -> Bool {
+pub spec fn gives_no_more(row: Row, level: Size, most: CellFlow?) -> Bool {
   match row.cells.get(level) {
-    some(:running(duty)) => most is some(figure) and duty.flow <= figure.flow
-    some(:off_curve(_, some(flow))) => most is some(figure) and flow <= figure.flow
+    some(:running(duty)) => most is some(shown) and duty.flow <= shown.flow
+    some(:off_curve(_, some(flow))) => most is some(shown) and flow <= shown.flow
     else => true
   }
 }

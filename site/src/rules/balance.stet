@@ -169,7 +169,7 @@ pub proof fn company_never_helps(pumps: [Pump], system: System, i: Size) {
 }
 
 // However their curves go on beyond the readings, the pumps give no less than they're said to.
-pub proof fn least_flow_holds(pumps: [Pump], system: System, real: Point) {
+pub proof fn at_least_holds(pumps: [Pump], system: System, real: Point) {
   require pumps.size <= max_pumps, could_be(real, pumps, system)
   claim if balance(pumps, system) is :off_curve(_, some(at_least)) { real.flow >= at_least }
 

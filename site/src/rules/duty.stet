@@ -78,8 +78,8 @@ pub fn cell_for(station: Station, combination: Combination, level: Level) -> Cel
   claim (result is :needs_data) == (station.pumps_in(combination) is none)
   claim if result is :off_curve(named, at_least) {
     station.pumps_in(combination) is some(pumps)
-      and balance(pumps, station.system_at(level)) is :off_curve(overruns, least)
-      and at_least == least
+      and balance(pumps, station.system_at(level)) is :off_curve(overruns, flow)
+      and at_least == flow
       and named.size == overruns.size
       and every i, it in overruns {
         named[i].pump == combination.positions()[it.pump] and named[i].end == it.end

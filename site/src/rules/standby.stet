@@ -1,6 +1,6 @@
 // The test of losing one pump. `level` is a column of the table, and `inflow` is in liters an hour.
 import ./advice { Verdict, advise_without }
-import ./advice_spec { falls_short, has_offer, is_assured }
+import ./advice_spec { at_least_meets, falls_short, has_offer }
 import ./combination { Position }
 import ./duty_table { Row }
 import ./station { Station }
@@ -26,7 +26,7 @@ pub fn standby_for(station: Station, rows: [Row], level: Size, inflow: Int) -> S
   }
 
   // It's covered just when, whichever pump is lost, a row without it has a setting that
-  // qualifies or a minimum that's enough.
+  // qualifies or an "at least" flow that's enough.
   claim if result is some(standby) {
     (standby.coverage is :covered)
       == every lost in pumps { has_fallback(lost, rows, level, inflow) }
@@ -44,7 +44,7 @@ pub fn standby_for(station: Station, rows: [Row], level: Size, inflow: Int) -> S
 }
 
 fn loss_of(pump: Position, rows: [Row], level: Size, inflow: Int) -> Loss {
-  claim (result.verdict is :met(_) | :assured(_)) == has_fallback(pump, rows, level, inflow)
+  claim (result.verdict is :met(_) | :met_at_least(_)) == has_fallback(pump, rows, level, inflow)
   claim (result.verdict is :short(_)) == is_essential(pump, rows, level, inflow)
 
   Loss { pump, verdict: advise_without(pump, rows, level, inflow) }
@@ -57,7 +57,8 @@ fn worst_of(losses: [Loss]) -> Coverage {
 
 spec fn has_fallback(lost: Position, rows: [Row], level: Size, inflow: Int) -> Bool {
   any row in rows {
-    not row.pumps.has(lost) and (has_offer(row, level, inflow) or is_assured(row, level, inflow))
+    not row.pumps.has(lost)
+      and (has_offer(row, level, inflow) or at_least_meets(row, level, inflow))
   }
 }
 

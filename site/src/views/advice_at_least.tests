@@ -31,7 +31,7 @@ fn with_short_main() -> BrowserTab {
   tab
 }
 
-// A cell's flow or least flow, as it's shown and as the advice would quote it.
+// A cell's flow or at-least flow, as it's shown and as the advice would quote it.
 fn quoted_flow(cell: Str) -> (F64, Text)? {
   least = cell.strip_prefix("Beyond readings At least ")
   (figure, _) = (least else cell).cut(' ')
@@ -51,7 +51,7 @@ test "the station isn't written off while a combination is beyond its readings" 
   ]
 }
 
-test "a standby pump that's beyond its readings is counted on for its least flow, and no more" {
+test "a standby pump that's beyond its readings is counted on for its at-least flow, and no more" {
   tab = open_tab("/")
   tab.click("P3 available")
   tab.type("At water level", "Overflow, −1.20 m")
@@ -74,7 +74,7 @@ test "a standby pump that's beyond its readings is counted on for its least flow
   expect losses(tab) == ["Without P1: nothing is pumped"]
 }
 
-test "where no setting qualifies, a least flow may be enough, but it has no costs or mark" {
+test "where no setting qualifies, an at-least flow may be enough, but it has no costs or mark" {
   tab = open_tab("/")
   for pump in ["P1", "P3"] { tab.click("{pump} available") }
   tab.type("At water level", "Overflow, −1.20 m")
@@ -94,7 +94,7 @@ test "where no setting qualifies, a least flow may be enough, but it has no cost
   expect headlines(tab)[0] == "P2 at 50 Hz is enough."
 }
 
-test "a pick or a fallback that qualifies comes before a least flow" {
+test "a pick or a fallback that qualifies comes before an at-least flow" {
   tab = open_tab("/")
   keep_first_readings(tab, "P1", 4)
   tab.type("At water level", "High, −2.40 m")
@@ -104,7 +104,7 @@ test "a pick or a fallback that qualifies comes before a least flow" {
 }
 
 // P1 is held at 300 m³/h, and P3 gives 174.96 against the 14.68 m that their flow needs.
-test "the table, the advice and the loss test give the same least flow for two pumps" {
+test "the table, the advice and the loss test give the same at-least flow for two pumps" {
   tab = open_tab("/")
   keep_first_readings(tab, "P1", 3)
   tab.type("At water level", "High, −2.40 m")
@@ -152,7 +152,7 @@ test "of two single pumps that are known to be enough, the greater is named" {
   expect headlines(tab)[1] == "Still covered"
 }
 
-test "the most in the table may be a least flow" {
+test "the most in the table may be an at-least flow" {
   tab = open_tab("/")
   tab.click("P2 available")
   keep_first_readings(tab, "P1", 3)

@@ -13,7 +13,7 @@ h2 {
 
 .headline { display: flex; align-items: center; gap: 0.4rem; font-size: 1.4rem; font-weight: 650; line-height: 1.3; }
 .headline { overflow-wrap: normal; } /* On paper, long pump names would break up "Run". */
-.assured { flex-wrap: wrap; }
+.met-at-least { flex-wrap: wrap; }
 .holds { color: var(--good); }
 .doubt { color: var(--silt); }
 .fails { color: var(--bad); }

@@ -2,8 +2,8 @@
 import icons { Icon }
 import ../figures
 import ../rules/advice {
-  Choice, Figure, Minimum, Verdict, added_setting, advise, baseline, cheapest_clean,
-  estimated_rival, unanswered,
+  CellFlow, Choice, Verdict, added_setting, advise, baseline, cheapest_clean, estimated_rival,
+  unanswered,
 }
 import ../rules/duty_table { Row }
 import ../rules/standby { Coverage, standby_for }
@@ -77,7 +77,7 @@ view Recommendation(station: Station, rows: List<Row>, level: Size, inflow: Int)
 
   <div class="recommendation">
     <h2>
-      if verdict is :assured(_) { "Known to be enough" } else { "Most economical" }
+      if verdict is :met_at_least(_) { "Known to be enough" } else { "Most economical" }
     </h2>
     match verdict {
       :met(choice) => {
@@ -101,13 +101,13 @@ view Recommendation(station: Station, rows: List<Row>, level: Size, inflow: Int)
           </p>
         }
       }
-      :assured(minimum) => {
-        <p class="headline assured">
-          <PumpTags station={station} pumps={minimum.pumps} hertz={full_speed}/>" is enough."
+      :met_at_least(enough) => {
+        <p class="headline met-at-least">
+          <PumpTags station={station} pumps={enough.pumps} hertz={full_speed}/>" is enough."
         </p>
-        <p>"It {gives_at_least(minimum)}, and its energy isn't known."</p>
+        <p>"It {gives_at_least(enough)}, and its energy isn't known."</p>
         <p class="caution">
-          if minimum.pumps.size() == 1 {
+          if enough.pumps.size() == 1 {
             "Settling isn't checked."
           } else {
             "Settling isn't checked, and a pump may be shut out."
@@ -142,19 +142,19 @@ view Costs(choice: Choice, inflow: Int) {
   </ul>
 }
 
-view NoPick(headline: Str, station: Station, most: Figure?) {
+view NoPick(headline: Str, station: Station, most: CellFlow?) {
   <p class="headline fails">{headline}</p>
-  if most is some(figure) {
+  if most is some(greatest) {
     <p>
       "The most in the table is "
-      if figure.is_minimum { "at least " }
-      "{figures.flow(figure.flow)} m³/h, from {wording.pumps_at(station, figure.pumps, full_speed)}."
+      if greatest.is_at_least { "at least " }
+      "{figures.flow(greatest.flow)} m³/h, from {wording.pumps_at(station, greatest.pumps, full_speed)}."
     </p>
   }
 }
 
-fn gives_at_least(minimum: Minimum) -> Text {
-  "gives at least {figures.flow(minimum.flow)} m³/h, beyond its readings"
+fn gives_at_least(enough: CellFlow) -> Text {
+  "gives at least {figures.flow(enough.flow)} m³/h, beyond its readings"
 }
 
 fn saving(station: Station, pick: Choice, other: Choice, inflow: Int) -> Text? {
@@ -217,8 +217,8 @@ fn fallback(station: Station, verdict: Verdict, inflow: Int) -> Text {
       warning = if choice.duty.settles() { ", but may settle" } else { "" }
       "{wording.setting(station, choice)} gives {figures.flow(choice.duty.flow)} m³/h{warning}"
     }
-    :assured(minimum) =>
-      "{wording.pumps_at(station, minimum.pumps, full_speed)} {gives_at_least(minimum)}"
+    :met_at_least(enough) =>
+      "{wording.pumps_at(station, enough.pumps, full_speed)} {gives_at_least(enough)}"
     :short(some(most)) => {
       shortfall = figures.shortfall(inflow - most.flow)
       "{wording.pumps_at(station, most.pumps, full_speed)} is {shortfall} m³/h short"

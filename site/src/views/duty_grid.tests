@@ -3,7 +3,7 @@ import ../page_helpers { best_flows, cell_text, give_drive, headlines }
 
 with test_tabs
 
-test "a cell that's past a last reading gives its least flow, and no energy or mark" {
+test "a cell that's past a last reading gives its at-least flow, and no energy or mark" {
   tab = open_tab("/")
   expect cell_text(tab, 2, 4) == "Beyond readings At least 450.0 m³/h"
   expect tab.count(css(".at-least")) == 1
@@ -14,7 +14,7 @@ test "a cell that's past a last reading gives its least flow, and no energy or m
   expect cell_text(tab, 2, 4) == "Beyond readings At least 449.9 m³/h"
 }
 
-test "a cell that's before a first reading has no least flow" {
+test "a cell that's before a first reading has no at-least flow" {
   tab = open_tab("/")
   tab.click("Edit P3")
   tab.click("Remove reading 1")
