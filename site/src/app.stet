@@ -30,16 +30,18 @@ view Page() {
     // A field's own undo only knows of typing, and would take that back in place of a later change.
     shortcut = @listener.press(KeyEvent { ..key, in_text_field: false }, commands) else return
     match shortcut {
-      :undo => worksheet.step_back()
-      :redo => worksheet.step_forward()
+      :undo => worksheet.undo_edit()
+      :redo => worksheet.redo_edit()
     }
   }
 
+  // A click or leaving a field ends an edit. That decides both what one Undo takes back, and when
+  // the frequency that the detail was stepped to can lapse.
   <div
     role="presentation"
     on.keydown={press(event)}
-    on.click={worksheet.end_step()}
-    on.focusout={worksheet.end_step()}
+    on.click={worksheet.end_edit()}
+    on.focusout={worksheet.end_edit()}
   >
     <TopBar/>
     if worksheet.is_unreadable {

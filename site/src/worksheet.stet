@@ -6,14 +6,14 @@ import ./sheet/example { example }
 import ./sheet/interpret { inflow_of, interpret, unfinished_levels }
 import ./sheet/sheet { Sheet }
 
-live store = storage.slot("worksheet", example(), area: :unsent, on.outside_change: forget_steps())
+live store = storage.slot("worksheet", example(), area: :unsent, on.outside_change: forget_edits())
 
 var history = undo.History<Sheet>.new()
 
-// While a step is open, changes join it, so that a typed number is undone as a whole.
-var is_step_open = false
+// An edit is a run of changes, such as the keys of one number. It's undone as a whole, and the
+// detail's frequency waits for it to end before lapsing (see selection.stet).
+pub var is_mid_edit = false
 
-pub live is_mid_edit = @is_step_open
 pub live can_undo = @history.can_undo()
 pub live can_redo = @history.can_redo()
 pub live is_unreadable = @store.is_unreadable
@@ -28,32 +28,32 @@ pub fn change(make_change: fn(edit Sheet)) {
   var changed = copy @typed
   make_change(edit changed)
   if changed == @typed { return }
-  if not @is_step_open { @history.record(@typed) }
-  @is_step_open = true
+  if not @is_mid_edit { @history.record(@typed) }
+  @is_mid_edit = true
   @store.set(changed)
 }
 
 pub fn replace_with(replacement: Sheet) {
-  end_step()
+  end_edit()
   if replacement != @typed { @history.record(@typed) }
   @store.set(replacement)
 }
 
-pub fn end_step() { @is_step_open = false }
+pub fn end_edit() { @is_mid_edit = false }
 
-pub fn step_back() {
-  end_step()
+pub fn undo_edit() {
+  end_edit()
   var earlier = copy @typed
   if @history.undo(edit earlier) { @store.set(earlier) }
 }
 
-pub fn step_forward() {
-  end_step()
+pub fn redo_edit() {
+  end_edit()
   var later = copy @typed
   if @history.redo(edit later) { @store.set(later) }
 }
 
-fn forget_steps() {
-  end_step()
+fn forget_edits() {
+  end_edit()
   @history.clear()
 }

@@ -2,7 +2,7 @@ import test_tabs { css, open_tab }
 
 with test_tabs
 
-test "typing in one field is one step to undo, and each click is another" {
+test "typing in one field is one edit to undo, and each click is another" {
   tab = open_tab("/")
   for text in ["4", "45", "450"] { tab.type("Expected inflow", text) }
   tab.type("Station name", "Gemaal Noord")

@@ -20,7 +20,7 @@ pub view TopBar() {
         aria-label="Undo"
         data-tip="Undo"
         disabled={not worksheet.can_undo}
-        on.click={worksheet.step_back()}
+        on.click={worksheet.undo_edit()}
       >
         <Icon name={icons.undo_2}/>
       </button>
@@ -29,7 +29,7 @@ pub view TopBar() {
         aria-label="Redo"
         data-tip="Redo"
         disabled={not worksheet.can_redo}
-        on.click={worksheet.step_forward()}
+        on.click={worksheet.redo_edit()}
       >
         <Icon name={icons.redo_2}/>
       </button>
