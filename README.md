@@ -108,6 +108,6 @@ Speed is measured by hand, on an optimized build in Chromium. With six drives an
 
 ## The code
 
-In site/src, rules/ has the hydraulics and their claims, sheet/ has what's typed and how it's read, and views/ draws the page. rules/advice_spec.stet, rules/advice_proofs.stet, sheet/meaning.stet and sheet/never_flattered.stet are only for proofs. The state is in worksheet.stet and selection.stet.
+In site/src, rules/ has the hydraulics and their claims, sheet/ has what's typed and how it's read, and views/ draws the page. rules/advice_spec.stet, rules/advice_proofs.stet, sheet/meaning.stet and sheet/never_flattered.stet are only for proofs. The state is in worksheet.stet, selection.stet and detail_frequency.stet.
 
 The page uses Stet's look, data table, tabs, menus, dialog, toasts, tooltips, shortcuts, undo, file button and icons. It leaves out the data table's spreadsheet grid, which keeps an edit only once it's finished and can't add rows for a paste. Plain fields in the table's cells update the results at each key, and can hold a half-typed number. It also leaves out resizable panes, since the page scrolls as one sheet and stacks on a phone. The frequency has the browser's own slider, since Stet's is for two thumbs. Stet has no part for charts, so the chart and the sketch are SVG.

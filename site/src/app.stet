@@ -2,6 +2,7 @@ import widgets/dialog
 import widgets/shortcuts
 import widgets/toasts
 import widgets/tooltips
+import ./detail_frequency
 import ./rules/station { Station }
 import ./selection
 import ./sheet/entries { left_out }
@@ -77,7 +78,12 @@ view Results(station: Station) {
     <div class="overview">
       <DutyGrid station={station} rows={worksheet.rows} inflow={worksheet.inflow}/>
       if selection.row is some(row) {
-        <Sketch station={station} row={row} level={selection.level} hertz={selection.hertz}/>
+        <Sketch
+          station={station}
+          row={row}
+          level={selection.column}
+          hertz={detail_frequency.hertz}
+        />
       }
     </div>
     if selection.row is some(row) {
@@ -85,8 +91,8 @@ view Results(station: Station) {
         station={station}
         rows={worksheet.rows}
         row={row}
-        level={selection.level}
-        hertz={selection.hertz}
+        level={selection.column}
+        hertz={detail_frequency.hertz}
         inflow={worksheet.inflow}
       />
     }

@@ -76,6 +76,13 @@ pub fn rivals(tab: BrowserTab) -> List<Text> { tab.texts(css(".advice .rival")) 
 pub fn losses(tab: BrowserTab) -> List<Text> { tab.texts(css(".losses li")) }
 pub fn problems_on(tab: BrowserTab) -> List<Text> { tab.texts(css(".problem")) }
 
+pub fn detail_title(tab: BrowserTab) -> Text { tab.texts(css(".detail h2")).join("") }
+pub fn detail_hertz(tab: BrowserTab) -> Text { tab.texts(css(".hertz")).join("") }
+pub fn detail_cautions(tab: BrowserTab) -> List<Text> { tab.texts(css(".detail .caution")) }
+
+// The flow or the remark that the sketch gives for the detail's setting.
+pub fn sketched_outcome(tab: BrowserTab) -> Text { tab.texts(css(".outcome")).join("") }
+
 pub fn number_in(tab: BrowserTab, selector: Str, attribute: Str) -> F64 {
   tab.attribute(css(selector), attribute)?.to_float() else panic("that attribute isn't a number")
 }

@@ -11,7 +11,7 @@ live store = storage.slot("worksheet", example(), area: :unsent, on.outside_chan
 var history = undo.History<Sheet>.new()
 
 // An edit is a run of changes, such as the keys of one number. It's undone as a whole, and the
-// detail's frequency waits for it to end before lapsing (see selection.stet).
+// detail's frequency waits for it to end before lapsing (see detail_frequency.stet).
 pub var is_mid_edit = false
 
 pub live can_undo = @history.can_undo()

@@ -31,20 +31,7 @@ pub view AdvicePanel(station: Station, rows: List<Row>) {
         is_optional={true}
         on.change={set_inflow(value)}
       />
-      <label>
-        "At water level"
-        <select
-          class="screen-only"
-          aria-label="At water level"
-          value={station.levels[selection.level].name}
-          on.change={selection.choose_level(value)}
-        >
-          for level in station.levels key level.name {
-            <option value={level.name}>{label_of(level)}</option>
-          }
-        </select>
-      </label>
-      <p class="paper-only">{label_of(station.levels[selection.level])}</p>
+      <LevelChooser levels={station.levels}/>
     </div>
     if not worksheet.levels_without_height.is_empty() {
       <div class="held-back">
@@ -52,14 +39,37 @@ pub view AdvicePanel(station: Station, rows: List<Row>) {
         <WantedHeights/>
       </div>
     } else if worksheet.inflow is some(inflow) {
-      <Recommendation station={station} rows={rows} level={selection.level} inflow={inflow}/>
-      <LossTest station={station} rows={rows} level={selection.level} inflow={inflow}/>
+      <Recommendation station={station} rows={rows} level={selection.column} inflow={inflow}/>
+      <LossTest station={station} rows={rows} level={selection.column} inflow={inflow}/>
     } else {
       <p class="invitation muted">
         "Type an inflow to find the most economical pumps, and to test losing one."
       </p>
     }
   </section>
+}
+
+view LevelChooser(levels: List<Level>) {
+  // An option's value is its level's name, which no other column has.
+  fn choose(name: Str) {
+    column = levels.find_where(level => level.name == name) else panic("each option has a column")
+    selection.choose_column(column)
+  }
+
+  <label>
+    "At water level"
+    <select
+      class="screen-only"
+      aria-label="At water level"
+      value={levels[selection.column].name}
+      on.change={choose(value)}
+    >
+      for level in levels key level.name {
+        <option value={level.name}>{label_of(level)}</option>
+      }
+    </select>
+  </label>
+  <p class="paper-only">{label_of(levels[selection.column])}</p>
 }
 
 pub view WantedHeights() {

@@ -1,11 +1,11 @@
 // What lies behind one cell of the table.
 import icons { Icon }
+import ../detail_frequency
 import ../figures
 import ../rules/duty { Duty, Speed }
 import ../rules/duty_table { Row, solo_sum }
 import ../rules/station { Station }
 import ../rules/units { Hertz, full_speed }
-import ../selection
 import ../wording
 import ./chart { Chart }
 import ./tags { PumpTag, PumpTags }
@@ -23,7 +23,11 @@ pub view DetailPanel(
   <section class="panel detail" aria-label="The chosen cell">
     <h2><PumpTags station={station} pumps={row.pumps}/>" at {station.levels[level].name}"</h2>
     if station.has_drive(row.pumps) {
-      <Stepper hertz={hertz} lowest={row.lowest_hertz()} on.change={selection.step_to(value)}/>
+      <Stepper
+        hertz={hertz}
+        lowest={row.lowest_hertz()}
+        on.change={detail_frequency.step_to(value)}
+      />
       <p class="stepped">
         if cell is :running(duty) {
           "{figures.flow(duty.flow)} m³/h, {wording.energy(duty)} kWh/m³"

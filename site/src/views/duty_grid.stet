@@ -67,7 +67,7 @@ pub view DutyGrid(station: Station, rows: List<Row>, inflow: Int?) {
 
 view DutyCell(station: Station, row: Row, level: Size, added: Choice?, is_best: Bool) {
   fn choose() {
-    selection.choose_level(station.levels[level].name)
+    selection.choose_column(level)
     selection.choose_pumps(row.pumps)
   }
 
@@ -76,7 +76,7 @@ view DutyCell(station: Station, row: Row, level: Size, added: Choice?, is_best: 
 
   <button
     class="plain duty"
-    aria-pressed={selection.level == level and selection.row?.pumps == row.pumps}
+    aria-pressed={selection.column == level and selection.row?.pumps == row.pumps}
     on.click={choose()}
     class.best={is_best_at_full_speed}
     class.blank={cell is not :running(_)}

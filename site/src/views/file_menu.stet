@@ -6,6 +6,7 @@ import uploads
 import widgets/dialog
 import widgets/menus
 import widgets/toasts
+import ../detail_frequency
 import ../selection
 import ../sheet/example { example }
 import ../sheet/sheet { Sheet }
@@ -24,6 +25,7 @@ fn replace_sheet(replacement: Sheet) {
 
   worksheet.replace_with(replacement)
   selection.start_over()
+  detail_frequency.start_over()
 }
 
 action open_file(file: File) {
