@@ -3,11 +3,9 @@ import widgets/shortcuts
 import widgets/toasts
 import widgets/tooltips
 import ./detail_frequency
+import ./notices
 import ./rules/station { Station }
 import ./selection
-import ./sheet/entries { left_out }
-import ./sheet/level_slip { level_warnings }
-import ./sheet/power_slip { slips_in_results }
 import ./views/advice_panel { AdvicePanel }
 import ./views/detail_panel { DetailPanel }
 import ./views/duty_grid { DutyGrid }
@@ -66,14 +64,12 @@ view Page() {
 }
 
 view Results(station: Station) {
-  live unfinished = left_out(worksheet.typed)
-  live slips = level_warnings(worksheet.typed) + slips_in_results(worksheet.typed)
+  live unfinished = notices.unfinished(worksheet.typed)
+  live slips = notices.slips(worksheet.typed)
 
   <AdvicePanel station={station} rows={worksheet.rows}/>
-  if not @unfinished.is_empty() {
-    <p class="caution">"Unfinished, and left out of these results: {@unfinished.join(", ")}."</p>
-  }
-  for warning in @slips { <p class="caution slip">{warning}</p> }
+  if @unfinished is some(notice) { <p class="caution">{notice}</p> }
+  for notice in @slips { <p class="caution slip">{notice}</p> }
   <div class="workings" class.many-levels={station.levels.size > 4}>
     <div class="overview">
       <DutyGrid station={station} rows={worksheet.rows} inflow={worksheet.inflow}/>

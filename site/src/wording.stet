@@ -5,7 +5,7 @@ import ./rules/balance { Overrun }
 import ./rules/combination { Combination }
 import ./rules/curve { Curve }
 import ./rules/duty { Cell, Duty, Speed }
-import ./rules/station { Slot, Station }
+import ./rules/station { Level, Slot, Station }
 import ./rules/units { Hertz, full_speed }
 
 pub fn energy(duty: Duty) -> Text { marked(figures.energy(duty.energy), duty.is_estimate()) }
@@ -13,6 +13,8 @@ pub fn energy(duty: Duty) -> Text { marked(figures.energy(duty.energy), duty.is_
 pub fn marked(figure: Str, is_estimate: Bool) -> Text {
   if is_estimate { "≈{figure}" } else { figure }
 }
+
+pub fn level_label(level: Level) -> Text { "{level.name}, {figures.height(level.height)} m" }
 
 pub fn pump_at(slot: Slot, hertz: Hertz) -> Text {
   if slot.lowest_hertz is none { slot.name } else { "{slot.name} at {hertz} Hz" }

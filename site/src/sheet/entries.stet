@@ -1,8 +1,7 @@
 // Readings, pipes and levels are all typed into small tables, whose rows are lists of texts.
-import ../rules/units { full_speed }
-import ./interpret { lowest_hertz_of, pump_names, reading_of, unfinished_levels }
+import ./interpret { has_wrong_power }
 import ./quantity { Quantity }
-import ./sheet { Sheet, TypedLevel, TypedPipe, TypedReading }
+import ./sheet { TypedLevel, TypedPipe, TypedReading }
 
 pub type Cells = List<Text>
 
@@ -80,29 +79,4 @@ pub const reading_entries: List<Entry> = [:needed(:flow), :needed(:head), :optio
 
 pub fn reading_from(row: Cells) -> TypedReading {
   TypedReading { flow: row[0], head: row[1], power: row[2] }
-}
-
-// Counts the unfinished powers, frequencies and levels, which the results do without.
-pub fn left_out(typed: Sheet) -> List<Text> {
-  names = pump_names(typed)
-  var found = List<Text>()
-  for i, pump in typed.pumps {
-    powers = pump.readings.count(has_wrong_power)
-    if powers > 0 {
-      found.push("the power in {powers.with_noun("reading", "readings")} of {names[i]}")
-    }
-
-    if lowest_hertz_of(pump) is none and not pump.lowest_frequency.is_blank() {
-      found.push("the lowest frequency of {names[i]} (it stays at {full_speed} Hz)")
-    }
-  }
-
-  levels = unfinished_levels(typed.levels).size
-  if levels > 0 { found.push(levels.with_noun("level", "levels")) }
-  found
-}
-
-pub fn has_wrong_power(reading: TypedReading) -> Bool {
-  if Quantity.power.parse(reading.power) is none { return not reading.power.is_blank() }
-  reading_of(reading) is some(whole) and whole.usable_power() is none
 }

@@ -1,3 +1,4 @@
+import ../notices
 import ./example { example }
 import ./interpret { interpret, pump_of }
 
@@ -8,7 +9,8 @@ test "a reading is marked just when it stops its pump or has its power left out"
   var sheet = example()
   sheet.pumps[0].readings.push(reading_from(row))
   is_marked = not problems(reading_entries, [row]).is_empty()
-  expect is_marked == (pump_of(sheet.pumps[0], "P1") is none or not left_out(sheet).is_empty())
+  expect is_marked
+    == (pump_of(sheet.pumps[0], "P1") is none or notices.unfinished(sheet) is not none)
 }
 
 test "a pipe is marked just when it stops the table" {
@@ -28,5 +30,9 @@ test "a level that isn't blank has a column, or is said to be left out" {
   :ready(station) = interpret(sheet) else panic("the other levels are enough")
   is_lost = station.levels.size < sheet.levels.size and row != blank_row(2)
   expect problems(level_entries, [row]).is_empty() == not is_lost
-  if is_lost { expect left_out(sheet) == ["1 level"] } else { expect left_out(sheet).is_empty() }
+  if is_lost {
+    expect notices.unfinished(sheet) == "Unfinished, and left out of these results: 1 level."
+  } else {
+    expect notices.unfinished(sheet) is none
+  }
 }

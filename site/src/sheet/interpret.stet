@@ -187,6 +187,12 @@ pub fn reading_of(typed: TypedReading) -> Reading? {
   }
 }
 
+// Whether a power was typed that can't be read, or that's too low for its flow and head.
+pub fn has_wrong_power(reading: TypedReading) -> Bool {
+  if Quantity.power.parse(reading.power) is none { return not reading.power.is_blank() }
+  reading_of(reading) is some(whole) and whole.usable_power() is none
+}
+
 fn power_of(typed: TypedReading) -> Watts? { thousandths(try Quantity.power.parse(typed.power)) }
 
 fn pipeline_of(rows: [TypedPipe], name_prefix: Str) -> Pipeline? {

@@ -1,6 +1,5 @@
 // A water level above the discharge has probably lost its minus sign. It may be right, so it's
 // still used.
-import ../figures
 import ../rules/station { Level }
 import ./interpret { level_names }
 import ./meaning
@@ -8,7 +7,7 @@ import ./quantity { Quantity }
 import ./sheet { Sheet, TypedLevel }
 
 // They're in the order in which they were typed.
-fn levels_above_discharge(sheet: Sheet) -> List<Level> {
+pub fn levels_above_discharge(sheet: Sheet) -> List<Level> {
   spec labels = level_names(sheet.levels)
 
   // Every such level is listed with its own name and height, and no other is.
@@ -36,10 +35,4 @@ spec fn is_above(row: TypedLevel, discharge: Str) -> Bool {
   Quantity.level.parse(row.height) is some(height)
     and Quantity.discharge.parse(discharge) is some(limit)
     and height.units > limit.units
-}
-
-pub fn level_warnings(sheet: Sheet) -> List<Text> {
-  levels_above_discharge(sheet).map(
-    level => "{level.name}, {figures.height(level.height)} m, is above the discharge level. Check its sign."
-  )
 }

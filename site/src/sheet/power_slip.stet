@@ -1,16 +1,15 @@
 // A power that's far from the pump's others is probably a slip. It may be right, so it's still
 // used.
-import ./entries { has_wrong_power }
-import ./interpret { pump_names }
-import ./quantity { Amount, Quantity, plain }
-import ./sheet { Sheet, TypedReading }
+import ./interpret { has_wrong_power }
+import ./quantity { Amount, Quantity }
+import ./sheet { TypedReading }
 
 const slip_factor = 5
 
 // In kW.
-data Spread { lowest: Amount, highest: Amount }
+pub data Spread { lowest: Amount, highest: Amount }
 
-fn suspect_spread(rows: [TypedReading]) -> Spread? {
+pub fn suspect_spread(rows: [TypedReading]) -> Spread? {
   // A warning gives two powers that count, of which one is more than five times the other.
   claim if result is some(spread) {
     spread.highest.units > 5 * spread.lowest.units
@@ -51,23 +50,4 @@ spec fn counted(row: TypedReading) -> Amount? {
   flow = Quantity.flow.parse(row.flow) else return power
   head = Quantity.head.parse(row.head) else return power
   if power.units * 3600 * 100 * 1_000_000 >= 981 * flow.units * head.units { power } else { none }
-}
-
-pub fn slip_warning(name: Str, rows: [TypedReading]) -> Text? {
-  spread = try suspect_spread(rows)
-  "{name}'s powers run from {plain(spread.lowest)} to {plain(spread.highest)} kW. "
-    + "Check them for a slip."
-}
-
-// A pump that's switched off has no part in the results.
-pub fn slips_in_results(sheet: Sheet) -> List<Text> {
-  names = pump_names(sheet)
-  var warnings = List<Text>()
-  for i, pump in sheet.pumps {
-    if pump.is_available and slip_warning(names[i], pump.readings) is some(warning) {
-      warnings.push(warning)
-    }
-  }
-
-  warnings
 }

@@ -1,5 +1,6 @@
 import test_tabs { BrowserTab, css, open_tab }
 import ../page_helpers { headlines, problems_on }
+import ../notices
 
 fn warning(name: Str, lowest: Str, highest: Str) -> Text {
   "{name}'s powers run from {lowest} to {highest} kW. Check them for a slip."
@@ -51,9 +52,11 @@ test "each available pump's warning is printed" with test_tabs {
 
 test "a power counts before its reading is finished, and a blank or invalid one doesn't" {
   finished = TypedReading { flow: "0", head: "24", power: "20" }
-  expect slip_warning("P1", [TypedReading { flow: "450", power: "260" }, finished])
+  expect notices.power_slip("P1", [TypedReading { flow: "450", power: "260" }, finished])
     == warning("P1", "20", "260")
-  expect slip_warning("P1", [TypedReading { power: each("", "0", "260 kW", "10001") }, finished])
-    is none
-  expect slip_warning("P1", []) is none
+  expect notices.power_slip("P1", [
+    TypedReading { power: each("", "0", "260 kW", "10001") },
+    finished,
+  ]) is none
+  expect notices.power_slip("P1", []) is none
 }

@@ -20,8 +20,6 @@ fn set_inflow(text: Str) {
   selection.follow_pick()
 }
 
-fn label_of(level: Level) -> Text { "{level.name}, {figures.height(level.height)} m" }
-
 pub view AdvicePanel(station: Station, rows: List<Row>) {
   <section class="panel advice" aria-label="Advice">
     <div class="question">
@@ -65,11 +63,11 @@ view LevelChooser(levels: List<Level>) {
       on.change={choose(value)}
     >
       for level in levels key level.name {
-        <option value={level.name}>{label_of(level)}</option>
+        <option value={level.name}>{wording.level_label(level)}</option>
       }
     </select>
   </label>
-  <p class="paper-only">{label_of(levels[selection.column])}</p>
+  <p class="paper-only">{wording.level_label(levels[selection.column])}</p>
 }
 
 pub view WantedHeights() {

@@ -1,5 +1,5 @@
+import ../notices
 import ../sheet/entries { level_entries, level_from }
-import ../sheet/level_slip { level_warnings }
 import ../sheet/sheet { max_levels }
 import ../worksheet
 import ./entry_table { EntryTable }
@@ -15,7 +15,7 @@ pub view LevelsForm() {
     max_rows={max_levels}
     on.change={worksheet.change(it => it.levels = value.map(level_from))}
   />
-  for warning in level_warnings(worksheet.typed) { <p class="caution">{warning}</p> }
+  for notice in notices.level_slips(worksheet.typed) { <p class="caution">{notice}</p> }
   <hr/>
   <NumberField
     kind={:discharge}

@@ -1,11 +1,11 @@
 // The list of pumps, of which one at a time is open for editing.
 import icons { Icon }
 import ../figures
+import ../notices
 import ../rules/balance { max_pumps }
 import ../rules/curve { Curve, CurveError }
 import ../sheet/entries { reading_entries, reading_from }
 import ../sheet/interpret { pump_names, pump_of, readings_of }
-import ../sheet/power_slip { slip_warning }
 import ../sheet/sheet { TypedPump }
 import ../worksheet
 import ./entry_table { EntryTable }
@@ -85,7 +85,7 @@ view PumpFields(position: Size, pump: TypedPump, name: Str) {
     on.change={save(TypedPump { ..pump, readings: value.map(reading_from) })}
   />
   if curve_problem(pump) is some(problem) { <p class="problem">{problem}</p> }
-  if slip_warning(name, pump.readings) is some(warning) { <p class="caution">{warning}</p> }
+  if notices.power_slip(name, pump.readings) is some(notice) { <p class="caution">{notice}</p> }
   <hgroup>
     <h3>"Its own pipes"</h3>
     <p class="note">"The suction pipe and riser, up to the outlet that all pumps share."</p>
