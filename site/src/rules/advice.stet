@@ -196,9 +196,17 @@ pub fn baseline(rows: [Row], level: Size, inflow: Int) -> Choice? {
   best_of(qualifying(rows, level, inflow).filter(choice => choice.hertz == full_speed))
 }
 
-// How many combinations the readings say nothing about at full speed.
-pub fn unanswered(rows: [Row], level: Size) -> Int {
-  rows.count(row => row.cells.get(level) is some(:off_curve(_, _) | :needs_data))
+// How many combinations have a flow at full speed that isn't known, since they lack data or are
+// beyond their readings. That includes those with an "at least" flow, which may really give more.
+pub fn unanswered(rows: [Row], level: Size) -> Int { rows.count(row => is_unanswered(row, level)) }
+
+// Whether one of those qualifies at a lower frequency, and so has a part in the advice after all.
+pub fn is_answered_slowed(rows: [Row], level: Size, inflow: Int) -> Bool {
+  rows.any(row => is_unanswered(row, level) and added_setting(row, level, inflow) is not none)
+}
+
+fn is_unanswered(row: Row, level: Size) -> Bool {
+  row.cells.get(level) is some(:off_curve(_, _) | :needs_data)
 }
 
 fn best_of(choices: [Choice]) -> Choice? {

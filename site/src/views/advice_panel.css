@@ -23,7 +23,6 @@ ul { margin: 0; padding: 0; list-style: none; }
 .costs { display: flex; flex-wrap: wrap; gap: 0.4rem 1rem; margin-top: 0.2rem; color: var(--muted-foreground); font-size: 0.78rem; }
 .costs b { display: block; color: var(--foreground); font-size: 1.2rem; }
 .saving { color: var(--good); font-weight: 600; overflow-wrap: anywhere; }
-.wanted-heights { color: var(--silt); font-weight: 600; overflow-wrap: anywhere; }
 .losses { display: grid; gap: 0.15rem; }
 
 @container (min-width: 42rem) {

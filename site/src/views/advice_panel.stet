@@ -2,7 +2,7 @@
 import icons { Icon }
 import ../figures
 import ../rules/advice {
-  CellFlow, Choice, Verdict, added_setting, advise, baseline, cheapest_clean, estimated_rival,
+  CellFlow, Choice, advise, baseline, cheapest_clean, estimated_rival, is_answered_slowed,
   unanswered,
 }
 import ../rules/duty_table { Row }
@@ -14,6 +14,7 @@ import ../wording
 import ../worksheet
 import ./number_field { NumberField }
 import ./tags { PumpTag, PumpTags }
+import ./wanted_heights { WantedHeights }
 
 fn set_inflow(text: Str) {
   worksheet.change(it => it.inflow = text)
@@ -70,58 +71,13 @@ view LevelChooser(levels: List<Level>) {
   <p class="paper-only">{wording.level_label(levels[selection.column])}</p>
 }
 
-pub view WantedHeights() {
-  <ul class="wanted-heights">
-    for name in worksheet.levels_without_height { <li>"Give a valid height for {name}."</li> }
-  </ul>
-}
-
 view Recommendation(station: Station, rows: List<Row>, level: Size, inflow: Int) {
-  verdict = advise(rows, level, inflow)
-  left_out = unanswered(rows, level)
-  is_answered_slowed =
-    rows.any(row => unanswered([row], level) > 0 and added_setting(row, level, inflow) is not none)
-  scope = if is_answered_slowed { " at {full_speed} Hz" } else { "" }
+  unanswered_count = unanswered(rows, level)
 
   <div class="recommendation">
-    <h2>
-      if verdict is :met_at_least(_) { "Known to be enough" } else { "Most economical" }
-    </h2>
-    match verdict {
-      :met(choice) => {
-        <p class="headline">
-          "Run " <PumpTags station={station} pumps={choice.pumps} hertz={choice.hertz}/>
-        </p>
-        <Costs choice={choice} inflow={inflow}/>
-        if baseline(rows, level, inflow) is some(other)
-            and saving(station, choice, other, inflow) is some(sentence) {
-          <p class="saving">{sentence}</p>
-        }
-        if choice.duty.settles() {
-          <p class="caution">
-            "Sewage may settle. {cleaner_way(station, cheapest_clean(rows, level, inflow), left_out)}"
-          </p>
-        }
-        if estimated_rival(rows, level, inflow) is some(rival) {
-          <p class="caution rival">
-            "{wording.setting(station, rival)} is also enough, "
-            "but its {wording.energy(rival.duty)} kWh/m³ is only an estimate."
-          </p>
-        }
-      }
-      :met_at_least(enough) => {
-        <p class="headline met-at-least">
-          <PumpTags station={station} pumps={enough.pumps} hertz={full_speed}/>" is enough."
-        </p>
-        <p>"It {gives_at_least(enough)}, and its energy isn't known."</p>
-        <p class="caution">
-          if enough.pumps.size() == 1 {
-            "Settling isn't checked."
-          } else {
-            "Settling isn't checked, and a pump may be shut out."
-          }
-        </p>
-      }
+    match advise(rows, level, inflow) {
+      :met(pick) => <Pick station={station} rows={rows} level={level} inflow={inflow} pick={pick}/>
+      :met_at_least(enough) => <KnownToBeEnough station={station} enough={enough}/>
       :short(most) => <NoPick headline="Nothing is enough" station={station} most={most}/>
       :unknown(most) => <NoPick
         headline="Nothing is known to be enough"
@@ -129,12 +85,44 @@ view Recommendation(station: Station, rows: List<Row>, level: Size, inflow: Int)
         most={most}
       />
     }
-    if left_out > 0 {
+    if unanswered_count > 0 {
       <p class="note">
-        "Left out for lack of data: {left_out.with_noun("combination", "combinations")}{scope}."
+        {wording.unanswered(unanswered_count, is_answered_slowed(rows, level, inflow))}
       </p>
     }
   </div>
+}
+
+view Pick(station: Station, rows: List<Row>, level: Size, inflow: Int, pick: Choice) {
+  <h2>"Most economical"</h2>
+  <p class="headline">"Run " <PumpTags station={station} pumps={pick.pumps} hertz={pick.hertz}/></p>
+  <Costs choice={pick} inflow={inflow}/>
+  if baseline(rows, level, inflow) is some(other)
+      and wording.saving(station, pick, other, inflow) is some(sentence) {
+    <p class="saving">{sentence}</p>
+  }
+  if pick.duty.settles() {
+    clean = cheapest_clean(rows, level, inflow)
+    <p class="caution">{wording.settling_pick(station, clean, unanswered(rows, level))}</p>
+  }
+  if estimated_rival(rows, level, inflow) is some(rival) {
+    <p class="caution rival">{wording.rival(station, rival)}</p>
+  }
+}
+
+view KnownToBeEnough(station: Station, enough: CellFlow) {
+  <h2>"Known to be enough"</h2>
+  <p class="headline met-at-least">
+    <PumpTags station={station} pumps={enough.pumps} hertz={full_speed}/>" is enough."
+  </p>
+  <p>{wording.at_least_story(enough)}</p>
+  <p class="caution">{wording.at_least_caution(enough)}</p>
+}
+
+view NoPick(headline: Str, station: Station, most: CellFlow?) {
+  <h2>"Most economical"</h2>
+  <p class="headline fails">{headline}</p>
+  if most is some(greatest) { <p>{wording.most_in_table(station, greatest)}</p> }
 }
 
 view Costs(choice: Choice, inflow: Int) {
@@ -148,40 +136,6 @@ view Costs(choice: Choice, inflow: Int) {
       <b>{wording.marked(duty.kwh_a_day(inflow).to_fixed(0), duty.is_estimate())}</b>" kWh a day"
     </li>
   </ul>
-}
-
-view NoPick(headline: Str, station: Station, most: CellFlow?) {
-  <p class="headline fails">{headline}</p>
-  if most is some(greatest) {
-    <p>
-      "The most in the table is "
-      if greatest.is_at_least { "at least " }
-      "{figures.flow(greatest.flow)} m³/h, from {wording.pumps_at(station, greatest.pumps, full_speed)}."
-    </p>
-  }
-}
-
-fn gives_at_least(enough: CellFlow) -> Text {
-  "gives at least {figures.flow(enough.flow)} m³/h, beyond its readings"
-}
-
-fn saving(station: Station, pick: Choice, other: Choice, inflow: Int) -> Text? {
-  kwh = (other.duty.kwh_a_day(inflow) - pick.duty.kwh_a_day(inflow)).to_fixed(0)
-  if kwh == "0" { return none }
-  figure = wording.marked(kwh, pick.duty.is_estimate() or other.duty.is_estimate())
-  "Saves {figure} kWh a day against {wording.setting(station, other)}."
-}
-
-fn cleaner_way(station: Station, clean: Choice?, left_out: Int) -> Text {
-  choice = clean else {
-    if left_out > 0 {
-      return "Nothing is known to meet the inflow without that risk."
-    }
-
-    return "Nothing in the table meets the inflow without that risk."
-  }
-
-  "{wording.setting(station, choice)} keeps it moving, at {wording.energy(choice.duty)} kWh/m³."
 }
 
 data Banner { headline: Str, tone: Literal }
@@ -211,27 +165,10 @@ view LossTest(station: Station, rows: List<Row>, level: Size, inflow: Int) {
             "Without " <PumpTag position={loss.pump} name={station.slots[loss.pump].name}/>": "
           </span>
           <span class.fails={loss.verdict is :short(_)}>
-            {fallback(station, loss.verdict, inflow)}
+            {wording.fallback(station, loss.verdict, inflow)}
           </span>
         </li>
       }
     </ul>
   </div>
-}
-
-fn fallback(station: Station, verdict: Verdict, inflow: Int) -> Text {
-  match verdict {
-    :met(choice) => {
-      warning = if choice.duty.settles() { ", but may settle" } else { "" }
-      "{wording.setting(station, choice)} gives {figures.flow(choice.duty.flow)} m³/h{warning}"
-    }
-    :met_at_least(enough) =>
-      "{wording.pumps_at(station, enough.pumps, full_speed)} {gives_at_least(enough)}"
-    :short(some(most)) => {
-      shortfall = figures.shortfall(inflow - most.flow)
-      "{wording.pumps_at(station, most.pumps, full_speed)} is {shortfall} m³/h short"
-    }
-    :short(none) => "nothing is pumped"
-    :unknown(_) => "the readings can't tell"
-  }
 }

@@ -1,10 +1,10 @@
 // The side of the page where the station is typed in.
 import widgets/tabs
 import ../sheet/interpret { Missing }
-import ./advice_panel { WantedHeights }
 import ./levels_form { LevelsForm }
 import ./pipes_form { PipesForm }
 import ./pumps_form { PumpsForm }
+import ./wanted_heights { WantedHeights }
 
 table Form | title: Str {
   pumps    | "Pumps"
