@@ -76,8 +76,10 @@ pub spec fn meet_at(pumps: [Pump], system: System, head: Int) -> Bool {
     and not can_hold(pumps, system, head + 1)
 }
 
-// Whether the pumps give at least as much at this head as the pipes would carry away.
-fn can_hold(pumps: [Pump], system: System, head: Int) -> Bool {
+// Whether the pumps give at least as much at this head as the pipes would carry away. The
+// search works out the same sum in `surplus`. This is what it's checked against, so they stay
+// apart.
+spec fn can_hold(pumps: [Pump], system: System, head: Int) -> Bool {
   require pumps.size <= max_pumps
 
   head <= system.head_needed(total_flow(pumps, head))
@@ -89,6 +91,9 @@ fn total_flow(pumps: [Pump], head: Int) -> TotalFlow {
   pumps.sum(pump => Int(pump.nearest_flow(head)))
 }
 
+type Bound = low | high
+
+// It closes in from a head that the pumps can hold and one that they can't, by false position.
 fn meeting_head(pumps: [Pump], system: System) -> Int {
   require pumps.size <= max_pumps
   claim meet_at(pumps, system, result)
@@ -96,33 +101,38 @@ fn meeting_head(pumps: [Pump], system: System) -> Int {
   var low: Int = system.lift
   var high = system.head_needed(total_flow(pumps, low)) + 1
   proof need_falls(pumps, system, low, high)
-  var spare = F64(high - low), lack = F64(-surplus(pumps, system, high)), did_hold: Bool? = none
+
+  // These are how far each bound's surplus is from zero. The low one's has 1 added, or a surplus of
+  // just 0 would count for nothing.
+  var low_miss = F64(high - low), high_miss = F64(-surplus(pumps, system, high))
+  var last_moved: Bound? = none
   while high - low > 1 {
     invariant can_hold(pumps, system, low) and not can_hold(pumps, system, high)
     invariant system.lift <= low and high <= 2_000_000_000_000
 
-    // It tries where a line between the two ends' surpluses is zero. An end that stays put counts
-    // for half as much each time, so neither can hold the search up.
-    part = F64(high - low) * spare / (spare + lack)
-    middle = low + part.to_int_clamped(1, high - low - 1)
-    found = surplus(pumps, system, middle)
+    // It probes where a line between the two bounds' surpluses is zero. A bound that stays put
+    // again counts for half as much, so neither can hold the search up.
+    part = F64(high - low) * low_miss / (low_miss + high_miss)
+    probe = low + part.to_int_clamped(1, high - low - 1)
+    found = surplus(pumps, system, probe)
     if found >= 0 {
-      if did_hold == true { lack /= 2.0 }
-      low = middle
-      spare = F64(found + 1)
+      if last_moved == :low { high_miss /= 2.0 }
+      low = probe
+      low_miss = F64(found + 1)
+      last_moved = :low
     } else {
-      if did_hold == false { spare /= 2.0 }
-      high = middle
-      lack = F64(-found)
+      if last_moved == :high { low_miss /= 2.0 }
+      high = probe
+      high_miss = F64(-found)
+      last_moved = :high
     }
-
-    did_hold = found >= 0
   }
 
   low
 }
 
-// How much more than this head the pipes would need, for what the pumps give against it.
+// How much more than this head the pipes would need, for what the pumps give against it. They can
+// hold the head just if that isn't negative, and its size tells the search where to look.
 fn surplus(pumps: [Pump], system: System, head: Int) -> Int {
   require pumps.size <= max_pumps
 

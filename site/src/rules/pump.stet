@@ -50,8 +50,9 @@ pub fn Pump.end_passed(self, head: Int) -> CurveEnd? {
   none
 }
 
-// The pump's flow against this head. Past an end of its readings, it's the flow at that end, which
-// is only good for steering a search.
+// The pump's flow against this head. Past an end of its readings, it's the flow at that end. Past
+// the last, the pump gives no less than that, which is what "At least" rests on. Before the first,
+// it may give less, so there the flow is only good for steering a search.
 pub fn Pump.nearest_flow(self, head: Int) -> Flow {
   claim never panics
   claim terminates

@@ -6,8 +6,9 @@ import ./pipe { Pipeline }
 import ./pump { Pump }
 import ./units { Height, Hertz, SlowHertz, full_speed }
 
-// `pump` is none while its readings are missing or wrong. It still has its rows in the table.
-// `lowest_hertz` is none if it has no drive.
+// `pump` is none while its readings, own pipes or efficiency are missing or wrong, and it still has
+// its rows in the table. In what `Station.at` returns, it's also none if it can't be slowed that
+// far. `lowest_hertz` is none if it has no drive.
 pub data Slot { name: Text, is_available: Bool, pump: Pump?, lowest_hertz: SlowHertz? = none }
 
 // A water level in the wet well.
@@ -36,7 +37,7 @@ pub fn Station.system_at(self, level: Level) -> System {
   System { lift: @discharge - level.height, main: @main }
 }
 
-// Returns none if any of them lacks its readings.
+// Returns none if any of their slots has no pump.
 pub fn Station.pumps_in(self, combination: Combination) -> List<Pump>? {
   claim (result is none)
     == any at in combination.positions() { at >= @slots.size or @slots[at].pump is none }
