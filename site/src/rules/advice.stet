@@ -122,7 +122,7 @@ pub fn added_setting(row: Row, level: Size, inflow: Int?) -> Choice? {
     has_no_better(row, level, flow, offer(row, level, 50, flow))
   }
 
-  if row.slowed.is_empty() { return none }
+  if not row.has_drive() { return none }
   best = try advise([row], level, try inflow).pick()
   if best.hertz < full_speed { best } else { none }
 }

@@ -2,20 +2,26 @@
 import ./combination { Combination }
 import ./duty { Cell, cell_for }
 import ./station { Station }
-import ./units { Hertz, full_speed }
+import ./units { Hertz, full_speed, slowest_drive }
 
-// `cells` has one for each of the station's levels, at full speed. `slowed` has the same at 49 Hz,
-// 48 Hz and so on, as far down as the pumps' drives go.
+// Whatever is listed by frequency begins at 49 Hz, and goes down by 1 Hz at a time.
+const first_slowed = full_speed - 1
+const max_slowed = full_speed - slowest_drive
+
+// `cells` has one for each of the station's levels, at full speed. `slowed` has the same for each
+// lower frequency, as far down as the pumps' drives go.
 pub data Row { pumps: Combination, cells: List<Cell>, slowed: List<List<Cell>> = [] }
-  where slowed.size <= 20
+  where slowed.size <= max_slowed
 
 pub fn Row.lowest_hertz(self) -> Hertz { full_speed - @slowed.size }
+
+pub fn Row.has_drive(self) -> Bool { @lowest_hertz() < full_speed }
 
 pub fn Row.cell_at(self, level: Size, hertz: Hertz) -> read Cell? {
   claim if hertz < @lowest_hertz() { result is none }
 
   if hertz == full_speed { return @cells.get(level) }
-  (try @slowed.get(full_speed - 1 - hertz)).get(level)
+  (try @slowed.get(first_slowed - hertz)).get(level)
 }
 
 // What a cell that's beyond its readings is known to give at full speed.
@@ -42,7 +48,7 @@ pub fn duty_table(station: Station) -> List<Row> {
 
   parts = station.available().parts()
   lowest = parts.map(pumps => station.lowest_hertz(pumps)).min() else full_speed
-  slowed = List.filled_by(full_speed - lowest, i => station.at(full_speed - 1 - i))
+  slowed = List.filled_by(full_speed - lowest, i => station.at(first_slowed - i))
   rows = parts.map(pumps => row_for(station, slowed, pumps))
 
   // There's a row for each part, in order. Without this step, the proof needs a long search.
@@ -64,8 +70,8 @@ spec fn is_row_of(station: Station, row: Row) -> Bool {
 }
 
 fn row_for(station: Station, slowed: [Station], pumps: Combination) -> Row {
-  proved require full_speed - station.lowest_hertz(pumps) <= slowed.size <= 20
-  proved require every i, it in slowed { identical(it, station.at(49 - i)) }
+  proved require full_speed - station.lowest_hertz(pumps) <= slowed.size <= max_slowed
+  proved require every i, it in slowed { identical(it, station.at(first_slowed - i)) }
   claim result.pumps == pumps and is_row_of(station, result)
 
   allowed = slowed[..full_speed - station.lowest_hertz(pumps)]
@@ -81,7 +87,7 @@ pub fn solo_sum(rows: [Row], pumps: Combination, level: Size, hertz: Hertz) -> I
   var sum = 0
   for row in rows {
     if row.pumps.positions().size > 1 or not row.pumps.is_part_of(pumps) { continue }
-    own_hertz = if row.slowed.is_empty() { full_speed } else { hertz }
+    own_hertz = if row.has_drive() { hertz } else { full_speed }
     :running(duty) = try row.cell_at(level, own_hertz) else return none
     sum += duty.flow
   }

@@ -18,8 +18,11 @@ pub type Watts = Int where 0 <= it <= 10_000_000
 // Readings are taken at this frequency, and a pump without a drive always runs at it.
 pub const full_speed = 50
 
-pub type Hertz = Int where 30 <= it <= full_speed
-pub type SlowHertz = Int where 30 <= it < full_speed
+// No drive may be set to go lower than this.
+pub const slowest_drive = 30
+
+pub type Hertz = Int where slowest_drive <= it <= full_speed
+pub type SlowHertz = Int where slowest_drive <= it < full_speed
 
 pub fn cubic_meters(liters: Int) -> F64 { F64(liters) / F64(liters_per_cubic_meter) }
 

@@ -22,7 +22,7 @@ pub view DetailPanel(
 
   <section class="panel detail" aria-label="The chosen cell">
     <h2><PumpTags station={station} pumps={row.pumps}/>" at {station.levels[level].name}"</h2>
-    if station.has_drive(row.pumps) {
+    if row.has_drive() {
       <Stepper
         hertz={hertz}
         lowest={row.lowest_hertz()}
