@@ -1,5 +1,5 @@
 import test_tabs { BrowserTab, css, open_blank_tab, open_tab }
-import ./page_helpers { give_drive, headlines, open_with }
+import ./page_helpers { costs, flows_in, give_drive, headlines, losses, open_with }
 import ./sheet/example { example }
 import ./sheet/sheet { TypedLevel, TypedPump }
 
@@ -24,6 +24,22 @@ test "the table has each combination's flow and energy at each level" {
     "465.0 0.0760 481.1 0.0740 500.7 0.0718 523.4 0.0695",
     "P3 shut out P3 shut out 568.9 0.0972 592.5 0.0940",
   ]
+}
+
+test "the example in README.md runs as shown" {
+  tab = open_tab("/")
+  expect [1, 2, 4].map(row => flows_in(tab, row)[0]) == ["427.4", "406.7", "534.9"]
+  expect headlines(tab) == ["Run P1", "Still covered"]
+    and costs(tab)[1..] == ["0.0600", "22.5", "576"]
+  tab.type("Expected inflow", "480")
+  expect headlines(tab) == ["Run P1 + P2", "Not covered"] and costs(tab)[1] == "0.0868"
+  expect losses(tab) == [
+    "Without P1: P2 + P3 is 15.0 m³/h short",
+    "Without P2: P1 + P3 is 3.2 m³/h short",
+    "Without P3: P1 + P2 gives 534.9 m³/h",
+  ]
+  tab.type("At water level", "Start, −3.40 m")
+  expect headlines(tab) == ["Run P1 + P3", "Still covered"] and costs(tab)[0] == "492.7"
 }
 
 test "cells warn where sewage is slow enough to settle" {

@@ -16,6 +16,14 @@ test "pasting a further reading fills a cell that was beyond them" {
   expect flows_in(tab, 2)[3] == "454.2"
 }
 
+test "a shorter paste keeps the old last rows, and a narrower one the old powers" {
+  tab = open_tab("/")
+  tab.paste("Flow of reading 1", "0\t24\n200\t20.5\n400\t16")
+  expect [3, 4, 5].map(row => tab.value("Flow of reading {row}")) == ["400", "450", "550"]
+  expect tab.value("Power of reading 3") == "23.6"
+  expect flows_in(tab, 1)[0] == "424.7" and tab.count(css(".problem, .caution")) == 0
+}
+
 test "a block that doesn't fit isn't pasted at all" {
   tab = open_tab("/")
   tab.paste("Head of reading 1", "0\t30\t18")
